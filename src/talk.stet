@@ -1,0 +1,59 @@
+// Handles one connection: it runs each line that arrives, and sends whatever is in its outbox.
+import net
+import shared_state
+import tasks
+import server/listener
+import ./command
+import ./state { ClientId, Shared }
+
+const max_line_size = 512
+
+pub const options: listener.Options = listener.Options {
+  idle_timeout: 30m,
+  shutdown_timeout: 4s,
+  files_per_connection: 0,
+  memory_per_connection: 256 << 10,
+  limits: tasks.Limits { cpu: :per_slice(10s), memory: 8 << 20 },
+}
+
+// However the connection ends, even in a panic, its Session is dropped, and that runs the cleanup.
+unique type Session { client: ClientId } cleanup disconnect(client)
+
+fn disconnect(client: ClientId) {
+  shared_state.change(Shared, (all, _) => all.disconnect(client))
+}
+
+pub fn handle_connection(edit connection: listener.Connection) {
+  session = Session { client: shared_state.change(Shared, (all, tx) => all.connect(edit tx)) }
+  loop {
+    outbox = shared_state.change(Shared, (all, _) => all.take_outbox(session.client))
+    connection.send(outbox.text)
+    if outbox.is_last { return }
+
+    connection.mark_idle()
+    line = connection.read_line_or(
+      max_line_size,
+      state.output_signal(session.client),
+      () => shared_state.read(Shared, all => all.has_output(session.client)),
+    ) else continue
+
+    run_line(session.client, line.utf8_lossy())
+  }
+}
+
+fn run_line(client: ClientId, line: Str) {
+  shared_state.change(Shared, (all, tx) => all.run(edit tx, client, command.parse(line))) catch e {
+    shared_state.change(Shared, (all, tx) => all.tell(edit tx, client, "! {e.message}"))
+  }
+}
+
+// The listener calls this whenever a connection ends, unless handle_connection returned normally.
+pub fn send_goodbye(socket: net.Conn, reason: listener.EndReason) {
+  match reason {
+    :full => _ = Net.write(socket, "The server is full. Try again later.\n")
+    :draining => _ = Net.write(socket, "The server is closing down.\n")
+    :idle => _ = Net.write(socket, "You've been quiet for too long. Over and out.\n")
+    :too_long => _ = Net.write(socket, "That line is too long. Over and out.\n")
+    :stopped(_) | :closed | :aborted => {}
+  }
+}
