@@ -1,0 +1,104 @@
+// Plays all the schedules together, and records what each listener heard.
+import ./dial { Reason, Sound, Tuning, is_explained }
+import ./forecast { Forecast, Household }
+import ./schedule { Schedule, hour }
+
+// `air[minute][station]` is what reached the shore. Each listener has a trail, which holds their
+// tuning before the hour and then in each minute, so they hear at most one station at a time.
+pub type Broadcast {
+  pub readonly forecast: Forecast,
+  pub readonly schedules: List<Schedule>,
+  pub readonly air: List<List<Sound>>,
+  trails: List<List<Tuning>>,
+}
+  claim @schedules.size == @forecast.stations
+  claim @air.size == hour and @trails.size == @forecast.audience.size
+  claim every trail in @trails { trail.size == hour + 1 }
+  claim every listener, trail in @trails {
+    every minute in 0..hour {
+      is_explained(
+        @forecast.audience[listener].listener,
+        trail[minute],
+        @air[minute],
+        trail[minute + 1],
+      )
+    }
+  }
+
+// A listener's move as a minute begins. A station of none is a radio that's off.
+pub data Move { listener: Int, from: Int?, to: Int?, reason: Reason }
+
+pub fn play(take forecast: Forecast, take schedules: List<Schedule>) -> Broadcast {
+  require schedules.size == forecast.stations
+
+  air = List.filled_by(hour, minute => {
+    List.filled_by(
+      schedules.size,
+      station => sound_of(forecast, schedules[station], station, minute),
+    )
+  })
+
+  trails = forecast.audience.map(home => follow(home, air))
+  Broadcast { forecast, schedules, air, trails }
+}
+
+fn sound_of(forecast: Forecast, plan: Schedule, station: Int, minute: Int) -> Sound {
+  if forecast.is_faded(station, minute) { return :faded }
+  :card(card) = plan.item_at(minute) else return :silence
+  match card.content {
+    :programme(style) => :programme(style)
+    :advert(_) => :advert
+  }
+}
+
+fn follow(home: Household, air: [List<Sound>]) -> List<Tuning> {
+  claim result.size == air.size + 1
+  claim every minute in 0..air.size {
+    is_explained(home.listener, result[minute], air[minute], result[minute + 1])
+  }
+
+  var trail: List<Tuning> = [Tuning { dial: home.first_station }]
+  for minute, sounds in air {
+    invariant trail.size == minute + 1
+    invariant every done in 0..minute {
+      is_explained(home.listener, trail[done], air[done], trail[done + 1])
+    }
+
+    trail.push(home.listener.tune(trail[minute], sounds))
+  }
+
+  trail
+}
+
+pub fn Broadcast.listeners(self) -> List<Int> { List.filled_by(@trails.size, listener => listener) }
+
+// The station that a listener heard in this minute. Minute -1 is just before the hour.
+pub fn Broadcast.heard(self, listener: Int, minute: Int) -> Int? {
+  require 0 <= listener < @forecast.audience.size and -1 <= minute < hour
+
+  @trails[listener][minute + 1].station()
+}
+
+pub fn Broadcast.audience_of(self, station: Int, minute: Int) -> List<Int> {
+  @listeners().filter(listener => @heard(listener, minute) == station)
+}
+
+pub fn Broadcast.move_of(self, listener: Int, minute: Int) -> Move? {
+  require 0 <= listener < @forecast.audience.size and 0 <= minute < hour
+
+  // Every change of station is a move with a reason, and nothing else is.
+  claim (result is none) == (@heard(listener, minute) == @heard(listener, minute - 1))
+  claim if result is some(move) {
+    move.listener == listener
+      and move.from == @heard(listener, minute - 1)
+      and move.to == @heard(listener, minute)
+      and move.reason == @trails[listener][minute + 1].reason
+  }
+
+  reason = try @trails[listener][minute + 1].reason
+  Move { listener, from: @heard(listener, minute - 1), to: @heard(listener, minute), reason }
+}
+
+pub fn Broadcast.moves_in(self, minute: Int) -> List<Move> {
+  @listeners().filter_map(listener => @move_of(listener, minute))
+}
