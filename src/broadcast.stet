@@ -13,6 +13,11 @@ pub type Broadcast {
 }
   claim @schedules.size == @forecast.stations
   claim @air.size == hour and @trails.size == @forecast.audience.size
+  claim every minute, sounds in @air {
+    sounds.size == @schedules.size and every station, sound in sounds {
+      sound == sound_of(@forecast, @schedules[station], station, minute)
+    }
+  }
   claim every trail in @trails { trail.size == hour + 1 }
   claim every listener, trail in @trails {
     every minute in 0..hour {
@@ -77,6 +82,13 @@ pub fn Broadcast.heard(self, listener: Int, minute: Int) -> Int? {
   require 0 <= listener < @forecast.audience.size and -1 <= minute < hour
 
   @trails[listener][minute + 1].station()
+}
+
+// Like `heard`, for claims, which need an answer for any numbers.
+pub spec fn Broadcast.was_hearing(self, listener: Int, minute: Int, station: Int) -> Bool {
+  trail = @trails.get(listener) else return false
+  tuning = trail.get(minute + 1) else return false
+  tuning.is_on and tuning.dial == station
 }
 
 pub fn Broadcast.audience_of(self, station: Int, minute: Int) -> List<Int> {
