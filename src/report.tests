@@ -1,0 +1,146 @@
+import random
+import ./cards
+import ./forecast { Swell }
+import ./samples { commercial_break }
+import ./schedule { Entry, Schedule }
+
+test "the account shows each minute, each move with its reason, and each payment" {
+  lines = account(commercial_break([Swell { station: 1, start: 0, end: 1 }]), ["Lulu", "Rex"])
+  expect lines[..25].join("\n") == """
+    Lulu starts with Ann, Bob.
+    Rex starts with Cy.
+    min  Lulu           Rex
+    :00   2 soul         0 ~~~~~~
+           Rex -> (off), faded in a swell: Cy
+    :01   2 soul         0 soul
+    :02   2 soul         0 soul
+    :03   2 soul         0 soul
+    :04   2 soul         0 soul
+    :05   2 ADVERT       0 soul
+    :06   2 ADVERT       0 soul
+    :07   1 ADVERT       1 soul
+           Lulu -> Rex, bored by the Brand 2 advert: Ann
+         $ Lulu earns $6 from Brand 2 (1 x $6): Bob
+    :08   0 ...          2 soul
+           Lulu -> Rex, bored by dead air: Bob
+    :09   0 ...          2 soul
+    :10   0 ...          2 ADVERT
+    :11   0 ...          2 ADVERT
+         $ Rex earns $8 from Brand 4 (2 x $4): Ann, Bob
+    :12   0 ...          0 ...
+           Rex -> (off), bored by dead air: Ann, Bob
+    :13   0 ...          0 ...
+    :14   0 ...          0 ...
+    :15   0 ...          0 ...
+    """
+  expect lines.last_items(3).join("\n") == """
+    :59   0 ...          0 ...
+    Lulu lost 2 to Rex and 0 to the off switch.
+    Rex lost 0 to Lulu and 3 to the off switch.
+    """
+}
+
+fn random_broadcast(seed: Int, stations: Size) -> Broadcast {
+  var rng = random.new(seed), schedules = List<Schedule>()
+  for crate in cards.deal(edit rng, stations) {
+    var entries = List<Entry>(), filled = 0
+    for card in rng.sample(crate, crate.size) {
+      is_gap = rng.chance(0.1)
+      filled += card.minutes
+      if filled > 60 { break }
+      entries.push(if is_gap { :gap(card.minutes) } else { :card(card.number) })
+    }
+
+    schedules.push(schedule.arrange(crate, entries))
+  }
+
+  broadcast.play(forecast.draw(edit rng, stations), schedules)
+}
+
+// The rules again, as README.md words them, using nothing of dial's, broadcast's or sales'. For
+// each minute, it returns the listeners' stations, with -1 for off. It also returns the takings.
+fn model(aired: Broadcast) -> (List<List<Int>>, List<Int>) {
+  stations = aired.schedules.size
+  var on_air = List<List<cards.Card?>>()
+  for plan in aired.schedules {
+    on_air.push(plan.items.flat_map(item => match item {
+      :card(card) => List<cards.Card?>.filled(card.minutes, card)
+      :silence(minutes) => List<cards.Card?>.filled(minutes, none)
+    }))
+  }
+
+  var heard = List.filled(60, List<Int>()), takings = List.filled(stations, 0)
+  for home in aired.forecast.audience {
+    var at: Int = home.first_station, is_on = true, dull = 0, advert_minutes = Map<Int, Int>()
+    for minute in 0..60 {
+      clear = List.filled_by(stations, station => {
+        not aired.forecast.swells.any(it => it.station == station and it.start <= minute < it.end)
+      })
+
+      liked = List.filled_by(stations, station => {
+        clear[station]
+          and on_air[station][minute]?.content is some(:programme(style))
+          and home.listener.likes.has(style)
+      })
+
+      dull = if liked[at] { 0 } else { dull + 1 }
+      if not is_on or not clear[at] or on_air[at][minute] is none or dull > home.listener.patience {
+        next = List.filled_by(stations, turn => (at + turn + 1) % stations).filter(it => liked[it])
+        is_on = not next.is_empty()
+        at = next.first() else at
+        dull = 0
+      }
+
+      heard[minute].push(if is_on { at } else { -1 })
+      if is_on and on_air[at][minute] is some(card) and card.content is :advert(fee) {
+        advert_minutes.increment(card.number)
+        if advert_minutes.get(card.number) == card.minutes { takings[at] += fee }
+      }
+    }
+  }
+
+  (heard, takings)
+}
+
+// What a player can work out from the printed account alone, in the form that `model` returns.
+fn read_back(lines: [Text], names: [Text], everyone: [Text]) -> (List<List<Int>>, List<Int>) {
+  var places = Map<Text, Int>(), heard = List<List<Int>>(), takings = List.filled(names.size, 0)
+  for line in lines {
+    match line.words().list() {
+      [name, "starts", "with", ..] => {
+        for who in (line.trim_suffix(".").cut_text(" with ").1 else "").split_text(", ") {
+          places[who] = names.find(name) else panic("no such station")
+        }
+      }
+      [from, "->", to, ..] => {
+        for who in (line.cut_last(':').1 else "").trim().split_text(", ") {
+          expect places.get(who) == (names.find(from) else -1)
+          places[who] = names.find(to.trim_suffix(",")) else -1
+        }
+
+        _ = heard.pop()
+      }
+      ["$", name, "earns", dollars, ..] => {
+        edit total = takings[names.find(name) else panic("no such station")]
+        total += dollars[1..].to_int() else panic("no amount")
+      }
+      else => {}
+    }
+
+    if line.starts_with(":") or line.contains(" -> ") {
+      heard.push(everyone.map(who => places.get(who) else panic("a listener was left out")))
+    }
+  }
+
+  (heard, takings)
+}
+
+test "the printed account tells the same story as a plain model of the rules" (seed: Int) {
+  stations = each(2..=4)
+  aired = random_broadcast(seed, stations)
+  names = List.filled_by(stations, station => "Ship{station}")
+  everyone = aired.forecast.audience.map(home => home.listener.name)
+  expected = model(aired)
+  expect read_back(account(aired, names), names, everyone) == expected
+  expect List.filled_by(stations, station => sales.takings(aired, station)) == expected.1
+}
