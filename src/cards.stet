@@ -2,7 +2,7 @@
 import random { Rng }
 
 pub const max_stations = 4
-pub const crate_size = 12
+pub const crate_size = 14
 
 // What a listener can like. The first three are kinds of record.
 pub type Style = beat | soul | folk | chatter
@@ -76,10 +76,19 @@ const advert_titles: List<Text> = [
   "Big Win Pools",
   "Sudsy Soap Flakes",
   "Muscles by Post",
+  "Snug Long Johns",
+  "Bracer Tonic Wine",
+  "Pocket Transistors",
+  "Crumbly's Biscuits",
+  "Kwik-Kurl Rollers",
+  "Steady Tum Tablets",
+  "Learn Guitar Fast",
+  "Foghorn Cough Drops",
 ]
 
-// Returns one crate for each station. Every crate has two cards of each style and four
-// advertisements, so only their lengths and fees are luck.
+// Returns one crate for each station. Every crate has two cards of each style and six
+// advertisements, so only their lengths and fees are luck. With fewer advertisements, the best
+// draft would be just to keep them from a rival.
 pub fn deal(edit rng: Rng, stations: Int) -> List<List<Card>> {
   require 1 <= stations <= max_stations
 
@@ -91,7 +100,7 @@ pub fn deal(edit rng: Rng, stations: Int) -> List<List<Card>> {
     }
   }
 
-  for at, title in rng.sample(advert_titles, 4 * stations) {
+  for at, title in rng.sample(advert_titles, 6 * stations) {
     minutes = rng.between(2, 4)
     fee = usual_fee(minutes) + rng.between(-1, 1)
     add_card(edit crates, at % stations, title, minutes, :advert(fee))
@@ -126,7 +135,7 @@ test "crates are full, and no number or title is dealt twice" (seed: Int) {
   var rng = random.new(seed)
   crates = deal(edit rng, stations)
   expect crates.map(crate => crate.size) == List.filled(stations, crate_size)
-  expect crates.all(crate => crate.count(card => card.content is :advert(_)) == 4)
+  expect crates.all(crate => crate.count(card => card.content is :advert(_)) == 6)
 
   dealt = crates.flat_map(crate => crate)
   expect Set.of(dealt.map(card => card.number)).size == dealt.size

@@ -21,7 +21,7 @@ fn worth(forecast: Forecast, hand: [Card], card: Card) -> Int {
   match card.content {
     :programme(style) => {
       fans = forecast.audience.count(home => home.listener.likes.has(style))
-      fans * (3 + card.minutes / 2)
+      fans * (2 + card.minutes / 2)
     }
     :advert(fee) => {
       patient = forecast.audience.count(home => home.listener.patience >= card.minutes)
@@ -40,7 +40,7 @@ pub fn plan(edit rng: Rng, forecast: Forecast, hands: [List<Card>], station: Int
     var order = best
     order.swap(rng.below(order.size), rng.below(order.size))
     guesses[station] = fit(order)
-    takings = sales.takings(broadcast.play(forecast, guesses), station)
+    takings = sales.takings(broadcast.play(copy forecast, copy guesses), station)
     if takings >= best_takings {
       best = order
       best_takings = takings
