@@ -69,6 +69,15 @@ pub fn Forecast.is_faded(self, station: Int, minute: Int) -> Bool {
   @swells.any(swell => swell.station == station and swell.start <= minute < swell.end)
 }
 
+pub fn Forecast.fans_of(self, style: Style) -> Int {
+  @audience.count(home => home.listener.likes.has(style))
+}
+
+// How many listeners would sit through this many dull minutes.
+pub fn Forecast.patient_for(self, minutes: Int) -> Int {
+  @audience.count(home => home.listener.patience >= minutes)
+}
+
 test "every station gets an equal share of the listeners and of the bad weather" (seed: Int) {
   stations = each(2..=max_stations)
   var rng = random.new(seed)

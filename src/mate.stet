@@ -19,12 +19,9 @@ pub fn pick(forecast: Forecast, hand: [Card], crate: [Card]) -> Int {
 // A rough score, on which a typical record and a typical advertisement are about equal.
 fn worth(forecast: Forecast, hand: [Card], card: Card) -> Int {
   match card.content {
-    :programme(style) => {
-      fans = forecast.audience.count(home => home.listener.likes.has(style))
-      fans * (2 + card.minutes / 2)
-    }
+    :programme(style) => forecast.fans_of(style) * (2 + card.minutes / 2)
     :advert(fee) => {
-      patient = forecast.audience.count(home => home.listener.patience >= card.minutes)
+      patient = forecast.patient_for(card.minutes)
       if hand.count(is_advert) < enough_adverts { fee * patient } else { fee }
     }
   }

@@ -1,0 +1,150 @@
+// What a player is shown of a game. `names` has one name for each station.
+import ./cards { Card }
+import ./draft { rounds }
+import ./forecast { Forecast }
+import ./game { Game, hours }
+import ./report { clock }
+import ./schedule { Item, Schedule }
+
+const hour_titles: [Text; hours] = ["the breakfast show", "the teatime show", "the midnight show"]
+
+// The audience and the weather for the hour that's being prepared.
+pub fn briefing(play: Game, names: [Text]) -> Text {
+  hour = play.takings.size
+  var lines: List<Text> = ["", "=== Hour {hour + 1} of {hours}: {hour_titles[hour]} ==="]
+  lines.push("  listener  likes          patience  tuned to")
+  for home in play.forecast.audience {
+    name = home.listener.name.pad_end(10)
+    likes = home.listener.likes.map(style => style.name).join(", ").pad_end(15)
+    lines.push("  {name}{likes}{home.listener.patience} min     {names[home.first_station]}")
+  }
+
+  lines.push("The dial runs {names.join(" > ")}, and round again.")
+  for station, name in names {
+    lines.push("{name} will fade at {swells(play.forecast, station)}.")
+  }
+
+  lines.join("\n")
+}
+
+fn swells(forecast: Forecast, station: Int) -> Text {
+  own = forecast.swells.filter(swell => swell.station == station)
+  own.map(swell => span(swell.start, swell.end)).join(" and ")
+}
+
+fn span(start: Int, end: Int) -> Text { "{clock(start)}-{clock(end - 1)}" }
+
+// What a station has to decide now, with the cards that it may use.
+pub fn prompt(play: Game, names: [Text], station: Int) -> Text {
+  hand = play.draft.hands[station]
+  match play.stage() {
+    :drafting => [
+      "",
+      "Pick {play.draft.rounds_done + 1} of {rounds}. You hold {summary(hand)}. In the crate:",
+      card_list(play.forecast, play.draft.crates[station]),
+      "Type `pick NUMBER`.",
+    ].join("\n")
+    :planning => [
+      "",
+      "Arrange your hour. You fade at {swells(play.forecast, station)}, and hold {summary(hand)}:",
+      card_list(play.forecast, hand),
+      "Type `plan` and the card numbers in order. A gap such as -3 is three minutes of silence.",
+    ].join("\n")
+    :over => verdict(play, names)
+  }
+}
+
+fn summary(hand: [Card]) -> Text {
+  if hand.is_empty() { return "nothing" }
+  adverts = hand.count(card => card.content is :advert(_))
+  "{hand.sum(card => card.minutes)} min, with {adverts.with_noun("advert", "adverts")}"
+}
+
+pub fn hands(play: Game, names: [Text]) -> Text {
+  var lines = List<Text>()
+  for station, hand in play.draft.hands {
+    lines.push("{names[station]} holds {summary(hand)}.")
+    if not hand.is_empty() { lines.push(card_list(play.forecast, hand)) }
+  }
+
+  lines.join("\n")
+}
+
+// What each station took in the round that has just ended.
+pub fn picks(play: Game, names: [Text]) -> Text {
+  List
+    .filled_by(names.size, station => {
+      card = play.draft.hands[station].last() else panic("a round has been played")
+      "{names[station]} took {card.title} ({kind(card)}, {card.minutes} min)."
+    })
+    .join("\n")
+}
+
+fn card_list(forecast: Forecast, list: [Card]) -> Text {
+  list
+    .sorted_by(card => (kind(card), card.number))
+    .map(card => { "  {card_line(card).pad_end(49)}{appeal(forecast, card)}" })
+    .join("\n")
+}
+
+fn card_line(card: Card) -> Text {
+  number = "{card.number}".pad_start(2)
+  minutes = "{card.minutes}".pad_start(2)
+  "{number}  {kind(card).pad_end(8)}{minutes} min  {card.title}"
+}
+
+fn kind(card: Card) -> Text {
+  match card.content {
+    :programme(style) => style.name
+    :advert(_) => "advert"
+  }
+}
+
+fn appeal(forecast: Forecast, card: Card) -> Text {
+  match card.content {
+    :programme(style) => forecast.fans_of(style).with_noun("fan", "fans")
+    :advert(fee) => "${fee} a head, {forecast.patient_for(card.minutes)} can bear it"
+  }
+}
+
+// A station's own schedule, with a warning on whatever a swell will hit.
+pub fn running_order(forecast: Forecast, station: Int, plan: Schedule) -> Text {
+  List
+    .filled_by(plan.items.size, index => {
+      start = plan.start_of(index)
+      end = start + plan.items[index].minutes()
+      is_hit = List.filled_by(end - start, at => forecast.is_faded(station, start + at)).has(true)
+      line = "  {span(start, end)}  {item_line(plan.items[index])}"
+      if is_hit { "{line.pad_end(58)}~ swell" } else { line }
+    })
+    .join("\n")
+}
+
+fn item_line(item: Item) -> Text {
+  match item {
+    :card(card) => card_line(card)
+    :silence(minutes) => "    silence {"{minutes}".pad_start(2)} min"
+  }
+}
+
+// The account of the latest hour and the scores after it, or none if nothing has aired.
+pub fn last_hour(play: Game, names: [Text]) -> Text? {
+  aired = try play.last_broadcast
+  var lines: List<Text> = ["", "=== On the air: {hour_titles[play.takings.size - 1]} ==="]
+  lines.append(report.account(aired, names))
+  lines.push("Takings so far:")
+  for station, name in names {
+    hourly = play.takings.map(paid => "${paid[station]}").join(" + ")
+    total = if play.takings.size > 1 { " = ${play.total(station)}" } else { "" }
+    lines.push("  {name.pad_end(14)}{hourly}{total}")
+  }
+
+  lines.join("\n")
+}
+
+fn verdict(play: Game, names: [Text]) -> Text {
+  leaders = play.leaders()
+  winners = leaders.map(station => names[station]).join(" and ")
+  verb = if leaders.size == 1 { "rules" } else { "share" }
+  "\nClosedown. {winners} {verb} the waves, with ${play.total(leaders[0])}."
+}
