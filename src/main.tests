@@ -1,6 +1,7 @@
 // These tests run the real main on a simulated network and clock, so a wait takes no time and a
 // race can be repeated.
-import server/scenarios { checkpoint, send_sigterm, write_bytes }
+import tasks
+import server/scenarios { checkpoint, close, send_sigterm, write_bytes }
 
 fn with_server(scenario: fn()) {
   scenarios.run(main, settings: ["--listen", "127.0.0.1:8090"], scenario)
@@ -38,5 +39,33 @@ test "a shutdown tells an idle player, and doesn't wait for them" with scenarios
     expect since.exit_codes() == [0]
     expect checkpoint().at - since.at < 1000
     expect receive("ann") == "The server is closing down.\n"
+  })
+}
+
+test "players gather in a game, which closes when the last one goes" with scenarios {
+  with_server(() => {
+    expect send("ann", "host Lulu").contains("Game 1: Lulu. You are Lulu.\n")
+    expect send("ann", "host Again") == "! `leave` this game first.\n"
+    expect send("bob", "games").ends_with("\nGame 1: Lulu\n")
+    expect send("bob", "bot") == "! You're not in a game. Try `help`.\n"
+    expect send("bob", "join 2 Rex") == "! There's no such game. Try `games`.\n"
+    expect send("bob", "join 1 LULU") == "! That game already has a LULU.\n"
+    expect send("bob", "join 1 Neptune").starts_with("Game 1: Lulu, Neptune. You are Neptune.\n")
+    expect send("ann", "bot") == "Neptune drops anchor.\nKraken drops anchor.\n"
+
+    close("ann")
+    expect receive("bob") == "Kraken drops anchor.\nLulu has sailed away.\n"
+    expect send("bob", "leave") == "You're back on shore.\n"
+    expect send("bob", "games").starts_with("No game is waiting.")
+  })
+}
+
+// `simulate` runs this many times. With `only: []` just the order of the server's tasks changes.
+test "five players who join at once get the three free stations" with scenarios {
+  with_server(() => {
+    _ = send("ann", "host Lulu")
+    replies = simulate(only: [], () => tasks.map_index(5, i => send("guest-{i}", "join 1 Ship{i}")))
+    expect replies.count(reply => reply.contains("You are Ship")) == 3
+    expect replies.count(reply => reply.contains("no room for another station")) == 2
   })
 }

@@ -2,9 +2,11 @@
 // state stays as it was and the other connections carry on.
 import shared_state { SharedState, Table, Tx, Visitor }
 import tasks
-import ./command { Command }
+import ./command { Command, Refusal, StationName }
+import ./room { ClientId, Room }
 
 const max_outbox_size = 128 << 10  // A client that falls further behind than this is disconnected.
+const max_listed = 20
 const output_added = tasks.Notify.new()
 
 const welcome = """
@@ -12,18 +14,24 @@ const welcome = """
   Run a radio station from a ship, and steal your rivals' listeners. Type `help` to begin.
   """
 
-pub type ClientId = Int
-
 // What a client has yet to be sent. If `is_last` is set, its connection ends after that.
 pub data Outbox { text: Text = "", is_last: Bool = false }
 
-type Client { outbox: Outbox = Outbox {} }
+type Client { outbox: Outbox = Outbox {}, room: Int? = none }
 
 pub shared port Shared = SharedState<State>
 
-pub type State { clients: Table<ClientId, Client> = Table(), last_client: ClientId = 0 }
+pub type State {
+  clients: Table<ClientId, Client> = Table(),
+  rooms: Table<Int, Room> = Table(),
+  last_client: ClientId = 0,
+  last_room: Int = 0,
+}
 
-fn State.visit_tables(edit self, edit visitor: Visitor) { @clients.visit(edit visitor) }
+fn State.visit_tables(edit self, edit visitor: Visitor) {
+  @clients.visit(edit visitor)
+  @rooms.visit(edit visitor)
+}
 
 pub fn new() -> SharedState<State> { shared_state.new(State {}, State.visit_tables) }
 
@@ -37,13 +45,65 @@ pub fn State.connect(edit self, edit tx: Tx) -> ClientId {
   @last_client
 }
 
-pub fn State.disconnect(edit self, client: ClientId) { @clients.remove(client) }
+pub fn State.disconnect(edit self, edit tx: Tx, client: ClientId) {
+  if @clients.at(client).room is some(number) {
+    @change_room(edit tx, number, here => here.leave(client))
+  }
 
-pub fn State.run(edit self, edit tx: Tx, client: ClientId, order: Command) {
-  match order {
+  @clients.remove(client)
+}
+
+pub fn State.run(edit self, edit tx: Tx, client: ClientId, request: Command) {
+  match request {
     :help => @tell(edit tx, client, command.help)
     :quit => @hang_up(edit tx, client, "Over and out.")
+    :games => @tell(edit tx, client, @open_games())
+    :host(name) => @host(edit tx, client, name)
+    :join(number, name) => @join(edit tx, client, number, name)
+    :leave => @leave(edit tx, client)
+    :aboard(order) => @change_room(edit tx, @room_of(client), here => here.obey(client, order))
   }
+}
+
+fn State.open_games(self) -> Text {
+  numbers = @rooms.keys_where((_, here) => here.is_open()).sorted()
+  if numbers.is_empty() { return "No game is waiting. Open one with `host NAME`." }
+  numbers.last_items(max_listed).map(number => @rooms.at(number).listing()).join("\n")
+}
+
+fn State.host(edit self, edit tx: Tx, client: ClientId, name: StationName) {
+  @last_room += 1
+  @rooms.put(@last_room, Room(@last_room))
+  @join(edit tx, client, @last_room, name)
+}
+
+fn State.join(edit self, edit tx: Tx, client: ClientId, number: Int, name: StationName) {
+  if @clients.at(client).room is not none { fail Refusal { message: "`leave` this game first." } }
+  if not @rooms.has(number) {
+    fail Refusal { message: "There's no such game. Try `games`." }
+  }
+
+  @change_room(edit tx, number, here => here.join(client, name))
+  @clients.at_to_edit(client).room = number
+}
+
+fn State.leave(edit self, edit tx: Tx, client: ClientId) {
+  @change_room(edit tx, @room_of(client), here => here.leave(client))
+  @clients.at_to_edit(client).room = none
+  @tell(edit tx, client, "You're back on shore.")
+}
+
+fn State.room_of(self, client: ClientId) -> Int {
+  @clients.at(client).room else fail Refusal { message: "You're not in a game. Try `help`." }
+}
+
+// Every change to a room goes through here, so that its letters are sent and it closes when empty.
+fn State.change_room<E>(edit self, edit tx: Tx, number: Int, change: fn(edit Room) fails E) {
+  edit here = @rooms.at_to_edit(number)
+  change(edit here)
+  letters = here.take_letters()
+  if here.is_abandoned() { @rooms.remove(number) }
+  for letter in letters { @tell(edit tx, letter.client, letter.text) }
 }
 
 // Queues one or more lines for a client. `text` has no final newline.

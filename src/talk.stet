@@ -4,7 +4,8 @@ import shared_state
 import tasks
 import server/listener
 import ./command
-import ./state { ClientId, Shared }
+import ./room { ClientId }
+import ./state { Shared }
 
 const max_line_size = 512
 
@@ -20,7 +21,7 @@ pub const options: listener.Options = listener.Options {
 unique type Session { client: ClientId } cleanup disconnect(client)
 
 fn disconnect(client: ClientId) {
-  shared_state.change(Shared, (all, _) => all.disconnect(client))
+  shared_state.change(Shared, (all, tx) => all.disconnect(edit tx, client))
 }
 
 pub fn handle_connection(edit connection: listener.Connection) {
