@@ -1,4 +1,6 @@
 // What a player can type.
+import ./cards { Minutes }
+import ./schedule { Entry }
 
 // Rivals see a station's name in their reports, so it can't hold anything that passes for more.
 pub type StationName = Text
@@ -6,6 +8,7 @@ pub type StationName = Text
 
 pub type Command =
   | help
+  | rules
   | quit
   | games
   | host(StationName)
@@ -14,7 +17,7 @@ pub type Command =
   | aboard(Order)
 
 // A command that's for the game that the player is in.
-pub type Order = bot | look
+pub type Order = bot | start | pick(Int) | plan(List<Entry>) | ready | look | hands | report
 
 // A command that can't be carried out, with what to tell the player. It changes nothing.
 pub data Refusal { message: Text }
@@ -25,10 +28,38 @@ pub const help = """
     host NAME          open a game, and give your station a name
     join GAME NAME     join one
     bot                add a station that the computer runs
+    start              begin, with two to four stations
+  Playing
+    pick NUMBER        take a card from the crate
+    plan 7 23 -2 4     air these cards in order, where -2 is two minutes of silence
+    ready              lock in your plan
+    hands              what every station has drafted
+    report             the account of the last hour again
   At any time
+    rules              how to play
     look               where things stand, and what you have to decide (or just press Enter)
     leave              give up your station
     help, quit
+  """
+
+pub const rules = """
+  Two to four ships broadcast to twelve listeners for three hours. The most money wins.
+
+  DRAFT. Each hour, everyone takes a card from a crate and passes it on, ten times. A card is a
+  record (beat, soul or folk), some chatter or an advert. Everyone sees what you take.
+
+  PLAN. Arrange your cards in secret. You needn't use them all. They can't run past the hour, and
+  any minutes that you don't fill are silence.
+
+  LISTENERS. Each likes two things, and stays while you play either. Anything else is dull, adverts
+  too. Patience is how many dull minutes in a row they'll sit through: one more and they're bored.
+  Silence bores them at once, and a swell that fades your signal drives everyone away.
+
+  THE DIAL. A listener who leaves turns to the next station that's playing something they like. If
+  there's none, they switch off until there is.
+
+  MONEY. An advert pays its fee for each listener who hears every minute of it. So play your best
+  record during a rival's break, and then sell to the listeners that it brings you.
   """
 
 pub fn parse(line: Str) -> Command fails Refusal {
@@ -36,6 +67,7 @@ pub fn parse(line: Str) -> Command fails Refusal {
   verb = (words.first() else return :aboard(:look)).lower_ascii()
   match (verb[..], words[1..]) {
     ("help", []) => :help
+    ("rules", []) => :rules
     ("quit", []) => :quit
     ("games", []) => :games
     ("host", [name]) => :host(station_name(name))
@@ -44,13 +76,26 @@ pub fn parse(line: Str) -> Command fails Refusal {
     ("join", _) => fail Refusal { message: "Give the game and a one-word name: `join 1 Veronica`." }
     ("leave", []) => :leave
     ("bot", []) => :aboard(:bot)
+    ("start", []) => :aboard(:start)
+    ("pick", [card]) => :aboard(:pick(number(card)))
+    ("pick", _) => fail Refusal { message: "Give one card's number: `pick 7`." }
+    ("plan", []) => fail Refusal { message: "Give the cards in order: `plan 7 23 -2 4`." }
+    ("plan", entries) => :aboard(:plan(entries.map(entry)))
+    ("ready", []) => :aboard(:ready)
     ("look", []) => :aboard(:look)
+    ("hands", []) => :aboard(:hands)
+    ("report", []) => :aboard(:report)
     else => fail Refusal { message: "I don't know that command. Try `help`." }
   }
 }
 
 fn station_name(word: Str) -> StationName {
   StationName.of(word) else fail Refusal { message: "A name is 1 to 12 letters or digits." }
+}
+
+fn entry(word: Str) -> Entry {
+  gap = word.strip_prefix("-") else return :card(number(word))
+  :gap(Minutes.of(number(gap)) else fail Refusal { message: "A gap is from -1 to -60." })
 }
 
 fn number(word: Str) -> Int {
@@ -60,6 +105,8 @@ fn number(word: Str) -> Int {
 expect parse("  HELP ") == :help
 expect parse("help me") fails Refusal { .. }
 expect parse("") == :aboard(:look)
+expect parse("plan 7 -2 4") == :aboard(:plan([:card(7), :gap(2), :card(4)]))
+expect parse("plan {each("-0", "-61", "--1", "-", "x")}") fails Refusal { .. }
 expect parse("join 3 Radio390") == :join(3, "Radio390")
 expect parse("join 99999999999999999999 Rex") fails Refusal { .. }
 expect parse("host {each("ThirteenChars", "a->b", "\u{1b}c", "Café")}") fails Refusal { .. }

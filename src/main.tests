@@ -12,6 +12,34 @@ fn send(player: Str, line: Str) -> Text { write_bytes(player, "{line}\n", 1s).by
 
 fn receive(player: Str) -> Text { write_bytes(player, "", 1s).bytes().utf8_lossy() }
 
+// The numbers of the cards in the last list on a screen.
+fn cards_on(screen: Str) -> List<Text> {
+  last_list = screen.split_text("\n\n").last() else panic("an empty screen")
+  rows = last_list.lines().filter(line => line.starts_with("  "))
+  rows.map(row => "{row.words().first() else panic("a blank row")}")
+}
+
+fn pick_from(player: Str, screen: Str) -> Text { send(player, "pick {cards_on(screen)[0]}") }
+
+// Ann is Lulu and Bob is Rex. Returns what each sees at the start.
+fn start_duel() -> (Text, Text) {
+  _ = send("ann", "host Lulu")
+  _ = send("bob", "join 1 Rex")
+  (send("ann", "start"), receive("bob"))
+}
+
+// Plays the first draft of a duel, and returns what each sees at its end.
+fn draft_duel() -> (Text, Text) {
+  var screens = start_duel()
+  for _ in 0..10 {
+    expect pick_from("ann", screens.0) == "Waiting for Rex.\n"
+    screens.1 = pick_from("bob", screens.1)
+    screens.0 = receive("ann")
+  }
+
+  screens
+}
+
 test "a player is greeted, forgiven a typo, and can hang up" with scenarios {
   with_server(() => {
     expect receive("ann").starts_with("DON'T TOUCH THAT DIAL\n")
@@ -67,5 +95,67 @@ test "five players who join at once get the three free stations" with scenarios 
     replies = simulate(only: [], () => tasks.map_index(5, i => send("guest-{i}", "join 1 Ship{i}")))
     expect replies.count(reply => reply.contains("You are Ship")) == 3
     expect replies.count(reply => reply.contains("no room for another station")) == 2
+  })
+}
+
+test "a player can play a whole game against the computer, and then host another" with scenarios {
+  with_server(() => {
+    _ = send("ann", "host Lulu")
+    expect send("ann", "pick 1") == "! The game hasn't started. Try `start`.\n"
+    expect send("ann", "start") == "! You need a rival. Try `bot`.\n"
+    _ = send("ann", "bot")
+    var screen = send("ann", "start")
+    expect send("bob", "join 1 Rex").ends_with("! That game has already started.\n")
+    for hour in 1..=3 {
+      expect screen.contains("=== Hour {hour} of 3")
+      for _ in 0..10 { screen = pick_from("ann", screen) }
+      expect send("ann", "plan -60").contains(":00-:59      silence 60 min")
+      screen = send("ann", "ready")
+      expect screen.lines().count(line => line.starts_with(":")) == 60
+      expect screen.starts_with(send("ann", "report"))
+    }
+
+    expect screen.contains("Closedown. Neptune rules the waves")
+    expect send("ann", "ready") == "! The game is over.\n"
+    expect send("ann", "host Lulu").contains("Game 2: Lulu.")
+  })
+}
+
+test "a rival is told nothing of a plan until it airs" with scenarios {
+  with_server(() => {
+    mine = cards_on(draft_duel().0)
+    before = send("bob", "look\nhands\nreport")
+    expect send("ann", "plan -7 {mine[0]}").contains(":00-:06      silence  7 min")
+    expect send("ann", "ready") == "Waiting for Rex.\n"
+    expect send("bob", "look\nhands\nreport") == before
+
+    expect send("bob", "plan {mine[0]}") == "! You don't hold card {mine[0]}.\n"
+    expect send("bob", "plan -60 -1") == "! That's 61 minutes, which is 1 too many.\n"
+    expect send("bob", "plan -60\nready").contains(":04   0 ...          0 ...\n")
+    expect receive("ann").contains("=== On the air: the breakfast show ===")
+  })
+}
+
+test "players who pick at once each get their card, and the round ends once" with scenarios {
+  with_server(() => {
+    _ = start_duel()
+    players = ["ann", "bob"]
+    replies = simulate(only: [], () => tasks.map_index(2, i => {
+      send(players[i], "pick {1 + 14 * i}") + receive(players[i])
+    }))
+
+    expect replies.all(reply => reply.count("Pick ") == 1 and reply.contains("Pick 2 of 10"))
+    hands = send("ann", "hands").lines().map(line => "{line}")
+    expect hands.size == 4 and hands[1].starts_with("   1 ") and hands[3].starts_with("  15 ")
+  })
+}
+
+test "the computer takes over from a player who leaves" with scenarios {
+  with_server(() => {
+    _ = pick_from("ann", start_duel().0)
+    _ = send("bob", "leave")
+    screen = receive("ann")
+    expect screen.starts_with("Rex has sailed away, and the computer takes over.\nLulu took ")
+    expect pick_from("ann", screen).contains("Pick 3 of 10")
   })
 }

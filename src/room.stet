@@ -1,6 +1,9 @@
 // A game and the people at it: who has which station, and what each of them is told.
 import ./cards { max_stations }
 import ./command { Order, Refusal, StationName }
+import ./game { Foul, Game, min_stations }
+import ./schedule { Fault }
+import ./screens
 
 const computer_names: List<StationName> = ["Neptune", "Kraken", "Mermaid", "Barnacle"]
 
@@ -11,15 +14,21 @@ pub data Letter { client: ClientId, text: Text }
 // A seat with no client is run by the computer.
 data Seat { name: Text, client: ClientId? = none }
 
-// The seats are in their order on the dial.
-pub type Room { number: Int, seats: List<Seat> = [], letters: List<Letter> = [] }
+pub type Room {
+  number: Int,
+  seats: List<Seat> = [],  // In their order on the dial.
+  game: Game? = none,      // None while the stations gather.
+  letters: List<Letter> = [],
+}
 
 pub fn Room.new(number: Int) -> Room { Room { number } }
 
 // Returns what the room has had to say since this was last called.
 pub fn Room.take_letters(edit self) -> List<Letter> { replace(edit @letters, []) }
 
-pub fn Room.is_open(self) -> Bool { @seats.size < max_stations }
+pub fn Room.is_open(self) -> Bool { @game is none and @seats.size < max_stations }
+
+pub fn Room.is_over(self) -> Bool { @game?.stage() == :over }
 
 // Whether every player has left for good.
 pub fn Room.is_abandoned(self) -> Bool { @seats.all(seat => seat.client is none) }
@@ -32,19 +41,52 @@ pub fn Room.join(edit self, client: ClientId, name: StationName) {
 }
 
 pub fn Room.leave(edit self, client: ClientId) {
-  seat = @seats.remove(@station_of(client))
-  @announce("{seat.name} has sailed away.")
+  station = @station_of(client)
+  if @game is none {
+    seat = @seats.remove(station)
+    return @announce("{seat.name} has sailed away.")
+  }
+
+  @seats[station].client = none
+  if @is_over() { return }
+  @announce("{@seats[station].name} has sailed away, and the computer takes over.")
+  @move_on()
 }
 
 pub fn Room.obey(edit self, client: ClientId, order: Order) {
-  station = @station_of(client)
+  @carry_out(@station_of(client), order) catch e {
+    fail match e {
+      Refusal(refusal) => refusal
+      Foul(foul) => Refusal { message: screens.foul(foul) }
+      Fault(fault) => Refusal { message: screens.fault(fault) }
+    }
+  }
+}
+
+fn Room.carry_out(edit self, station: Int, order: Order) {
   match order {
     :bot => @add_computer()
+    :start => @start()
+    :pick(number) => {
+      @started().pick(station, number)
+      @finish_turn(station)
+    }
+    :plan(entries) => {
+      @started().plan(station, entries)
+      @show_plan(station)
+    }
+    :ready => {
+      @started().ready(station)
+      @finish_turn(station)
+    }
     :look => @look(station)
+    :hands => @tell(station, screens.hands(@started(), @names()))
+    :report => @tell(station, screens.last_hour(@started(), @names()) else "Nothing has aired.")
   }
 }
 
 fn Room.add_seat(edit self, take seat: Seat) {
+  @check_not_started()
   if not @is_open() {
     fail Refusal { message: "That game has no room for another station." }
   }
@@ -63,9 +105,75 @@ fn Room.add_computer(edit self) {
   @add_seat(Seat { name })
 }
 
+fn Room.start(edit self) {
+  @check_not_started()
+  if @seats.size < min_stations { fail Refusal { message: "You need a rival. Try `bot`." } }
+  @game = Game(@seats.size, Random.below(Int.max_value()))
+  @announce(screens.briefing(@started(), @names()))
+  @prompt_everyone()
+}
+
+fn Room.check_not_started(self) {
+  if @game is not none { fail Refusal { message: "That game has already started." } }
+}
+
+fn Room.started(self) -> edit Game fails Refusal {
+  @game else fail Refusal { message: "The game hasn't started. Try `start`." }
+}
+
+fn Room.finish_turn(edit self, station: Int) {
+  if @awaited().is_empty() { @move_on() } else { @show_awaited(station) }
+}
+
+// The stations whose players have yet to decide.
+fn Room.awaited(self) -> List<Int> {
+  play = @game else return []
+  everyone = List.filled_by(@seats.size, station => station)
+  everyone.filter(station => @seats[station].client is not none and not play.has_decided(station))
+}
+
+// Ends the step, if there's nobody left to wait for.
+fn Room.move_on(edit self) {
+  if @is_abandoned() or not @awaited().is_empty() { return }
+  names = @names()
+  edit play = @game else panic("only a game that has started moves on")
+  play.advance()
+  @announce(screens.news(play, names))
+  @prompt_everyone()
+}
+
+fn Room.prompt_everyone(edit self) {
+  for station in 0..@seats.size { @prompt(station) }
+}
+
 fn Room.look(edit self, station: Int) {
   @tell(station, "{@listing()}. You are {@seats[station].name}.")
-  @tell(station, "Rivals can `join {@number} NAME`, or you can add a `bot`.")
+  if @game is some(play) and not @is_over() { @tell(station, screens.briefing(play, @names())) }
+  @prompt(station)
+}
+
+fn Room.prompt(edit self, station: Int) {
+  play = @game else return @tell(
+    station,
+    "Rivals can `join {@number} NAME`, or you can add a `bot`. Then `start`.",
+  )
+
+  if play.has_decided(station) {
+    @show_plan(station)
+    @show_awaited(station)
+  } else {
+    @tell(station, screens.prompt(play, @names(), station))
+    @show_plan(station)
+  }
+}
+
+// This is the only place that shows a plan before it airs.
+fn Room.show_plan(edit self, station: Int) {
+  if @game is some(play) and screens.own_plan(play, station) is some(text) { @tell(station, text) }
+}
+
+fn Room.show_awaited(edit self, station: Int) {
+  @tell(station, "Waiting for {@awaited().map(rival => @seats[rival].name).join(", ")}.")
 }
 
 fn Room.names(self) -> List<Text> { @seats.map(seat => seat.name) }

@@ -2,9 +2,9 @@
 import ./cards { Card }
 import ./draft { rounds }
 import ./forecast { Forecast }
-import ./game { Game, hours }
+import ./game { Foul, Game, hours }
 import ./report { clock }
-import ./schedule { Item, Schedule }
+import ./schedule { Fault, Item, Schedule }
 
 const hour_titles: [Text; hours] = ["the breakfast show", "the teatime show", "the midnight show"]
 
@@ -70,8 +70,14 @@ pub fn hands(play: Game, names: [Text]) -> Text {
   lines.join("\n")
 }
 
-// What each station took in the round that has just ended.
-pub fn picks(play: Game, names: [Text]) -> Text {
+// What came of the step that has just ended.
+pub fn news(play: Game, names: [Text]) -> Text {
+  if play.stage() is not :over and play.draft.rounds_done > 0 { return picks(play, names) }
+  aired = last_hour(play, names) else panic("a step has ended")
+  if play.stage() is :over { aired } else { "{aired}\n{briefing(play, names)}" }
+}
+
+fn picks(play: Game, names: [Text]) -> Text {
   List
     .filled_by(names.size, station => {
       card = play.draft.hands[station].last() else panic("a round has been played")
@@ -107,8 +113,14 @@ fn appeal(forecast: Forecast, card: Card) -> Text {
   }
 }
 
-// A station's own schedule, with a warning on whatever a swell will hit.
-pub fn running_order(forecast: Forecast, station: Int, plan: Schedule) -> Text {
+// This is secret, so it's only for the station's own player.
+pub fn own_plan(play: Game, station: Int) -> Text? {
+  order = running_order(play.forecast, station, try play.desk(station).plan)
+  if play.has_decided(station) { order } else { "{order}\nType `ready`, or `plan` again." }
+}
+
+// A schedule, with a warning on whatever a swell will hit.
+fn running_order(forecast: Forecast, station: Int, plan: Schedule) -> Text {
   List
     .filled_by(plan.items.size, index => {
       start = plan.start_of(index)
@@ -147,4 +159,23 @@ fn verdict(play: Game, names: [Text]) -> Text {
   winners = leaders.map(station => names[station]).join(" and ")
   verb = if leaders.size == 1 { "rules" } else { "share" }
   "\nClosedown. {winners} {verb} the waves, with ${play.total(leaders[0])}."
+}
+
+pub fn foul(committed: Foul) -> Text {
+  match committed {
+    :wrong_stage(:drafting) => "The draft isn't over yet."
+    :wrong_stage(:planning) => "The draft is over. It's time to `plan`."
+    :wrong_stage(:over) => "The game is over."
+    :already_decided => "You've already decided, and that's final."
+    :not_in_crate(number) => "Card {number} isn't in your crate."
+    :no_plan => "Make a `plan` first."
+  }
+}
+
+pub fn fault(found: Fault) -> Text {
+  match found {
+    :not_yours(number) => "You don't hold card {number}."
+    :repeated(number) => "Card {number} can only air once."
+    :too_long(minutes) => "That's {minutes} minutes, which is {minutes - schedule.hour} too many."
+  }
 }

@@ -56,6 +56,7 @@ pub fn State.disconnect(edit self, edit tx: Tx, client: ClientId) {
 pub fn State.run(edit self, edit tx: Tx, client: ClientId, request: Command) {
   match request {
     :help => @tell(edit tx, client, command.help)
+    :rules => @tell(edit tx, client, command.rules)
     :quit => @hang_up(edit tx, client, "Over and out.")
     :games => @tell(edit tx, client, @open_games())
     :host(name) => @host(edit tx, client, name)
@@ -78,7 +79,7 @@ fn State.host(edit self, edit tx: Tx, client: ClientId, name: StationName) {
 }
 
 fn State.join(edit self, edit tx: Tx, client: ClientId, number: Int, name: StationName) {
-  if @clients.at(client).room is not none { fail Refusal { message: "`leave` this game first." } }
+  @leave_finished_game(edit tx, client)
   if not @rooms.has(number) {
     fail Refusal { message: "There's no such game. Try `games`." }
   }
@@ -91,6 +92,12 @@ fn State.leave(edit self, edit tx: Tx, client: ClientId) {
   @change_room(edit tx, @room_of(client), here => here.leave(client))
   @clients.at_to_edit(client).room = none
   @tell(edit tx, client, "You're back on shore.")
+}
+
+fn State.leave_finished_game(edit self, edit tx: Tx, client: ClientId) {
+  number = @clients.at(client).room else return
+  if not @rooms.at(number).is_over() { fail Refusal { message: "`leave` this game first." } }
+  @leave(edit tx, client)
 }
 
 fn State.room_of(self, client: ClientId) -> Int {
