@@ -60,6 +60,9 @@ pub const rules = """
 
   MONEY. An advert pays its fee for each listener who hears every minute of it. So play your best
   record during a rival's break, and then sell to the listeners that it brings you.
+
+  THE CLOCK. Once a rival is waiting, you have a minute to pick, or five for a plan or an hour's
+  first pick. Then the ship's mate plays for you until you press Enter.
   """
 
 pub fn parse(line: Str) -> Command fails Refusal {

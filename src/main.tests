@@ -1,7 +1,7 @@
 // These tests run the real main on a simulated network and clock, so a wait takes no time and a
 // race can be repeated.
 import tasks
-import server/scenarios { checkpoint, close, send_sigterm, write_bytes }
+import server/scenarios { checkpoint, close, send_sigterm, wait, write_bytes }
 
 fn with_server(scenario: fn()) {
   scenarios.run(main, settings: ["--listen", "127.0.0.1:8090"], scenario)
@@ -127,6 +127,7 @@ test "a rival is told nothing of a plan until it airs" with scenarios {
     before = send("bob", "look\nhands\nreport")
     expect send("ann", "plan -7 {mine[0]}").contains(":00-:06      silence  7 min")
     expect send("ann", "ready") == "Waiting for Rex.\n"
+    expect receive("bob") == "A rival is waiting. You have 5 minutes.\n"
     expect send("bob", "look\nhands\nreport") == before
 
     expect send("bob", "plan {mine[0]}") == "! You don't hold card {mine[0]}.\n"
@@ -157,5 +158,51 @@ test "the computer takes over from a player who leaves" with scenarios {
     screen = receive("ann")
     expect screen.starts_with("Rex has sailed away, and the computer takes over.\nLulu took ")
     expect pick_from("ann", screen).contains("Pick 3 of 10")
+  })
+}
+
+test "the mate stands in for a slow player, until they come back" with scenarios {
+  with_server(() => {
+    (first, theirs) = start_duel()
+    _ = pick_from("ann", first)
+    _ = pick_from("bob", theirs)
+    _ = pick_from("ann", receive("ann"))
+    expect receive("bob") == "A rival is waiting. You have 1 minute.\n"
+    wait(55s)
+    expect receive("ann") == ""
+
+    wait(6s)
+    third = receive("ann")
+    expect third.starts_with("Rex is out of time, so the ship's mate stands in.\nLulu took ")
+    fourth = pick_from("ann", third)
+    expect fourth.contains("Pick 4 of 10")
+
+    expect receive("bob").contains("Press Enter")
+    expect send("bob", "").contains("Pick 4 of 10")
+    expect pick_from("ann", fourth) == "Rex is back at the controls.\nWaiting for Rex.\n"
+  })
+}
+
+test "a player who runs out of time airs the plan that they had made" with scenarios {
+  with_server(() => {
+    _ = draft_duel()
+    _ = send("bob", "plan -60")
+    _ = send("ann", "plan -60\nready")
+    wait(295s)
+    expect receive("ann") == ""
+    wait(6s)
+    expect receive("ann").count("   0 ...          0 ...\n") >= 52  // Eight minutes have swells.
+  })
+}
+
+test "the clock runs only while a rival is waiting" with scenarios {
+  with_server(() => {
+    (first, _) = start_duel()
+    wait(6m)
+    expect pick_from("ann", first) == "Waiting for Rex.\n"
+    _ = send("ann", "leave")
+    expect receive("bob").ends_with("the computer takes over.\n")
+    wait(6m)
+    expect receive("bob") == ""
   })
 }

@@ -1,9 +1,13 @@
 // A game and the people at it: who has which station, and what each of them is told.
 import ./cards { max_stations }
 import ./command { Order, Refusal, StationName }
+import ./draft
 import ./game { Foul, Game, min_stations }
 import ./schedule { Fault }
 import ./screens
+
+const pick_time = 1m
+const thinking_time = 5m  // For a plan, and for an hour's first pick, which follows a long read.
 
 const computer_names: List<StationName> = ["Neptune", "Kraken", "Mermaid", "Barnacle"]
 
@@ -11,13 +15,15 @@ pub type ClientId = Int
 
 pub data Letter { client: ClientId, text: Text }
 
-// A seat with no client is run by the computer.
-data Seat { name: Text, client: ClientId? = none }
+// A seat with no client is run by the computer. A player who runs out of time is away, and isn't
+// waited for again until they come back.
+data Seat { name: Text, client: ClientId? = none, is_away: Bool = false }
 
 pub type Room {
   number: Int,
-  seats: List<Seat> = [],  // In their order on the dial.
-  game: Game? = none,      // None while the stations gather.
+  seats: List<Seat> = [],           // In their order on the dial.
+  game: Game? = none,               // None while the stations gather.
+  deadline: MonotonicTime? = none,  // The clock runs only while a player is kept waiting.
   letters: List<Letter> = [],
 }
 
@@ -54,13 +60,31 @@ pub fn Room.leave(edit self, client: ClientId) {
 }
 
 pub fn Room.obey(edit self, client: ClientId, order: Order) {
-  @carry_out(@station_of(client), order) catch e {
+  station = @station_of(client)
+  if replace(edit @seats[station].is_away, false) and not @is_over() {
+    @announce("{@seats[station].name} is back at the controls.")
+  }
+
+  @carry_out(station, order) catch e {
     fail match e {
       Refusal(refusal) => refusal
       Foul(foul) => Refusal { message: screens.foul(foul) }
       Fault(fault) => Refusal { message: screens.fault(fault) }
     }
   }
+}
+
+pub fn Room.is_due(self, now: MonotonicTime) -> Bool { @deadline is some(due) and due <= now }
+
+pub fn Room.check_clock(edit self, now: MonotonicTime) {
+  if not @is_due(now) { return }
+  for station in @awaited() {
+    @seats[station].is_away = true
+    @announce("{@seats[station].name} is out of time, so the ship's mate stands in.")
+    @tell(station, "Press Enter to take the controls again.")
+  }
+
+  @move_on()
 }
 
 fn Room.carry_out(edit self, station: Int, order: Order) {
@@ -122,19 +146,47 @@ fn Room.started(self) -> edit Game fails Refusal {
 }
 
 fn Room.finish_turn(edit self, station: Int) {
-  if @awaited().is_empty() { @move_on() } else { @show_awaited(station) }
+  if not @awaited().is_empty() { @show_awaited(station) }
+  @move_on()
 }
 
 // The stations whose players have yet to decide.
 fn Room.awaited(self) -> List<Int> {
-  play = @game else return []
-  everyone = List.filled_by(@seats.size, station => station)
-  everyone.filter(station => @seats[station].client is not none and not play.has_decided(station))
+  @players().filter(station => not @seats[station].is_away and not @has_decided(station))
 }
 
-// Ends the step, if there's nobody left to wait for.
+// The stations that people run.
+fn Room.players(self) -> List<Int> {
+  everyone = List.filled_by(@seats.size, station => station)
+  everyone.filter(station => @seats[station].client is not none)
+}
+
+fn Room.has_decided(self, station: Int) -> Bool {
+  @game is some(play) and play.has_decided(station)
+}
+
+// Once a player has decided, this ends the step, or else puts the others on the clock. So a game
+// never runs on by itself, and never hurries a player whom nobody is waiting for.
 fn Room.move_on(edit self) {
-  if @is_abandoned() or not @awaited().is_empty() { return }
+  if not @players().any(station => @has_decided(station)) {
+    @deadline = none
+  } else if @awaited().is_empty() {
+    @end_step()
+  } else if @deadline is none {
+    @start_clock()
+  }
+}
+
+fn Room.start_clock(edit self) {
+  play = @game else panic("only a game that has started has a clock")
+  allowed = if 0 < play.draft.rounds_done < draft.rounds { pick_time } else { thinking_time }
+  @deadline = Clock.monotonic() + allowed
+  notice = "A rival is waiting. You have {(allowed.seconds() / 60).with_noun("minute", "minutes")}."
+  for station in @awaited() { @tell(station, notice) }
+}
+
+fn Room.end_step(edit self) {
+  @deadline = none
   names = @names()
   edit play = @game else panic("only a game that has started moves on")
   play.advance()

@@ -66,6 +66,35 @@ pub fn State.run(edit self, edit tx: Tx, client: ClientId, request: Command) {
   }
 }
 
+// Runs beside the connections until the server stops. A panic ends only the game that it's in.
+pub fn keep_time() {
+  while tasks.sleep(1s) is :woke {
+    now = Clock.monotonic()
+    due = shared_state.read(Shared, all => all.rooms.keys_where((_, here) => here.is_due(now)))
+    for number in due {
+      tasks.isolated(() => {
+        shared_state.change(Shared, (all, tx) => all.check_clock(edit tx, number, now))
+      }) catch stop {
+        Log.line("game {number} was stopped: {stop}")
+        shared_state.change(Shared, (all, tx) => all.scrap(edit tx, number))
+      }
+    }
+  }
+}
+
+fn State.check_clock(edit self, edit tx: Tx, number: Int, now: MonotonicTime) {
+  // The room may have closed since it was found to be due.
+  if @rooms.has(number) { @change_room(edit tx, number, here => here.check_clock(now)) }
+}
+
+fn State.scrap(edit self, edit tx: Tx, number: Int) {
+  @rooms.remove(number)
+  for client in @clients.keys_where((_, each) => each.room == number) {
+    @clients.at_to_edit(client).room = none
+    @tell(edit tx, client, "Your game was stopped by a fault in the server.")
+  }
+}
+
 fn State.open_games(self) -> Text {
   numbers = @rooms.keys_where((_, here) => here.is_open()).sorted()
   if numbers.is_empty() { return "No game is waiting. Open one with `host NAME`." }
