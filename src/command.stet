@@ -13,6 +13,7 @@ pub type Command =
   | games
   | host(StationName)
   | join(room: Int, name: StationName)
+  | rejoin(room: Int, key: Text)
   | leave
   | aboard(Order)
 
@@ -29,6 +30,7 @@ pub const help = """
     join GAME NAME     join one
     bot                add a station that the computer runs
     start              begin, with two to four stations
+    rejoin GAME KEY    get your station back after you've been cut off
   Playing
     pick NUMBER        take a card from the crate
     plan 7 23 -2 4     air these cards in order, where -2 is two minutes of silence
@@ -39,7 +41,7 @@ pub const help = """
     rules              how to play
     look               where things stand, and what you have to decide (or just press Enter)
     leave              give up your station
-    help, quit
+    quit               leave, and hang up
   """
 
 pub const rules = """
@@ -77,6 +79,7 @@ pub fn parse(line: Str) -> Command fails Refusal {
     ("host", _) => fail Refusal { message: "Give your station a one-word name: `host Caroline`." }
     ("join", [room, name]) => :join(number(room), station_name(name))
     ("join", _) => fail Refusal { message: "Give the game and a one-word name: `join 1 Veronica`." }
+    ("rejoin", [room, key]) => :rejoin(number(room), key)
     ("leave", []) => :leave
     ("bot", []) => :aboard(:bot)
     ("start", []) => :aboard(:start)

@@ -21,6 +21,11 @@ fn cards_on(screen: Str) -> List<Text> {
 
 fn pick_from(player: Str, screen: Str) -> Text { send(player, "pick {cards_on(screen)[0]}") }
 
+fn rejoin_line(screen: Str) -> Text {
+  (_, rest) = screen.cut_text("connect again and type: ")
+  (rest else panic("no key was given")).lines()[0]
+}
+
 // Ann is Lulu and Bob is Rex. Returns what each sees at the start.
 fn start_duel() -> (Text, Text) {
   _ = send("ann", "host Lulu")
@@ -204,5 +209,65 @@ test "the clock runs only while a rival is waiting" with scenarios {
     expect receive("bob").ends_with("the computer takes over.\n")
     wait(6m)
     expect receive("bob") == ""
+  })
+}
+
+test "a player who is cut off gets their station back with its key" with scenarios {
+  with_server(() => {
+    (first, theirs) = start_duel()
+    close("bob")
+    expect receive("ann") == "Rex has lost contact.\n"
+    expect pick_from("ann", first) == "Waiting for Rex.\n"
+
+    guess = write_bytes("eve", "rejoin 1 {"0".repeat(32)}\n", 1s)
+    expect guess.bytes().ends_with("No game has that number and key. Over and out.\n")
+    expect guess.is_closed()
+
+    screen = send("bob", rejoin_line(theirs))
+    expect screen.contains("You are Rex.") and cards_on(screen) == cards_on(theirs)
+    expect pick_from("bob", screen).contains("Pick 2 of 10")
+  })
+}
+
+test "connections that rejoin at once leave just one at the controls" with scenarios {
+  with_server(() => {
+    line = rejoin_line(start_duel().1)
+    replies = simulate(only: [], () => tasks.map_index(3, i => {
+      send("bob-{i}", line) + receive("bob-{i}")
+    }))
+
+    expect replies.count(reply => reply.contains("from another connection")) == 2
+    expect receive("bob").contains("from another connection")
+  })
+}
+
+test "a vanished player holds up the game just once" with scenarios {
+  with_server(() => {
+    (first, _) = start_duel()
+    close("bob")
+    _ = pick_from("ann", first)
+    wait(301s)
+    expect pick_from("ann", receive("ann")).contains("Pick 3 of 10")
+  })
+}
+
+test "a key stops working when its player quits" with scenarios {
+  with_server(() => {
+    line = rejoin_line(start_duel().1)
+    _ = send("bob", "quit")
+    expect receive("ann").contains("the computer takes over")
+    expect send("bob-again", line).contains("No game has that number and key.")
+  })
+}
+
+test "a deserted game is kept for half an hour" with scenarios {
+  with_server(() => {
+    line = rejoin_line(send("ann", "host Lulu\nbot\nstart"))
+    close("ann")
+    wait(29m)
+    expect send("ann", line).contains("Pick 1 of 10")
+    close("ann")
+    wait(31m)
+    expect send("ann", line).contains("No game has that number and key.")
   })
 }

@@ -1,4 +1,6 @@
 // A game and the people at it: who has which station, and what each of them is told.
+import codec
+import sha256
 import ./cards { max_stations }
 import ./command { Order, Refusal, StationName }
 import ./draft
@@ -8,6 +10,7 @@ import ./screens
 
 const pick_time = 1m
 const thinking_time = 5m  // For a plan, and for an hour's first pick, which follows a long read.
+const kept_deserted = 30m
 
 const computer_names: List<StationName> = ["Neptune", "Kraken", "Mermaid", "Barnacle"]
 
@@ -15,15 +18,19 @@ pub type ClientId = Int
 
 pub data Letter { client: ClientId, text: Text }
 
-// A seat with no client is run by the computer. A player who runs out of time is away, and isn't
-// waited for again until they come back.
-data Seat { name: Text, client: ClientId? = none, is_away: Bool = false }
+data Seat {
+  name: Text,
+  key: Text? = none,  // What its player rejoins with. Without one, the computer runs the station.
+  client: ClientId? = none,  // Its player's connection, while they have one.
+  is_away: Bool = false,  // Its player ran out of time, and isn't waited for until they're back.
+}
 
 pub type Room {
   number: Int,
-  seats: List<Seat> = [],           // In their order on the dial.
-  game: Game? = none,               // None while the stations gather.
-  deadline: MonotonicTime? = none,  // The clock runs only while a player is kept waiting.
+  seats: List<Seat> = [],               // In their order on the dial.
+  game: Game? = none,                   // None while the stations gather.
+  deadline: MonotonicTime? = none,      // The clock runs only while a player is kept waiting.
+  last_parting: MonotonicTime? = none,  // When a player last disconnected or left.
   letters: List<Letter> = [],
 }
 
@@ -37,12 +44,29 @@ pub fn Room.is_open(self) -> Bool { @game is none and @seats.size < max_stations
 pub fn Room.is_over(self) -> Bool { @game?.stage() == :over }
 
 // Whether every player has left for good.
-pub fn Room.is_abandoned(self) -> Bool { @seats.all(seat => seat.client is none) }
+pub fn Room.is_abandoned(self) -> Bool { @players().is_empty() }
+
+// Whether no player is connected.
+pub fn Room.is_deserted(self) -> Bool { @seats.all(seat => seat.client is none) }
+
+pub fn Room.has_expired(self, now: MonotonicTime) -> Bool {
+  @is_deserted() and @last_parting is some(parting) and parting + kept_deserted <= now
+}
+
+// How many steps of play its players would lose if the room closed now.
+pub fn Room.steps_at_stake(self) -> Int {
+  play = @game else return 0
+  if @is_over() {
+    0
+  } else {
+    play.takings.size * (draft.rounds + 1) + play.draft.rounds_done
+  }
+}
 
 pub fn Room.listing(self) -> Text { "Game {@number}: {@names().join(", ")}" }
 
 pub fn Room.join(edit self, client: ClientId, name: StationName) {
-  @add_seat(Seat { name, client })
+  @add_seat(Seat { name, key: codec.hex(Random.bytes(16)), client })
   @look(@station_of(client))
 }
 
@@ -53,18 +77,42 @@ pub fn Room.leave(edit self, client: ClientId) {
     return @announce("{seat.name} has sailed away.")
   }
 
-  @seats[station].client = none
+  @seats[station] = Seat { name: @seats[station].name }
+  @last_parting = Clock.monotonic()
   if @is_over() { return }
   @announce("{@seats[station].name} has sailed away, and the computer takes over.")
   @move_on()
 }
 
+// Once the game has started, a station is kept for its player, who is on the clock as usual.
+pub fn Room.disconnect(edit self, client: ClientId) {
+  if @game is none { return @leave(client) }
+  station = @station_of(client)
+  @seats[station].client = none
+  @last_parting = Clock.monotonic()
+  if not @is_over() { @announce("{@seats[station].name} has lost contact.") }
+}
+
+pub fn Room.station_with_key(self, key: Str) -> Int? {
+  @seats.find_where(seat => seat.key is some(own) and sha256.constant_time_eq(own, key))
+}
+
+// Returns the connection that had the station until now, which may not have noticed that it's dead.
+pub fn Room.rejoin(edit self, client: ClientId, station: Int) -> ClientId? {
+  displaced = replace(edit @seats[station].client, client)
+  @welcome_back(station)
+  @look(station)
+  displaced
+}
+
+fn Room.welcome_back(edit self, station: Int) {
+  @seats[station].is_away = false
+  if not @is_over() { @announce("{@seats[station].name} is back at the controls.") }
+}
+
 pub fn Room.obey(edit self, client: ClientId, order: Order) {
   station = @station_of(client)
-  if replace(edit @seats[station].is_away, false) and not @is_over() {
-    @announce("{@seats[station].name} is back at the controls.")
-  }
-
+  if @seats[station].is_away { @welcome_back(station) }
   @carry_out(station, order) catch e {
     fail match e {
       Refusal(refusal) => refusal
@@ -133,6 +181,11 @@ fn Room.start(edit self) {
   @check_not_started()
   if @seats.size < min_stations { fail Refusal { message: "You need a rival. Try `bot`." } }
   @game = Game(@seats.size, Random.below(Int.max_value()))
+  for station in 0..@seats.size {
+    key = @seats[station].key else continue
+    @tell(station, "If you're cut off, connect again and type: rejoin {@number} {key}")
+  }
+
   @announce(screens.briefing(@started(), @names()))
   @prompt_everyone()
 }
@@ -158,7 +211,7 @@ fn Room.awaited(self) -> List<Int> {
 // The stations that people run.
 fn Room.players(self) -> List<Int> {
   everyone = List.filled_by(@seats.size, station => station)
-  everyone.filter(station => @seats[station].client is not none)
+  everyone.filter(station => @seats[station].key is not none)
 }
 
 fn Room.has_decided(self, station: Int) -> Bool {

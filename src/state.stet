@@ -5,6 +5,7 @@ import tasks
 import ./command { Command, Refusal, StationName }
 import ./room { ClientId, Room }
 
+pub const max_clients = 2000
 const max_outbox_size = 128 << 10  // A client that falls further behind than this is disconnected.
 const max_listed = 20
 const output_added = tasks.Notify.new()
@@ -24,6 +25,7 @@ pub shared port Shared = SharedState<State>
 pub type State {
   clients: Table<ClientId, Client> = Table(),
   rooms: Table<Int, Room> = Table(),
+  max_rooms: Int = max_clients,  // So whenever they're all taken, one of them is deserted.
   last_client: ClientId = 0,
   last_room: Int = 0,
 }
@@ -47,20 +49,25 @@ pub fn State.connect(edit self, edit tx: Tx) -> ClientId {
 
 pub fn State.disconnect(edit self, edit tx: Tx, client: ClientId) {
   if @clients.at(client).room is some(number) {
-    @change_room(edit tx, number, here => here.leave(client))
+    @change_room(edit tx, number, here => here.disconnect(client))
   }
 
   @clients.remove(client)
 }
 
 pub fn State.run(edit self, edit tx: Tx, client: ClientId, request: Command) {
+  if @clients.at(client).outbox.is_last { return }  // It's about to be disconnected.
   match request {
     :help => @tell(edit tx, client, command.help)
     :rules => @tell(edit tx, client, command.rules)
-    :quit => @hang_up(edit tx, client, "Over and out.")
+    :quit => {
+      if @clients.at(client).room is not none { @leave(edit tx, client) }
+      @hang_up(edit tx, client, "Over and out.")
+    }
     :games => @tell(edit tx, client, @open_games())
     :host(name) => @host(edit tx, client, name)
     :join(number, name) => @join(edit tx, client, number, name)
+    :rejoin(number, key) => @rejoin(edit tx, client, number, key)
     :leave => @leave(edit tx, client)
     :aboard(order) => @change_room(edit tx, @room_of(client), here => here.obey(client, order))
   }
@@ -70,7 +77,10 @@ pub fn State.run(edit self, edit tx: Tx, client: ClientId, request: Command) {
 pub fn keep_time() {
   while tasks.sleep(1s) is :woke {
     now = Clock.monotonic()
-    due = shared_state.read(Shared, all => all.rooms.keys_where((_, here) => here.is_due(now)))
+    due = shared_state.read(Shared, all => {
+      all.rooms.keys_where((_, here) => here.is_due(now) or here.has_expired(now))
+    })
+
     for number in due {
       tasks.isolated(() => {
         shared_state.change(Shared, (all, tx) => all.check_clock(edit tx, number, now))
@@ -83,8 +93,9 @@ pub fn keep_time() {
 }
 
 fn State.check_clock(edit self, edit tx: Tx, number: Int, now: MonotonicTime) {
-  // The room may have closed since it was found to be due.
-  if @rooms.has(number) { @change_room(edit tx, number, here => here.check_clock(now)) }
+  found = @rooms.get(number) else return  // It has closed since it was found to be due.
+  if found.has_expired(now) { return @rooms.remove(number) }
+  @change_room(edit tx, number, here => here.check_clock(now))
 }
 
 fn State.scrap(edit self, edit tx: Tx, number: Int) {
@@ -102,9 +113,33 @@ fn State.open_games(self) -> Text {
 }
 
 fn State.host(edit self, edit tx: Tx, client: ClientId, name: StationName) {
+  @leave_finished_game(edit tx, client)
+  if @rooms.size() >= @max_rooms { @close_least_missed() }
   @last_room += 1
   @rooms.put(@last_room, Room(@last_room))
   @join(edit tx, client, @last_room, name)
+}
+
+// Someone who opens games and drops them fills the server with unplayed ones, so those go first.
+fn State.close_least_missed(edit self) {
+  deserted = @rooms.keys_where((_, here) => here.is_deserted())
+  number = deserted.min_by(each => (@rooms.at(each).steps_at_stake(), each))
+    else fail Refusal { message: "The server has no room for another game. Try again later." }
+  @rooms.remove(number)
+}
+
+fn State.rejoin(edit self, edit tx: Tx, client: ClientId, number: Int, key: Str) {
+  if @clients.at(client).room == number { fail Refusal { message: "You're already in that game." } }
+  @leave_finished_game(edit tx, client)
+  station = @rooms.get(number)?.station_with_key(key)
+    else return @hang_up(edit tx, client, "No game has that number and key. Over and out.")
+
+  displaced = @change_room(edit tx, number, here => here.rejoin(client, station))
+  @clients.at_to_edit(client).room = number
+  if displaced is some(other) {
+    @clients.at_to_edit(other).room = none
+    @hang_up(edit tx, other, "Your station has been rejoined from another connection.")
+  }
 }
 
 fn State.join(edit self, edit tx: Tx, client: ClientId, number: Int, name: StationName) {
@@ -134,12 +169,18 @@ fn State.room_of(self, client: ClientId) -> Int {
 }
 
 // Every change to a room goes through here, so that its letters are sent and it closes when empty.
-fn State.change_room<E>(edit self, edit tx: Tx, number: Int, change: fn(edit Room) fails E) {
+fn State.change_room<R: Owned, E>(
+  edit self,
+  edit tx: Tx,
+  number: Int,
+  change: fn(edit Room) -> R fails E,
+) -> R {
   edit here = @rooms.at_to_edit(number)
-  change(edit here)
+  outcome = change(edit here)
   letters = here.take_letters()
   if here.is_abandoned() { @rooms.remove(number) }
   for letter in letters { @tell(edit tx, letter.client, letter.text) }
+  outcome
 }
 
 // Queues one or more lines for a client. `text` has no final newline.

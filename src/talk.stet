@@ -10,6 +10,7 @@ import ./state { Shared }
 const max_line_size = 512
 
 pub const options: listener.Options = listener.Options {
+  max_connections: state.max_clients,
   idle_timeout: 30m,
   shutdown_timeout: 4s,
   files_per_connection: 0,
