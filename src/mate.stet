@@ -8,7 +8,7 @@ import ./sales
 import ./schedule { Entry, Schedule, hour }
 
 const enough_adverts = 5
-const rehearsals = 40  // More would make a stronger opponent, and keep other games waiting longer.
+const rehearsals = 150  // More would make a stronger opponent, and keep other games waiting longer.
 
 // Returns the number of the card to take.
 pub fn pick(forecast: Forecast, hand: [Card], crate: [Card]) -> Int {
