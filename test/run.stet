@@ -1,7 +1,77 @@
-// Tries the built server on real sockets. Its path is in PROGRAM, and a free port in PORT.
+// Plays 200 whole games at once on the built server, each with three players and a computer.
+// The server's path is in PROGRAM, and a free port in PORT.
 import exec
 import net
 import settings
+import tasks
+
+const games = 200
+const players = 3
+
+type Player { socket: net.Conn, unread: Text = "" }
+
+fn Player.send(self, line: Str) { @socket.add("{line}\n".bytes) }
+
+// Returns what arrives up to the next `marker`.
+fn Player.read_to(edit self, marker: Str) -> Text {
+  while not @unread.contains(marker) {
+    @unread.add((@socket.next() else panic("the server hung up")).utf8_lossy())
+  }
+
+  (before, after) = @unread.cut_text(marker)
+  screen: Text = before
+  @unread = "{after else ""}"
+  if screen.contains("\n! ") { panic("a command was refused") }
+  screen
+}
+
+// The numbers of the cards in the last list on a screen.
+fn cards_on(screen: Str) -> List<Text> {
+  last_list = screen.split_text("\n\n").last() else panic("an empty screen")
+  rows = last_list.lines().filter(line => line.starts_with("  "))
+  rows.map(row => "{row.words().first() else panic("a blank row")}")
+}
+
+fn gather(port: net.Port) -> List<Player> {
+  var crew = List<Player>()
+  for _ in 0..players { crew.push(Player { socket: net.connect("127.0.0.1", port) }) }
+  crew[0].send("host Ship0")
+  _ = crew[0].read_to("Rivals can `join ")
+  number = crew[0].read_to(" ")
+  for at in 1..players {
+    crew[at].send("join {number} Ship{at}")
+    _ = crew[at].read_to("You are")
+  }
+
+  crew[0].send("bot\nstart")
+  crew
+}
+
+fn play_game(port: net.Port) {
+  var crew = gather(port)
+  for _ in 0..3 {
+    for round in 0..10 {
+      for edit player in crew {
+        crate = cards_on(player.read_to("Type `pick"))
+        player.send("pick {crate[round % 2 * (crate.size - 1)]}")
+      }
+    }
+
+    // Six cards always fit in the hour.
+    for edit player in crew {
+      hand = cards_on(player.read_to("Type `plan"))
+      player.send("plan {[9, 0, 8, 1, 7, 2].map(at => hand[at]).join(" ")}\nready")
+    }
+  }
+
+  var endings = Set<Text>()
+  for edit player in crew {
+    _ = player.read_to("=== On the air: the midnight show")
+    endings.add(player.read_to("the waves"))
+  }
+
+  if endings.size != 1 { panic("the players were told different results") }
+}
 
 fn main() {
   program = Env.get("PROGRAM") else panic("PROGRAM isn't set")
@@ -11,8 +81,12 @@ fn main() {
     else panic("the server didn't start")
   if Exec.stream(server, :output)?.next() is none { panic("the server didn't start") }
 
-  client = net.connect("127.0.0.1", port)
-  if not (client.next() else []).starts_with("DON'T TOUCH THAT DIAL") { panic("no greeting") }
+  _ = tasks.map_index(games, _ => play_game(port))
+
+  // The longest line that's allowed, with the most entries that it can hold.
+  var caller = Player { socket: net.connect("127.0.0.1", port) }
+  caller.send("plan{" 1".repeat(253)}")
+  _ = caller.read_to("! You're not in a game.")
 
   if exec.stop(server, :term, 10s) is not :exited(0) { panic("the server didn't stop cleanly") }
 }
