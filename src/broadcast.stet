@@ -35,6 +35,7 @@ pub data Move { listener: Int, from: Int?, to: Int?, reason: Reason }
 
 pub fn play(take forecast: Forecast, take schedules: List<Schedule>) -> Broadcast {
   require schedules.size == forecast.stations
+  claim result.schedules == old schedules and result.forecast == old forecast
 
   air = List.filled_by(hour, minute => {
     List.filled_by(
@@ -112,5 +113,10 @@ pub fn Broadcast.move_of(self, listener: Int, minute: Int) -> Move? {
 }
 
 pub fn Broadcast.moves_in(self, minute: Int) -> List<Move> {
+  require 0 <= minute < hour
+  claim every listener in 0..@forecast.audience.size {
+    if @move_of(listener, minute) is some(move) { result.has(move) }
+  }
+
   @listeners().filter_map(listener => @move_of(listener, minute))
 }

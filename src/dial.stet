@@ -42,6 +42,15 @@ pub fn Listener.tune(self, last: Tuning, sounds: [Sound]) -> Tuning {
     sounds[result.dial] is not :faded and sounds[result.dial] is not :silence
   }
 
+  // The dial stops at the first station that they like.
+  claim if result.is_on and result.reason is not none {
+    every other in 0..sounds.size {
+      if @enjoys(sounds[other]) {
+        turns(last.dial, result.dial, sounds.size) <= turns(last.dial, other, sounds.size)
+      }
+    }
+  }
+
   // Boredom counts the dull minutes in a row, and never outlasts patience.
   claim result.dull_minutes
     == if result.is_on and not @enjoys(sounds[result.dial]) { last.dull_minutes + 1 } else { 0 }

@@ -12,6 +12,13 @@ pub fn sale(aired: Broadcast, station: Int, index: Int) -> Sale? {
   require 0 <= index < aired.schedules[station].items.size
   claim (result?.dollars else 0) == owed(aired, station, index)
 
+  // An advertiser is never charged for someone who missed a minute.
+  claim if result is some(sold) {
+    sold.dollars == sold.fee * sold.hearers.size and every listener in sold.hearers {
+      heard_all(aired, listener, station, sold.start, sold.start + sold.card.minutes)
+    }
+  }
+
   plan = aired.schedules[station]
   :card(card) = plan.items[index] else return none
   :advert(fee) = card.content else return none

@@ -19,7 +19,7 @@ test "an advertisement that fades for even a minute pays nothing" {
 test "advertisements pay in the first and last minutes of the hour" {
   aired = broadcast.play(
     Forecast { stations: 2, audience: [fan("Ann", :soul, 2, 0)], swells: [] },
-    [running([advert(1, 3, 2), record(2, :soul, 56), advert(3, 5, 2)]), schedule.silent()],
+    [running([advert(1, 3, 2), record(2, :soul, 56), advert(3, 5, 2)]), running([])],
   )
   expect (takings(aired, 0), takings(aired, 1)) == (8, 0)
 }

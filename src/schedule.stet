@@ -23,8 +23,6 @@ pub type Schedule { pub readonly items: List<Item> }
   // Every schedule fills exactly the hour.
   claim @items.sum(item => item.minutes()) == 60
 
-pub fn silent() -> Schedule { Schedule { items: [:silence(hour)] } }
-
 // Lays the entries end to end, and fills the rest of the hour with silence.
 pub fn arrange(hand: [Card], entries: [Entry]) -> Schedule fails Fault {
   // It airs what was asked for, in that order, and only from this hand.

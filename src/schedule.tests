@@ -3,7 +3,7 @@ import ./samples { advert, record }
 fn hand() -> List<Card> { [record(1, :soul, 7), advert(2, 5, 3), record(3, :folk, 50)] }
 
 test "unfilled minutes are silence" {
-  expect arrange(hand(), []) == silent()
+  expect arrange(hand(), []) == Schedule { items: [:silence(60)] }
 
   plan = arrange(hand(), [:card(2), :gap(4), :card(1)])
   expect plan.items == [:card(hand()[1]), :silence(4), :card(hand()[0]), :silence(46)]
