@@ -17,3 +17,24 @@ SPEC.md is a short brief, so these are decisions that its owner may want to chan
 5. I can air only the cards that I drafted, once each, and nobody else has them.
 6. No rival, human or computer, learns my schedule before it goes on the air.
 7. A slow or vanished rival can't hold up my game for good.
+
+## Other rules
+- Anyone may join a game that hasn't started, and anyone in it may add a bot or start it. `games`
+  lists the newest 20 that have a free station.
+- A station's name is 1 to 12 ASCII letters or digits, and differs from its rivals' in more than case.
+- Each hour has a new audience, shared equally among the stations, and new cards. A crate has 14
+  cards, and the four that are left after the draft are thrown away.
+- Each ship has a two-minute swell in each half hour. Its schedule runs on through the swell.
+- A listener whose radio is off carries on up the dial from the station that they left.
+- A pick is final, and so is `ready`. Until then a plan can be replaced.
+- A player who runs out of time airs the last plan that they made. The mate plans only if there's none.
+- Stations that tie for the most money share the win.
+- `leave` and `quit` hand a station to the computer for good. A dropped connection keeps its station
+  once the game has started, and loses it before.
+- A game closes when its last player leaves, or when nobody has been connected to it for 30 minutes.
+- The server holds 2,000 connections and 2,000 games. At that many games, a new one replaces the
+  deserted game with the least play in it.
+- A refused command gets a line that begins with `!`, and changes nothing. A typo doesn't close the
+  connection, since people type these commands. A wrong key does, and so do a line over 512 bytes,
+  30 minutes of silence, and 128 KB of output that hasn't been read.
+- Rejoining closes the station's earlier connection. Keys travel in plain text, like everything else.
