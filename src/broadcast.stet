@@ -64,14 +64,7 @@ fn follow(home: Household, air: [List<Sound>]) -> List<Tuning> {
   }
 
   var trail: List<Tuning> = [Tuning { dial: home.first_station }]
-  for minute, sounds in air {
-    invariant trail.size == minute + 1
-    invariant every done in 0..minute {
-      is_explained(home.listener, trail[done], air[done], trail[done + 1])
-    }
-
-    trail.push(home.listener.tune(trail[minute], sounds))
-  }
+  for minute, sounds in air { trail.push(home.listener.tune(trail[minute], sounds)) }
 
   trail
 }

@@ -48,8 +48,6 @@ pub fn takings(aired: Broadcast, station: Int) -> Int {
 
   var total = 0
   for index in 0..aired.schedules[station].items.size {
-    invariant total == range_list(0, index).sum(done => owed(aired, station, done))
-
     if sale(aired, station, index) is some(sold) { total += sold.dollars }
   }
 

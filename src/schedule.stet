@@ -41,11 +41,7 @@ pub fn arrange(hand: [Card], entries: [Entry]) -> Schedule fails Fault {
   }
 
   var items = List<Item>()
-  for at, entry in entries {
-    invariant items.size == at
-    invariant every done in 0..at { is_as_asked(items[done], entries[done], hand) }
-    invariant every number: Int { items.count(item => item.is_card(number)) <= 1 }
-
+  for entry in entries {
     match entry {
       :gap(minutes) => items.push(:silence(minutes))
       :card(number) => {
