@@ -52,14 +52,15 @@ Proved:
 - A listener has one tuning for each minute, so they hear at most one station. They change it exactly
   when a move is recorded, and its reason (boredom, a fade, or switching back on) is true of what
   reached the shore.
-- In each minute, a listener stays with what they like, never outlasts their patience, and moves to
-  the next station that they like, or is off only if there's none.
+- By the rule for one minute, a listener stays with what they like, never outlasts their patience,
+  and moves to the next station that they like, or is off only if there's none.
 - A station's takings for an hour are each advertisement's fee for each listener who heard every
   minute of it, and nothing else.
 
 Only tested:
-- That the schedules and swells become the right sounds, and that the printed report shows every
-  move and payment. Random hours are read back from the text and compared with a separate model.
+- That the schedules and swells become the right sounds, that boredom carries from minute to minute,
+  and that the printed report shows every move and payment. Random hours are read back from the
+  text and compared with a separate model.
 - That valid plans are accepted, that the draft loses and repeats no card, and that the right hand,
   plan and takings go with each station.
 - That plans and keys stay secret, the clock, rejoining, and players acting at the same time. A

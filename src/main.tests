@@ -271,3 +271,14 @@ test "a deserted game is kept for half an hour" with scenarios {
     expect send("ann", line).contains("No game has that number and key.")
   })
 }
+
+test "a player who is silent for half an hour is disconnected, and can rejoin" with scenarios {
+  with_server(() => {
+    line = rejoin_line(send("ann", "host Lulu\nbot\nstart"))
+    wait(29m)
+    expect receive("ann") == ""
+    wait(2m)
+    expect receive("ann") == "You've been quiet for too long. Over and out.\n"
+    expect send("ann-again", line).contains("Pick 1 of 10")
+  })
+}
