@@ -1,5 +1,7 @@
 // Plays all the schedules together, and records what each listener heard.
-import ./dial { Reason, Sound, Tuning, is_explained }
+part promises
+
+import ./dial { Reason, Sound, Tuning, obeys_rules }
 import ./forecast { Forecast, Household }
 import ./schedule { Schedule, hour }
 
@@ -18,17 +20,16 @@ pub type Broadcast {
       sound == sound_of(@forecast, @schedules[station], station, minute)
     }
   }
-  claim every trail in @trails { trail.size == hour + 1 }
-  claim every listener, trail in @trails {
-    every minute in 0..hour {
-      is_explained(
-        @forecast.audience[listener].listener,
-        trail[minute],
-        @air[minute],
-        trail[minute + 1],
-      )
+  claim every listener, trail in @trails { is_trail_of(@forecast.audience[listener], @air, trail) }
+
+// A listener starts on their own station with all their patience, and then obeys the rules.
+spec fn is_trail_of(home: Household, air: [List<Sound>], trail: [Tuning]) -> Bool {
+  trail.size == air.size + 1
+    and trail[0] == Tuning { dial: home.first_station, is_on: true, dull_minutes: 0, reason: none }
+    and every minute, sounds in air {
+      obeys_rules(home.listener, trail[minute], sounds, trail[minute + 1])
     }
-  }
+}
 
 // A listener's move as a minute begins. A station of none is a radio that's off.
 pub data Move { listener: Int, from: Int?, to: Int?, reason: Reason }
@@ -58,10 +59,7 @@ fn sound_of(forecast: Forecast, plan: Schedule, station: Int, minute: Int) -> So
 }
 
 fn follow(home: Household, air: [List<Sound>]) -> List<Tuning> {
-  claim result.size == air.size + 1
-  claim every minute in 0..air.size {
-    is_explained(home.listener, result[minute], air[minute], result[minute + 1])
-  }
+  claim is_trail_of(home, air, result)
 
   var trail: List<Tuning> = [Tuning { dial: home.first_station }]
   for minute, sounds in air { trail.push(home.listener.tune(trail[minute], sounds)) }

@@ -21,6 +21,8 @@ pub data Tuning {
 
 // The one station that's being heard, if any.
 pub fn Tuning.station(self) -> Int? {
+  claim if result is some(station) { @is_on and station == @dial } else { not @is_on }
+
   if @is_on { @dial } else { none }
 }
 
@@ -34,30 +36,7 @@ pub fn Listener.enjoys(self, sound: Sound) -> Bool {
 pub fn Listener.tune(self, last: Tuning, sounds: [Sound]) -> Tuning {
   require last.dial < sounds.size
   claim result.dial < sounds.size
-  claim is_explained(self, last, sounds, result)
-
-  // Nobody leaves what they like, hears a faded station, or sits through silence.
-  claim if last.is_on and @enjoys(sounds[last.dial]) { result.station() == last.station() }
-  claim if result.is_on {
-    sounds[result.dial] is not :faded and sounds[result.dial] is not :silence
-  }
-
-  // The dial stops at the first station that they like.
-  claim if result.is_on and result.reason is not none {
-    every other in 0..sounds.size {
-      if @enjoys(sounds[other]) {
-        turns(last.dial, result.dial, sounds.size) <= turns(last.dial, other, sounds.size)
-      }
-    }
-  }
-
-  // Boredom counts the dull minutes in a row, and never outlasts patience.
-  claim result.dull_minutes
-    == if result.is_on and not @enjoys(sounds[result.dial]) { last.dull_minutes + 1 } else { 0 }
-  claim result.dull_minutes <= @patience
-
-  // A radio is only off while there's nothing on that its owner likes.
-  claim if not result.is_on { not sounds.any(sound => @enjoys(sound)) }
+  claim obeys_rules(self, last, sounds, result)
 
   reason = if last.is_on { @complaint(last, sounds[last.dial]) } else { Reason.switched_on }
   if reason is none {
@@ -69,9 +48,54 @@ pub fn Listener.tune(self, last: Tuning, sounds: [Sound]) -> Tuning {
   Tuning { dial: last.dial, is_on: false, reason: if last.is_on { reason } else { none } }
 }
 
+// All the rules for one minute. Between them, they allow only one tuning to follow `last`.
+pub spec fn obeys_rules(listener: Listener, last: Tuning, sounds: [Sound], now: Tuning) -> Bool {
+  last.dial < sounds.size
+    and now.dial < sounds.size
+    and is_explained(listener, last, sounds, now)
+    and stays_while_content(listener, last, sounds, now)
+    and stops_at_first_liked(listener, last, sounds, now)
+}
+
+// Nobody leaves what they like, hears a faded station, or sits through silence. Boredom counts the
+// dull minutes in a row, and never outlasts patience.
+spec fn stays_while_content(
+  listener: Listener,
+  last: Tuning,
+  sounds: [Sound],
+  now: Tuning,
+) -> Bool {
+  before = sounds.get(last.dial) else return false
+  heard = sounds.get(now.dial) else return false
+  is_dull = now.is_on and not listener.enjoys(heard)
+  (if last.is_on and listener.enjoys(before) { now.station() == last.station() })
+    and (if now.is_on { heard is not :faded and heard is not :silence })
+    and now.dull_minutes == (if is_dull { last.dull_minutes + 1 } else { 0 })
+    and now.dull_minutes <= listener.patience
+}
+
+// The dial stops at the first station that they like. If there's none, and only then, the radio is
+// off and the dial stays where it was.
+spec fn stops_at_first_liked(
+  listener: Listener,
+  last: Tuning,
+  sounds: [Sound],
+  now: Tuning,
+) -> Bool {
+  if not now.is_on {
+    return now.dial == last.dial and not sounds.any(sound => listener.enjoys(sound))
+  }
+
+  now.reason is none or every other, sound in sounds {
+    if listener.enjoys(sound) {
+      turns(last.dial, now.dial, sounds.size) <= turns(last.dial, other, sounds.size)
+    }
+  }
+}
+
 // A listener moves exactly when there's a reason, the reason is true, and they move to something
 // that they like.
-pub spec fn is_explained(listener: Listener, last: Tuning, sounds: [Sound], now: Tuning) -> Bool {
+spec fn is_explained(listener: Listener, last: Tuning, sounds: [Sound], now: Tuning) -> Bool {
   sound = sounds.get(last.dial) else return false
   reason = now.reason else return now.station() == last.station()
   is_true = match reason {
@@ -120,4 +144,15 @@ fn Listener.next_liked(self, from: Size, sounds: [Sound]) -> Size? {
 
 spec fn turns(from: Int, to: Int, stations: Int) -> Int {
   if to > from { to - from } else { to - from + stations }
+}
+
+pub proof fn rules_leave_no_choice(
+  listener: Listener,
+  last: Tuning,
+  sounds: [Sound],
+  a: Tuning,
+  b: Tuning,
+) {
+  require obeys_rules(listener, last, sounds, a) and obeys_rules(listener, last, sounds, b)
+  claim a == b
 }
