@@ -1,9 +1,10 @@
 // Plays all the schedules together, and records what each listener heard.
 part promises
 
+import ./cards { Card }
 import ./dial { Reason, Sound, Tuning, obeys_rules }
 import ./forecast { Forecast, Household }
-import ./schedule { Schedule, hour }
+import ./schedule { Item, Schedule, hour }
 
 // `air[minute][station]` is what reached the shore. Each listener has a trail, which holds their
 // tuning before the hour and then in each minute, so they hear at most one station at a time.
@@ -17,10 +18,32 @@ pub type Broadcast {
   claim @air.size == hour and @trails.size == @forecast.audience.size
   claim every minute, sounds in @air {
     sounds.size == @schedules.size and every station, sound in sounds {
-      sound == sound_of(@forecast, @schedules[station], station, minute)
+      is_sound_of(@forecast, @schedules[station], station, minute, sound)
     }
   }
   claim every listener, trail in @trails { is_trail_of(@forecast.audience[listener], @air, trail) }
+
+// A swell drowns whatever is playing. Otherwise the shore hears the item whose turn it is.
+spec fn is_sound_of(
+  forecast: Forecast,
+  plan: Schedule,
+  station: Int,
+  minute: Int,
+  sound: Sound,
+) -> Bool {
+  if forecast.has_swell(station, minute) { return sound is :faded }
+  every index, item in plan.items {
+    if plan.covers(index, minute) { sounds_like(item, sound) }
+  }
+}
+
+spec fn sounds_like(item: Item, sound: Sound) -> Bool {
+  match item {
+    :silence(_) => sound is :silence
+    :card(Card { content: :advert(_), .. }) => sound is :advert
+    :card(Card { content: :programme(style), .. }) => sound == :programme(style)
+  }
+}
 
 // A listener starts on their own station with all their patience, and then obeys the rules.
 spec fn is_trail_of(home: Household, air: [List<Sound>], trail: [Tuning]) -> Bool {
@@ -50,6 +73,9 @@ pub fn play(take forecast: Forecast, take schedules: List<Schedule>) -> Broadcas
 }
 
 fn sound_of(forecast: Forecast, plan: Schedule, station: Int, minute: Int) -> Sound {
+  require 0 <= minute < hour
+  claim is_sound_of(forecast, plan, station, minute, result)
+
   if forecast.is_faded(station, minute) { return :faded }
   :card(card) = plan.item_at(minute) else return :silence
   match card.content {
@@ -72,6 +98,9 @@ pub fn Broadcast.listeners(self) -> List<Int> { List.filled_by(@trails.size, lis
 // The station that a listener heard in this minute. Minute -1 is just before the hour.
 pub fn Broadcast.heard(self, listener: Int, minute: Int) -> Int? {
   require 0 <= listener < @forecast.audience.size and -1 <= minute < hour
+  claim every station: Int {
+    (result == station) == @was_hearing(listener, minute, station)
+  }
 
   @trails[listener][minute + 1].station()
 }
@@ -84,6 +113,10 @@ pub spec fn Broadcast.was_hearing(self, listener: Int, minute: Int, station: Int
 }
 
 pub fn Broadcast.audience_of(self, station: Int, minute: Int) -> List<Int> {
+  require -1 <= minute < hour
+  claim result == range_list(0, @forecast.audience.size)
+    .filter(listener => @was_hearing(listener, minute, station))
+
   @listeners().filter(listener => @heard(listener, minute) == station)
 }
 

@@ -66,7 +66,15 @@ fn Resident.listener(self) -> Listener {
 }
 
 pub fn Forecast.is_faded(self, station: Int, minute: Int) -> Bool {
+  claim result == @has_swell(station, minute)
+
   @swells.any(swell => swell.station == station and swell.start <= minute < swell.end)
+}
+
+pub spec fn Forecast.has_swell(self, station: Int, minute: Int) -> Bool {
+  any swell in @swells {
+    swell.station == station and minute >= swell.start and minute < swell.end
+  }
 }
 
 pub fn Forecast.fans_of(self, style: Style) -> Int {

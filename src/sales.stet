@@ -12,6 +12,16 @@ pub fn sale(aired: Broadcast, station: Int, index: Int) -> Sale? {
   require 0 <= index < aired.schedules[station].items.size
   claim (result?.dollars else 0) == owed(aired, station, index)
 
+  // Every advertisement has a sale, even if nobody heard it, and the sale says what aired and when.
+  spec item = aired.schedules[station].items[index]
+  claim (result is not none) == (item is :card(card) and card.content is :advert(_))
+  claim if result is some(sold) {
+    item == :card(sold.card)
+      and sold.card.content == :advert(sold.fee)
+      and aired.schedules[station].covers(index, sold.start)
+      and not aired.schedules[station].covers(index, sold.start - 1)
+  }
+
   // An advertiser is never charged for someone who missed a minute.
   claim if result is some(sold) {
     sold.dollars == sold.fee * sold.hearers.size and every listener in sold.hearers {
@@ -52,6 +62,27 @@ pub fn takings(aired: Broadcast, station: Int) -> Int {
   }
 
   total
+}
+
+// Nobody pays for an advertisement that a swell touched, even for one minute.
+pub proof fn a_faded_advert_pays_nothing(aired: Broadcast, station: Int, index: Int, minute: Int) {
+  require 0 <= station < aired.schedules.size and 0 <= minute < hour
+  require aired.schedules[station].covers(index, minute)
+  require aired.forecast.has_swell(station, minute)
+  claim owed(aired, station, index) == 0
+}
+
+// Whoever is charged for had an advertisement coming out of their radio in each of its minutes.
+pub proof fn a_paid_advert_reached_the_shore(
+  aired: Broadcast,
+  station: Int,
+  index: Int,
+  minute: Int,
+) {
+  require 0 <= station < aired.schedules.size and 0 <= minute < hour
+  require aired.schedules[station].covers(index, minute)
+  require owed(aired, station, index) > 0
+  claim aired.air[minute][station] is :advert
 }
 
 // An advertisement is owed its fee for each listener who heard every minute of it.

@@ -11,6 +11,8 @@ pub type Item = card(Card) | silence(Minutes)
 pub type Fault = not_yours(number: Int) | repeated(number: Int) | too_long(minutes: Int)
 
 pub fn Item.minutes(self) -> Minutes {
+  claim if self is :card(card) { result == card.minutes } else { self == :silence(result) }
+
   match self {
     :card(card) => card.minutes
     :silence(minutes) => minutes
@@ -72,11 +74,21 @@ pub fn Schedule.start_of(self, index: Int) -> Int {
   @items[..index].sum(item => item.minutes())
 }
 
+// Whether the item at `index` is due on the air in this minute.
+pub spec fn Schedule.covers(self, index: Int, minute: Int) -> Bool {
+  item = @items.get(index) else return false
+  start = @items[..index].sum(earlier => earlier.minutes())
+  start <= minute < start + item.minutes()
+}
+
 // The index of the item that's on the air in this minute.
 pub fn Schedule.index_at(self, minute: Int) -> Int {
   require 0 <= minute < hour
   claim 0 <= result < @items.size
   claim @start_of(result) <= minute < @start_of(result) + @items[result].minutes()
+
+  // Exactly one item is due in each minute.
+  claim every index in 0..@items.size { @covers(index, minute) == (index == result) }
 
   var end = 0
   for index, item in @items {
