@@ -1,7 +1,7 @@
 import random
 import ./cards
 import ./forecast { Swell }
-import ./samples { commercial_break }
+import ./samples { commercial_break, fan, record, running }
 import ./schedule { Entry, Schedule }
 
 test "the account shows each minute, each move with its reason, and each payment" {
@@ -57,9 +57,39 @@ fn random_broadcast(seed: Int, stations: Size) -> Broadcast {
   broadcast.play(forecast.draw(edit rng, stations), schedules)
 }
 
-// The rules again, as README.md words them, using nothing of dial's, broadcast's or sales'. For
-// each minute, it returns the listeners' stations, with -1 for off. It also returns the takings.
-fn model(aired: Broadcast) -> (List<List<Int>>, List<Int>) {
+// What should happen in an hour. A station of -1 is a radio that's off.
+data Expected {
+  on_air: List<List<cards.Card?>>,  // By station and then by minute, whether or not it fades.
+  heard: List<List<Int>>,           // By minute and then by listener.
+  moves: List<ExpectedMove>,
+  payers: Map<Int, List<Text>>,  // By the advertisement's number.
+  takings: List<Int>,
+}
+
+data ExpectedMove { who: Text, minute: Int, from: Int, to: Int, why: Text }
+
+fn is_in_swell(aired: Broadcast, station: Int, minute: Int) -> Bool {
+  aired.forecast.swells.any(it => it.station == station and it.start <= minute < it.end)
+}
+
+fn word_for(card: cards.Card?) -> Text {
+  match card?.content {
+    none => "..."
+    some(:advert(_)) => "ADVERT"
+    some(:programme(style)) => style.name
+  }
+}
+
+fn boredom_with(playing: cards.Card?) -> Text {
+  card = playing else return "bored by dead air"
+  match card.content {
+    :advert(_) => "bored by the {card.title} advert"
+    :programme(_) => "bored by \"{card.title}\""
+  }
+}
+
+// The rules again, as README.md words them, using nothing of dial's, broadcast's or sales'.
+fn model(aired: Broadcast) -> Expected {
   stations = aired.schedules.size
   var on_air = List<List<cards.Card?>>()
   for plan in aired.schedules {
@@ -70,13 +100,12 @@ fn model(aired: Broadcast) -> (List<List<Int>>, List<Int>) {
   }
 
   var heard = List.filled(60, List<Int>()), takings = List.filled(stations, 0)
+  var moves = List<ExpectedMove>(), payers = Map<Int, List<Text>>()
   for home in aired.forecast.audience {
+    who = home.listener.name
     var at: Int = home.first_station, is_on = true, dull = 0, advert_minutes = Map<Int, Int>()
     for minute in 0..60 {
-      clear = List.filled_by(stations, station => {
-        not aired.forecast.swells.any(it => it.station == station and it.start <= minute < it.end)
-      })
-
+      clear = List.filled_by(stations, station => not is_in_swell(aired, station, minute))
       liked = List.filled_by(stations, station => {
         clear[station]
           and on_air[station][minute]?.content is some(:programme(style))
@@ -86,6 +115,20 @@ fn model(aired: Broadcast) -> (List<List<Int>>, List<Int>) {
       dull = if liked[at] { 0 } else { dull + 1 }
       if not is_on or not clear[at] or on_air[at][minute] is none or dull > home.listener.patience {
         next = List.filled_by(stations, turn => (at + turn + 1) % stations).filter(it => liked[it])
+        from = if is_on { at } else { -1 }
+        to = next.first() else -1
+        if from != to {
+          why = if not is_on {
+            "drawn in by {word_for(on_air[to][minute])}"
+          } else if clear[at] {
+            boredom_with(on_air[at][minute])
+          } else {
+            "faded in a swell"
+          }
+
+          moves.push(ExpectedMove { who, minute, from, to, why })
+        }
+
         is_on = not next.is_empty()
         at = next.first() else at
         dull = 0
@@ -94,15 +137,67 @@ fn model(aired: Broadcast) -> (List<List<Int>>, List<Int>) {
       heard[minute].push(if is_on { at } else { -1 })
       if is_on and on_air[at][minute] is some(card) and card.content is :advert(fee) {
         advert_minutes.increment(card.number)
-        if advert_minutes.get(card.number) == card.minutes { takings[at] += fee }
+        if advert_minutes.get(card.number) == card.minutes {
+          takings[at] += fee
+          payers.get_or_insert(card.number, []).push(who)
+        }
       }
     }
   }
 
-  (heard, takings)
+  Expected { on_air, heard, moves, payers, takings }
 }
 
-// What a player can work out from the printed account alone, in the form that `model` returns.
+fn listed(people: [Text]) -> Text {
+  if people.is_empty() { "nobody" } else { people.join(", ") }
+}
+
+// The row for a minute, and the lines below it. Runs of spaces are left to the example above.
+fn Expected.lines_for(self, aired: Broadcast, names: [Text], minute: Int) -> List<Text> {
+  cells = List.filled_by(names.size, station => {
+    is_faded = is_in_swell(aired, station, minute)
+    word = if is_faded { "~~~~~~" } else { word_for(@on_air[station][minute]) }
+    "{@heard[minute].count(at => at == station)} {word}"
+  })
+
+  var lines: List<Text> = [":{minute.zero_pad(2)} {cells.join(" ")}"]
+  stories = @moves.filter(move => move.minute == minute).group_by(move => {
+    "{names.get(move.from) else "(off)"} -> {names.get(move.to) else "(off)"}, {move.why}"
+  })
+
+  for told, moves in stories { lines.push("{told}: {listed(moves.map(move => move.who))}") }
+  for station, name in names {
+    card = @on_air[station][minute] else continue
+    :advert(fee) = card.content else continue
+    if minute < 59 and @on_air[station][minute + 1] == card { continue }
+    payers = @payers.get(card.number) else []
+    price = "({payers.size} x ${fee})"
+    lines.push("$ {name} earns ${payers.size * fee} from {card.title} {price}: {listed(payers)}")
+  }
+
+  lines
+}
+
+fn Expected.lines(self, aired: Broadcast, names: [Text]) -> List<Text> {
+  var lines = List<Text>()
+  for station, name in names {
+    homes = aired.forecast.audience.filter(home => home.first_station == station)
+    lines.push("{name} starts with {listed(homes.map(home => home.listener.name))}.")
+  }
+
+  lines.push("min {names.join(" ")}")
+  for minute in 0..60 { lines.append(@lines_for(aired, names, minute)) }
+  for station, name in names {
+    lost = @moves.filter(move => move.from == station).map(move => names.get(move.to) else "")
+    rivals = names.filter(rival => rival != name)
+    losses = rivals.map(rival => "{lost.count(to => to == rival)} to {rival}").join(", ")
+    lines.push("{name} lost {losses} and {lost.count(to => to == "")} to the off switch.")
+  }
+
+  lines
+}
+
+// What a player can work out from the printed account alone: who heard what, and the takings.
 fn read_back(lines: [Text], names: [Text], everyone: [Text]) -> (List<List<Int>>, List<Int>) {
   var places = Map<Text, Int>(), heard = List<List<Int>>(), takings = List.filled(names.size, 0)
   for line in lines {
@@ -141,6 +236,28 @@ test "the printed account tells the same story as a plain model of the rules" (s
   names = List.filled_by(stations, station => "Ship{station}")
   everyone = aired.forecast.audience.map(home => home.listener.name)
   expected = model(aired)
-  expect read_back(account(aired, names), names, everyone) == expected
-  expect List.filled_by(stations, station => sales.takings(aired, station)) == expected.1
+  expect read_back(account(aired, names), names, everyone) == (expected.heard, expected.takings)
+  expect List.filled_by(stations, station => sales.takings(aired, station)) == expected.takings
+}
+
+test "every count, reason, payer and loss in the account is the model's" (seed: Int) {
+  stations = each(2..=4)
+  aired = random_broadcast(seed, stations)
+  names = List.filled_by(stations, station => "Ship{station}")
+  printed = account(aired, names).map(line => line.words().list().join(" "))
+  expected = model(aired).lines(aired, names)
+  for at, line in expected { expect printed.get(at) == line }
+  expect printed.size == expected.size
+}
+
+test "a reason names the record that bored them, or the style that drew them in" {
+  audience: List<forecast.Household> = [fan("Ann", :soul, 1, 0)]
+  aired = broadcast.play(forecast.Forecast { stations: 2, audience, swells: [] }, [
+    running([record(1, :folk, 9)]),
+    running([record(2, :beat, 3), record(3, :soul, 57)]),
+  ])
+  expect account(aired, ["Lulu", "Rex"]).filter(line => line.contains("->")) == [
+    `       Lulu -> (off), bored by "Tune 1": Ann`,
+    "       (off) -> Rex, drawn in by soul: Ann",
+  ]
 }
