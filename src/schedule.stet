@@ -25,6 +25,17 @@ pub type Schedule { pub readonly items: List<Item> }
   // Every schedule fills exactly the hour.
   claim @items.sum(item => item.minutes()) == 60
 
+  // No card airs twice.
+  claim every number: Int {
+    @items.count(item => item is :card(card) and card.number == number) <= 1
+  }
+
+pub spec fn Schedule.is_drawn_from(self, hand: [Card]) -> Bool {
+  every item in @items {
+    if item is :card(card) { hand.has(card) }
+  }
+}
+
 // Lays the entries end to end, and fills the rest of the hour with silence.
 pub fn arrange(hand: [Card], entries: [Entry]) -> Schedule fails Fault {
   // It airs what was asked for, in that order, and only from this hand.
@@ -37,13 +48,22 @@ pub fn arrange(hand: [Card], entries: [Entry]) -> Schedule fails Fault {
     every at in entries.size..result.items.size { result.items[at] is :silence(_) }
   }
 
-  // No card airs twice.
-  claim if succeeds {
-    every number: Int { result.items.count(item => item.is_card(number)) <= 1 }
+  claim if succeeds { result.is_drawn_from(hand) }
+
+  // A plan is only refused for a fault that it really has.
+  claim if fails Fault.not_yours(number) {
+    is_asked_for(entries, number, 1) and not hand.any(card => card.number == number)
+  }
+
+  claim if fails Fault.repeated(number) { is_asked_for(entries, number, 2) }
+  claim if fails Fault.too_long(minutes) {
+    minutes > 60 and minutes == entries.sum(entry => length_of(entry, hand))
   }
 
   var items = List<Item>()
-  for entry in entries {
+  for at, entry in entries {
+    invariant items.sum(item => item.minutes()) == entries[..at].sum(done => length_of(done, hand))
+
     match entry {
       :gap(minutes) => items.push(:silence(minutes))
       :card(number) => {
@@ -58,6 +78,17 @@ pub fn arrange(hand: [Card], entries: [Entry]) -> Schedule fails Fault {
   if filled > hour { fail Fault.too_long(filled) }
   if filled < hour { items.push(:silence(hour - filled)) }
   Schedule { items }
+}
+
+spec fn is_asked_for(entries: [Entry], number: Int, times: Int) -> Bool {
+  entries.count(entry => entry == :card(number)) >= times
+}
+
+spec fn length_of(entry: Entry, hand: [Card]) -> Int {
+  match entry {
+    :gap(minutes) => minutes
+    :card(number) => hand.first_where(card => card.number == number)?.minutes else 0
+  }
 }
 
 spec fn is_as_asked(item: Item, entry: Entry, hand: [Card]) -> Bool {
