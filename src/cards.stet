@@ -15,6 +15,11 @@ pub type Minutes = Int where 1 <= it <= 60
 // No two cards of one hour have the same number.
 pub data Card { number: Int, title: Text, minutes: Minutes, content: Content }
 
+// How many cards in these crates or hands have this number.
+pub spec fn copies_in(piles: [List<Card>], number: Int) -> Int {
+  piles.sum(pile => pile.count(card => card.number == number))
+}
+
 const beat_titles: List<Text> = [
   "Twist Till Tuesday",
   "Shake the Gangplank",
@@ -91,16 +96,29 @@ const advert_titles: List<Text> = [
 // draft would be just to keep them from a rival.
 pub fn deal(edit rng: Rng, stations: Int) -> List<List<Card>> {
   require 1 <= stations <= max_stations
+  claim result.size == stations
+  claim every number: Int { copies_in(result, number) <= 1 }
 
   var crates = List.filled(stations, List<Card>())
-  for style in Style.all {
+  for styles_done, style in Style.all {
+    invariant crates.size == stations and is_numbered(crates)
+    invariant every crate in crates { crate.size == 2 * styles_done }
+
     for at, title in rng.sample(titles_of(style), 2 * stations) {
+      invariant crates.size == stations and is_numbered(crates)
+      invariant every crate in 0..stations {
+        crates[crate].size == 2 * styles_done + share(at, crate, stations)
+      }
+
       minutes = if style is :chatter { rng.between(3, 6) } else { rng.between(4, 10) }
       add_card(edit crates, at % stations, title, minutes, :programme(style))
     }
   }
 
   for at, title in rng.sample(advert_titles, 6 * stations) {
+    invariant crates.size == stations and is_numbered(crates)
+    invariant every crate in 0..stations { crates[crate].size == 8 + share(at, crate, stations) }
+
     minutes = rng.between(2, 4)
     fee = usual_fee(minutes) + rng.between(-1, 1)
     add_card(edit crates, at % stations, title, minutes, :advert(fee))
@@ -110,8 +128,29 @@ pub fn deal(edit rng: Rng, stations: Int) -> List<List<Card>> {
 }
 
 fn add_card(edit crates: [List<Card>], crate: Int, title: Str, minutes: Minutes, content: Content) {
+  proved require 0 <= crate < crates.size
+    and crates[crate].size < crate_size
+    and is_numbered(crates)
+  claim is_numbered(crates)
+
   number = crate * crate_size + crates[crate].size + 1
   crates[crate].push(Card { number, title, minutes, content })
+}
+
+// Each crate has its own run of numbers, and has used the first of them once each.
+spec fn is_numbered(crates: [List<Card>]) -> Bool {
+  every number: Int {
+    is_used = number >= 1
+      and crates.get((number - 1) / crate_size) is some(crate)
+      and (number - 1) % crate_size < crate.size
+    copies_in(crates, number) == if is_used { 1 } else { 0 }
+  }
+}
+
+// How many of the first `dealt` cards go to this crate, when they're dealt round the table.
+spec fn share(dealt: Int, crate: Int, stations: Int) -> Int {
+  if stations < 1 { return 0 }
+  dealt / stations + if crate < dealt % stations { 1 } else { 0 }
 }
 
 fn titles_of(style: Style) -> [Text] {
