@@ -78,7 +78,7 @@ pub fn Draft.play_round(edit self, picks: [Int]) {
   @rounds_done += 1
 }
 
-spec fn has_gained(before: [Card], after: [Card], crate: [Card], number: Int) -> Bool {
+pub spec fn has_gained(before: [Card], after: [Card], crate: [Card], number: Int) -> Bool {
   after.last() is some(card)
     and after == before + [card]
     and card.number == number

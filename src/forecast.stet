@@ -44,6 +44,7 @@ table Resident | first_love: Style | second_love: Style | patience: Patience {
 // Every station starts with as many listeners as the others, and has one swell in each half hour.
 pub fn draw(edit rng: Rng, stations: Size) -> Forecast {
   require 1 <= stations <= max_stations
+  claim result.stations == stations
 
   var audience = List<Household>(), swells = List<Swell>()
   for at, resident in rng.sample(Resident.all, audience_size) {

@@ -4,8 +4,8 @@
 // stations decide at the same time and in secret, and `advance` then carries out their decisions.
 import random { Rng }
 import ./broadcast { Broadcast }
-import ./cards { max_stations }
-import ./draft { Draft }
+import ./cards { Card, max_stations }
+import ./draft { Draft, has_gained }
 import ./forecast { Forecast }
 import ./mate
 import ./sales
@@ -29,6 +29,18 @@ pub type Game {
   desks: List<Desk>,
   rng: Rng,
 }
+  claim @desks.size == @forecast.stations and @draft.hands.size == @forecast.stations
+  claim @takings.size <= hours and every paid in @takings { paid.size == @desks.size }
+
+  // A plan is made only once the draft is over, and only from the station's own hand.
+  claim every station, desk in @desks {
+    if desk.plan is some(plan) {
+      @draft.is_over() and plan.is_drawn_from(@draft.hands[station])
+    }
+  }
+
+  // A decision changes nothing but a desk until the step ends.
+  claim every pub method except [advance] { identical(self, Game { ..old self, desks: @desks }) }
 
 pub fn Game.new(stations: Size, seed: i128) -> Game {
   require min_stations <= stations <= max_stations
@@ -39,7 +51,7 @@ pub fn Game.new(stations: Size, seed: i128) -> Game {
   Game { forecast: outlook, draft: Draft(crates), desks: List.filled(stations, Desk {}), rng }
 }
 
-pub fn Game.stations(self) -> Size { @desks.size }
+pub fn Game.stations(self) -> Size { @forecast.stations }
 
 pub fn Game.stage(self) -> Stage {
   if @takings.size == hours { :over } else if @draft.is_over() { :planning } else { :drafting }
@@ -51,11 +63,21 @@ pub fn Game.has_decided(self, station: Int) -> Bool {
   @desks[station].pick is not none or @desks[station].is_ready
 }
 
-pub fn Game.total(self, station: Int) -> Int { @takings.sum(paid => paid[station]) }
+pub fn Game.total(self, station: Int) -> Int {
+  require 0 <= station < @stations()
+  claim result == @takings.sum(paid => paid[station])
+
+  @takings.sum(paid => paid[station])
+}
 
 // Stations that tie for the most money share the win.
 pub fn Game.leaders(self) -> List<Int> {
+  claim every station in 0..@stations() {
+    result.has(station) == every rival in 0..@stations() { @total(rival) <= @total(station) }
+  }
+
   everyone = List.filled_by(@stations(), station => station)
+  prove every station in 0..@stations() { everyone[station] == station }
   everyone.filter(station => everyone.all(rival => @total(rival) <= @total(station)))
 }
 
@@ -65,6 +87,13 @@ fn Game.check_turn(self, station: Int, stage: Stage) {
 }
 
 pub fn Game.pick(edit self, station: Int, number: Int) {
+  require 0 <= station < @stations()
+  claim if succeeds {
+    @desks == (old @desks).with_item_at(station, Desk { ..old @desks[station], pick: number })
+  }
+
+  claim if fails { @desks == old @desks }
+
   @check_turn(station, :drafting)
   if @draft.offered(station, number) is none { fail Foul.not_in_crate(number) }
   @desks[station].pick = number
@@ -72,11 +101,26 @@ pub fn Game.pick(edit self, station: Int, number: Int) {
 
 // A plan can be replaced until the station is ready.
 pub fn Game.plan(edit self, station: Int, entries: [Entry]) {
+  require 0 <= station < @stations()
+  claim if succeeds {
+    plan = schedule.arrange(@draft.hands[station], entries)
+    @desks == (old @desks).with_item_at(station, Desk { plan })
+  }
+
+  claim if fails { @desks == old @desks }
+
   @check_turn(station, :planning)
   @desks[station].plan = schedule.arrange(@draft.hands[station], entries)
 }
 
 pub fn Game.ready(edit self, station: Int) {
+  require 0 <= station < @stations()
+  claim if succeeds {
+    @desks == (old @desks).with_item_at(station, Desk { ..old @desks[station], is_ready: true })
+  }
+
+  claim if fails { @desks == old @desks }
+
   @check_turn(station, :planning)
   if @desks[station].plan is none { fail Foul.no_plan }
   @desks[station].is_ready = true
@@ -85,30 +129,80 @@ pub fn Game.ready(edit self, station: Int) {
 // Ends the step. The mate supplies any pick or plan that's missing.
 pub fn Game.advance(edit self) {
   require @stage() is not :over
+  claim @stations() == old @stations() and every desk in @desks { desk == Desk {} }
+  claim if old @stage() is :drafting {
+    has_drafted(old self, self)
+  } else {
+    has_aired(old self, self)
+  }
 
   if @stage() is :drafting { @finish_round() } else { @go_on_air() }
-  @desks = List.filled(@stations(), Desk {})
+}
+
+// Each station gets the card that it picked, and no money changes hands.
+spec fn has_drafted(before: Game, after: Game) -> Bool {
+  after.takings == before.takings
+    and after.forecast == before.forecast
+    and after.draft.rounds_done == before.draft.rounds_done + 1
+    and every station, desk in before.desks {
+      if desk.pick is some(number) {
+        has_gained(
+          before.draft.hands[station],
+          after.draft.hands[station],
+          before.draft.crates[station],
+          number,
+        )
+      }
+    }
+}
+
+// Each station airs its own plan, or the mate's if it has none, from its own hand and to the
+// audience that was forecast. It's paid what it's owed for that, and earlier takings stand.
+spec fn has_aired(before: Game, after: Game) -> Bool {
+  aired = after.last_broadcast else return false
+  paid = after.takings.last() else return false
+  aired.forecast == before.forecast
+    and after.takings == before.takings + [paid]
+    and every station, desk in before.desks {
+      is_right_to_air(aired.schedules[station], desk, before.draft.hands[station])
+        and paid.get(station) == sales.owed_to(aired, station)
+    }
+}
+
+spec fn is_right_to_air(plan: Schedule, desk: Desk, hand: [Card]) -> Bool {
+  plan.is_drawn_from(hand) and (desk.plan is none or desk.plan == plan)
 }
 
 fn Game.finish_round(edit self) {
+  require @stage() is :drafting
+
   picks = List.filled_by(@stations(), station => {
     @desks[station].pick else mate.pick(@forecast, @draft.hands[station], @draft.crates[station])
   })
 
+  @desks = List.filled(@stations(), Desk {})
   @draft.play_round(picks)
 }
 
 fn Game.go_on_air(edit self) {
+  require @stage() is :planning
+  claim has_aired(old self, self)
+
   var schedules = List<Schedule>()
   for station, desk in @desks {
+    invariant schedules.size == station
+      and every done, plan in schedules { is_right_to_air(plan, @desks[done], @draft.hands[done]) }
+
     schedules.push(desk.plan else mate.plan(edit @rng, @forecast, @draft.hands, station))
   }
 
   aired = broadcast.play(@forecast, schedules)
-  @takings.push(List.filled_by(@stations(), station => sales.takings(aired, station)))
+  stations = @stations()
+  @desks = List.filled(stations, Desk {})
+  @takings.push(List.filled_by(stations, station => sales.takings(aired, station)))
   @last_broadcast = Frozen.of(aired)
-  if @stage() is not :over {
-    @forecast = forecast.draw(edit @rng, @stations())
-    @draft = Draft(cards.deal(edit @rng, @stations()))
+  if @takings.size < hours {
+    @forecast = forecast.draw(edit @rng, stations)
+    @draft = Draft(cards.deal(edit @rng, stations))
   }
 }

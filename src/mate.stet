@@ -30,10 +30,15 @@ fn worth(forecast: Forecast, hand: [Card], card: Card) -> Int {
 // Guesses that each rival will alternate programmes with advertisements, and rehearses against
 // that, keeping each swap of two cards that pays at least as well.
 pub fn plan(edit rng: Rng, forecast: Forecast, hands: [List<Card>], station: Int) -> Schedule {
+  require 0 <= station < hands.size
+  claim result.is_drawn_from(hands[station])
+
   var guesses = hands.map(hand => fit(alternate(hand)))
   var best = alternate(hands[station])
   var best_takings = sales.takings(broadcast.play(forecast, guesses), station)
   for _ in 0..rehearsals {
+    invariant every card in best { hands[station].has(card) }
+
     var order = best
     order.swap(rng.below(order.size), rng.below(order.size))
     guesses[station] = fit(order)
@@ -50,6 +55,8 @@ pub fn plan(edit rng: Rng, forecast: Forecast, hands: [List<Card>], station: Int
 fn is_advert(card: Card) -> Bool { card.content is :advert(_) }
 
 fn alternate(hand: [Card]) -> List<Card> {
+  claim every card in result { hand.has(card) }
+
   programmes = hand.filter(card => not is_advert(card))
   adverts = hand.filter(is_advert)
   var order = List<Card>()
@@ -63,6 +70,8 @@ fn alternate(hand: [Card]) -> List<Card> {
 
 // Airs the cards in order, leaving out any that would run past the hour.
 fn fit(order: [Card]) -> Schedule {
+  claim result.is_drawn_from(order)
+
   var entries = List<Entry>(), filled = 0
   for card in order {
     if filled + card.minutes > hour { continue }

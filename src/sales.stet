@@ -53,8 +53,7 @@ fn stayed(aired: Broadcast, listener: Int, station: Int, start: Int, end: Int) -
 
 pub fn takings(aired: Broadcast, station: Int) -> Int {
   require 0 <= station < aired.schedules.size
-  claim result
-    == range_list(0, aired.schedules[station].items.size).sum(index => owed(aired, station, index))
+  claim result == owed_to(aired, station)
 
   var total = 0
   for index in 0..aired.schedules[station].items.size {
@@ -83,6 +82,11 @@ pub proof fn a_paid_advert_reached_the_shore(
   require aired.schedules[station].covers(index, minute)
   require owed(aired, station, index) > 0
   claim aired.air[minute][station] is :advert
+}
+
+pub spec fn owed_to(aired: Broadcast, station: Int) -> Int {
+  plan = aired.schedules.get(station) else return 0
+  range_list(0, plan.items.size).sum(index => owed(aired, station, index))
 }
 
 // An advertisement is owed its fee for each listener who heard every minute of it.
