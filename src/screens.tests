@@ -42,3 +42,106 @@ test "the screens follow a game from the briefing to the verdict" {
   expect (last_hour(play, names) else "").contains("  Lulu          $0 + $0 + $0 = $0\n")
   expect prompt(play, names, 0) == "\nClosedown. Rex rules the waves, with ${play.total(1)}."
 }
+
+const fleet: List<Text> = ["Lulu", "Rex", "Sal", "Tom"]
+
+// Every station airs as much of its hand as fits, so each earns a different amount.
+fn Game.air_hour(edit self) {
+  while @stage() is :drafting { @advance() }
+  for station in 0..@stations() {
+    var order = copy @draft.hands[station]
+    while order.sum(card => card.minutes) > 60 { order.remove(0) }
+    @plan(station, order.map(card => :card(card.number)))
+  }
+
+  @advance()
+}
+
+fn squeezed(screen: Str) -> List<Text> { screen.lines().map(line => line.words().list().join(" ")) }
+
+// Adds up the payments to a station that a report prints.
+fn earnings_in(screen: Str, name: Str) -> Int {
+  screen.lines().sum(line => match line.words().list() {
+    ["$", who, "earns", dollars, ..] if who == name => dollars[1..].to_int() else panic("no amount")
+    else => 0
+  })
+}
+
+test "the scores and the verdict add up the payments that the reports printed" (seed: Int) {
+  crew = fleet[..each(2..=4)]
+  var play = Game(crew.size, seed), earned = List.filled(crew.size, List<Int>())
+  for hour in 1..=3 {
+    play.air_hour()
+    screen = last_hour(play, crew) else panic("an hour has aired")
+    expect news(play, crew).starts_with(screen)
+
+    var scores: List<Text> = ["Takings so far:"]
+    for station, name in crew {
+      earned[station].push(earnings_in(screen, name))
+      hourly = earned[station].map(dollars => "${dollars}").join(" + ")
+      scores.push(
+        if hour == 1 { "{name} {hourly}" } else { "{name} {hourly} = ${earned[station].sum()}" }
+      )
+    }
+
+    expect squeezed(screen).last_items(scores.size) == scores
+  }
+
+  totals = earned.map(hourly => hourly.sum())
+  best = totals.max() else panic("there are stations")
+  winners = crew.filter(name => totals[crew.find(name) else panic("it's in the crew")] == best)
+  verb = if winners.size == 1 { "rules" } else { "share" }
+  expect prompt(play, crew, 0)
+    == "\nClosedown. {winners.join(" and ")} {verb} the waves, with ${best}."
+}
+
+test "a tie is announced as shared" {
+  expect verdict(Game(2, 1), names) == "\nClosedown. Lulu and Rex share the waves, with $0."
+}
+
+test "the briefing tells of the audience and the swells that the hour then has" (seed: Int) {
+  crew = fleet[..each(2..=4)]
+  var play = Game(crew.size, seed)
+  told = squeezed(briefing(play, crew))
+  play.air_hour()
+  aired = play.last_broadcast else panic("an hour has aired")
+  for home in aired.forecast.audience {
+    who = home.listener
+    likes = "{who.likes[0].name}, {who.likes[1].name}"
+    expect told.has("{who.name} {likes} {who.patience} min {crew[home.first_station]}")
+  }
+
+  for station, name in crew {
+    minutes = List.filled_by(60, minute => minute)
+    faded = minutes.filter(minute => aired.air[minute][station] is :faded).map(clock)
+    expect told.has("{name} will fade at {faded[0]}-{faded[1]} and {faded[2]}-{faded[3]}.")
+  }
+}
+
+fn numbers_on(screen: Str) -> List<Int> {
+  screen.lines().filter_map(line => (try line.words().first()).to_int()).sorted()
+}
+
+fn numbers_of(pile: [Card]) -> List<Int> { pile.map(card => card.number).sorted() }
+
+test "each station is shown its own crate and hand, and who took what" (seed: Int) {
+  var play = Game(fleet.size, seed)
+  while play.stage() is :drafting {
+    for station, crate in play.draft.crates {
+      expect numbers_on(prompt(play, fleet, station)) == numbers_of(crate)
+    }
+
+    play.advance()
+    for station, line in news(play, fleet).lines() {
+      card = play.draft.hands[station].last() else panic("a round has been played")
+      expect line.starts_with("{fleet[station]} took {card.title} (")
+    }
+  }
+
+  listing = hands(play, fleet).lines()
+  for station, hand in play.draft.hands {
+    expect numbers_on(prompt(play, fleet, station)) == numbers_of(hand)
+    expect listing[11 * station].starts_with("{fleet[station]} holds ")
+    expect numbers_on(listing[11 * station..11 * station + 11].join("\n")) == numbers_of(hand)
+  }
+}
