@@ -39,11 +39,17 @@ pub type Game {
     }
   }
 
+  // Once the game is over, there's nothing left to decide.
+  claim if @takings.size == hours {
+    every desk in @desks { desk == Desk {} }
+  }
+
   // A decision changes nothing but a desk until the step ends.
   claim every pub method except [advance] { identical(self, Game { ..old self, desks: @desks }) }
 
 pub fn Game.new(stations: Size, seed: i128) -> Game {
   require min_stations <= stations <= max_stations
+  claim result.forecast.stations == stations and every desk in result.desks { desk == Desk {} }
 
   var rng = random.new(seed)
   outlook = forecast.draw(edit rng, stations)
@@ -60,7 +66,14 @@ pub fn Game.stage(self) -> Stage {
 pub fn Game.desk(self, station: Int) -> read Desk { @desks[station] }
 
 pub fn Game.has_decided(self, station: Int) -> Bool {
+  claim result == @is_done(station)
+
   @desks[station].pick is not none or @desks[station].is_ready
+}
+
+// Like `has_decided`, for claims, which need an answer for any number.
+pub spec fn Game.is_done(self, station: Int) -> Bool {
+  @desks.get(station) is some(desk) and (desk.is_ready or desk.pick is not none)
 }
 
 pub fn Game.total(self, station: Int) -> Int {

@@ -282,3 +282,69 @@ test "a player who is silent for half an hour is disconnected, and can rejoin" w
     expect send("ann-again", line).contains("Pick 1 of 10")
   })
 }
+
+// What the rivals can do while Ann waits. Bob never picks.
+type Stalling =
+  | bob_looks
+  | bob_mistypes
+  | bob_drops
+  | bob_rejoins
+  | cy_picks
+  | cy_rejoins
+  | cy_leaves
+  | ann_rejoins
+
+type Stallings = List<Stalling> where it.size <= 8
+
+// Ann makes the second pick of a game of three, and her rivals then do these things, five seconds
+// apart.
+fn expect_round_to_end_on_time(stallings: [Stalling]) {
+  _ = send("ann", "host Lulu")
+  _ = send("bob", "join 1 Rex")
+  _ = send("cy", "join 1 Sal")
+  screens = [send("ann", "start"), receive("bob"), receive("cy")]
+  var players: List<Text> = ["ann", "bob", "cy"]
+  for at in 0..2 { _ = pick_from(players[at], screens[at]) }
+  cys_crate = pick_from("cy", screens[2])
+  anns_crate = receive("ann")
+
+  began = checkpoint().at
+  expect pick_from("ann", anns_crate) == "Waiting for Rex, Sal.\n"
+  var seen = ""
+  for turn, stalling in stallings {
+    wait(5s)
+    seen.add(receive(players[0]))
+    match stalling {
+      :bob_looks => _ = send(players[1], "look")
+      :bob_mistypes => _ = send(players[1], "pick 99")
+      :bob_drops => {
+        _ = receive(players[1])  // This connects him again if he has already dropped.
+        close(players[1])
+      }
+      :cy_picks => _ = pick_from(players[2], cys_crate)
+      :cy_leaves => _ = send(players[2], "leave")
+      :ann_rejoins | :bob_rejoins | :cy_rejoins => {
+        at = if stalling is :ann_rejoins { 0 } else if stalling is :bob_rejoins { 1 } else { 2 }
+        players[at] = "caller-{turn}"
+        seen.add(send(players[at], rejoin_line(screens[at])))
+      }
+    }
+  }
+
+  wait(58s - Duration.from_ms(checkpoint().at - began))
+  seen.add(receive(players[0]))
+  expect not seen.contains("Pick 3 of 10")
+  wait(3s)
+  screen = receive(players[0])
+  expect screen.contains("Rex is out of time") and screen.contains("Pick 3 of 10")
+}
+
+test "the clock runs on when a player rejoins, and when another rival decides" with scenarios {
+  stalling = each(Stalling.bob_rejoins, :ann_rejoins, :cy_picks)
+  with_server(() => expect_round_to_end_on_time([stalling]))
+}
+
+test "whatever slow rivals do, a round ends a minute after its first pick" (stallings: Stallings)
+    with scenarios {
+  with_server(() => expect_round_to_end_on_time(stallings))
+}

@@ -1,4 +1,6 @@
 // A game and the people at it: who has which station, and what each of them is told.
+part timekeeping
+
 import codec
 import sha256
 import ./cards { max_stations }
@@ -33,8 +35,29 @@ pub type Room {
   last_parting: MonotonicTime? = none,  // When a player last disconnected or left.
   letters: List<Letter> = [],
 }
+  claim every pub method {
+    if (old self).is_on_time() { @is_on_time() and keeps_deadline(old self, self) }
+  }
 
-pub fn Room.new(number: Int) -> Room { Room { number } }
+  // Once the game has started, a player stays one, until they themselves leave.
+  claim every pub method except [leave] {
+    every station, seat in old @seats {
+      if old @game is not none { @seats.get(station)?.key == seat.key }
+    }
+  }
+
+  // A clock that starts has from one to five minutes to run.
+  claim every pub method {
+    if old @deadline is none and @deadline is some(due) {
+      any Clock.monotonic() returned now { now + 1m <= due <= now + 5m }
+    }
+  }
+
+pub fn Room.new(number: Int) -> Room {
+  claim result.is_on_time()
+
+  Room { number }
+}
 
 // Returns what the room has had to say since this was last called.
 pub fn Room.take_letters(edit self) -> List<Letter> { replace(edit @letters, []) }
@@ -71,6 +94,10 @@ pub fn Room.join(edit self, client: ClientId, name: StationName) {
 }
 
 pub fn Room.leave(edit self, client: ClientId) {
+  claim every station, seat in old @seats {
+    if old @game is not none and seat.client != client { @seats.get(station) == seat }
+  }
+
   station = @station_of(client)
   if @game is none {
     seat = @seats.remove(station)
@@ -122,9 +149,17 @@ pub fn Room.obey(edit self, client: ClientId, order: Order) {
   }
 }
 
-pub fn Room.is_due(self, now: MonotonicTime) -> Bool { @deadline is some(due) and due <= now }
+pub fn Room.is_due(self, now: MonotonicTime) -> Bool {
+  claim result == @has_run_out(now)
+
+  @deadline is some(due) and due <= now
+}
 
 pub fn Room.check_clock(edit self, now: MonotonicTime) {
+  // When time is up the step ends, whatever the slow have done, and until then nothing happens.
+  claim if (old self).is_on_time() and (old self).has_run_out(now) { @step() > (old self).step() }
+  claim if not (old self).has_run_out(now) { identical(self, old self) }
+
   if not @is_due(now) { return }
   for station in @awaited() {
     @seats[station].is_away = true
@@ -205,11 +240,21 @@ fn Room.finish_turn(edit self, station: Int) {
 
 // The stations whose players have yet to decide.
 fn Room.awaited(self) -> List<Int> {
+  claim every station in result { @is_awaited(station) }
+  claim every station in 0..@seats.size {
+    if @is_awaited(station) { result.has(station) }
+  }
+
   @players().filter(station => not @seats[station].is_away and not @has_decided(station))
 }
 
 // The stations that people run.
 fn Room.players(self) -> List<Int> {
+  claim every station in result { @is_player(station) }
+  claim every station in 0..@seats.size {
+    if @is_player(station) { result.has(station) }
+  }
+
   everyone = List.filled_by(@seats.size, station => station)
   everyone.filter(station => @seats[station].key is not none)
 }
@@ -221,6 +266,16 @@ fn Room.has_decided(self, station: Int) -> Bool {
 // Once a player has decided, this ends the step, or else puts the others on the clock. So a game
 // never runs on by itself, and never hurries a player whom nobody is waiting for.
 fn Room.move_on(edit self) {
+  claim @seats == old @seats
+  claim if (old self).has_a_seat_each() { @is_on_time() and keeps_deadline(old self, self) }
+  claim if (old self).is_anyone_waiting() and not (old self).is_anyone_awaited() {
+    @step() > (old self).step()
+  }
+
+  claim if old @deadline is none and @deadline is some(due) {
+    any Clock.monotonic() returned now { now + 1m <= due <= now + 5m }
+  }
+
   if not @players().any(station => @has_decided(station)) {
     @deadline = none
   } else if @awaited().is_empty() {
