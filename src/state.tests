@@ -1,3 +1,5 @@
+import clock { FakeRandom }
+
 // Types each line for a client, and returns all that it has been sent.
 fn State.type_in(edit self, client: ClientId, lines: Str) -> Text {
   var tx = Tx.for_test()
@@ -30,10 +32,15 @@ type Choice = Int where 0 <= it <= 9
 type Move = host | join | bot | start | pick(Choice) | plan(Choice) | ready | look | leave | rejoin
 type Step = make(Caller, Move) | drop(Caller) | pass_time | play_on(Caller, Choice)
 
+// The numbers of the cards in the last list that a caller has seen.
+fn last_numbers(seen: Str) -> List<Int> {
+  rows = (seen.split_text("\n\n").last() else "").lines().filter(line => line.starts_with("  "))
+  rows.filter_map(row => (try row.words().first()).to_int())
+}
+
 // The line for a move, which is often a valid one.
 fn line_for(caller: Caller, move: Move, seen: Str, latest_room: Int) -> Text {
-  rows = (seen.split_text("\n\n").last() else "").lines().filter(line => line.starts_with("  "))
-  numbers = rows.filter_map(row => (try row.words().first()).to_int())
+  numbers = last_numbers(seen)
   match move {
     :host => "host Ship{caller}"
     :join => "join {latest_room} Ship{caller}"
@@ -104,4 +111,150 @@ test "whatever four callers do, nothing panics, and no key reaches a rival" (ste
 
   keys = seen.flat_map(text => text.lines().filter(line => line.contains("type: rejoin")))
   expect Set.of(keys.map(line => "{line}")).size == keys.size
+}
+
+// What can be tried while a plan is secret.
+type Probe =
+  | make(Move)
+  | ask(Question)
+  | plan_card_of(Caller, Choice)
+  | reconnect
+  | drop
+  | pass_time
+
+type Question = games | hands | report | help | quit
+type Probes = List<(Caller, Probe)> where it.size <= 12
+type Hour = Int where 1 <= it <= 3
+type Player = Int where 0 <= it <= 2
+
+// A server, and all that its callers have been sent. Three have stations, and the fourth is on
+// shore.
+type World {
+  all: State = State {},
+  clients: List<ClientId> = [],
+  seen: List<Text> = ["", "", "", ""],
+  hands: List<List<Int>> = [],
+}
+
+// Three players and the computer have drafted for this hour.
+fn World.drafted(hour: Hour) -> World {
+  var world = World {}, tx = Tx.for_test()
+  for _ in 0..4 { world.clients.push(world.all.connect(edit tx)) }
+  for caller, move in [Move.host, :join, :join] { world.make(caller, move) }
+  for move in [Move.bot, :start] { world.make(0, move) }
+  for played in 0..hour {
+    moves = if played == 0 { List<Move>() } else { [:plan(5), :ready] }
+    for move in moves + List.filled(10, Move.pick(0)) {
+      for caller in 0..3 { world.make(caller, move) }
+    }
+  }
+
+  world.hands = world.seen.map(seen => last_numbers(seen))
+  world
+}
+
+fn World.make(edit self, caller: Caller, move: Move) {
+  @send(caller, line_for(caller, move, @seen[caller], @all.last_room))
+}
+
+fn World.send(edit self, caller: Caller, line: Str) {
+  var draft = @all, tx = Tx.for_test()
+  draft.run(edit tx, @clients[caller], command.parse(line)) catch e {
+    return @seen[caller].add("! {e.message}\n")
+  }
+
+  @all = draft
+  @deliver()
+}
+
+fn World.deliver(edit self) {
+  for caller in 0..4 {
+    outbox = @all.take_outbox(@clients[caller])
+    @seen[caller].add(outbox.text)
+    if outbox.is_last { @drop(caller) }
+  }
+}
+
+fn World.drop(edit self, caller: Caller) {
+  var tx = Tx.for_test()
+  @all.disconnect(edit tx, @clients[caller])
+  @clients[caller] = @all.connect(edit tx)
+}
+
+fn World.attempt(edit self, caller: Caller, probe: Probe) {
+  var tx = Tx.for_test()
+  match probe {
+    :make(move) => @make(caller, move)
+    :ask(question) => @send(caller, question.name)
+    :plan_card_of(holder, choice) => @send(caller, "plan {@hands[holder].get(choice) else choice}")
+    :reconnect => {
+      @drop(caller)
+      @make(caller, :rejoin)
+    }
+    :drop => @drop(caller)
+    :pass_time => {
+      for number in @all.rooms.keys() { @all.check_clock(edit tx, number, Clock.monotonic() + 6m) }
+    }
+  }
+
+  @deliver()
+}
+
+// Returns what the others are sent until the hour airs, if `owner` plans these cards of their hand.
+fn World.leaks(take self, owner: Player, choices: [Int], probes: [(Caller, Probe)]) -> List<Text> {
+  numbers = choices.map(at => "{@hands[owner][at]}")
+  secret = "plan -{choices.size} {numbers.join(" ")}"
+  @send(owner, secret)
+  expect @seen[owner].ends_with("Type `ready`, or `plan` again.\n")
+
+  step = @all.rooms.at(1).steps_at_stake()
+  var seen = copy @seen
+  with Random = FakeRandom.new() {
+    for (caller, probe) in probes {
+      is_replanning = caller == owner and probe is :make(:plan(_))
+      if is_replanning { @send(owner, secret) } else { @attempt(caller, probe) }
+      if @all.rooms.get(1)?.steps_at_stake() != step { break }
+      seen = @seen
+    }
+  }
+
+  seen.remove(owner)
+  seen
+}
+
+// The two plans have no card in common, and differ in their lengths and their gaps.
+fn World.expect_no_leak(self, owner: Player, probes: [(Caller, Probe)]) {
+  expect @leaks(owner, [0, 1], probes) == @leaks(owner, [9, 7, 5, 3, 2], probes)
+}
+
+test "no command's reply depends on a rival's plan, before or after either is ready" {
+  world = World.drafted(1)
+  owner = each(0..3)
+  moves = [Move.host, :join, :bot, :start, :pick(0), :plan(5), :ready, :look, :leave, :rejoin]
+  probes = moves.map(move => Probe.make(move))
+    + Question.all.map(question => Probe.ask(question))
+    + [:plan_card_of(owner, 0), :reconnect, :drop, :pass_time]
+  ready = each(List<Caller>(), [owner], [(owner + 1) % 3], [owner, (owner + 1) % 3])
+  opening = ready.flat_map(caller => [(caller, Probe.make(:plan(5))), (caller, Probe.make(:ready))])
+  for caller in 0..4 {
+    for probe in probes { world.expect_no_leak(owner, opening + [(caller, probe)]) }
+  }
+}
+
+test "whatever anyone does in any hour, nothing that they're sent depends on a rival's plan" (
+  hour: Hour,
+  owner: Player,
+  probes: Probes,
+) {
+  World.drafted(hour).expect_no_leak(owner, probes)
+}
+
+test "a player who rejoins is shown their own plan" {
+  var world = World.drafted(1)
+  owner = each(0..3)
+  for caller in 0..3 { world.send(caller, "plan -{20 + caller}") }
+  world.seen[owner] = line_for(owner, :rejoin, world.seen[owner], 1)
+  world.drop(owner)
+  world.send(owner, world.seen[owner])
+  expect world.seen[owner].contains("  :00-:{19 + owner}      silence {20 + owner} min")
 }
