@@ -9,7 +9,7 @@ import ./draft { Draft, has_gained }
 import ./forecast { Forecast }
 import ./mate
 import ./sales
-import ./schedule { Entry, Schedule }
+import ./schedule { Entry, Fault, Schedule }
 
 pub const hours = 3
 pub const min_stations = 2
@@ -18,8 +18,8 @@ pub type Stage = drafting | planning | over
 
 pub type Foul = wrong_stage(Stage) | already_decided | not_in_crate(number: Int) | no_plan
 
-// What a station has decided in this step. Only its own player may be shown it.
-pub data Desk { pick: Int? = none, plan: Schedule? = none, is_ready: Bool = false }
+// What a station has decided in this step. Rivals may only learn whether it has.
+data Desk { pick: Int? = none, is_ready: Bool = false }
 
 pub type Game {
   pub readonly forecast: Forecast,
@@ -27,14 +27,16 @@ pub type Game {
   pub readonly takings: List<List<Int>> = [],  // For each hour that has aired, by station.
   pub readonly last_broadcast: Frozen<Broadcast>? = none,
   desks: List<Desk>,
+  plans: List<Schedule?>,  // Kept apart from the desks, so that a proof can tell what reads them.
   rng: Rng,
 }
   claim @desks.size == @forecast.stations and @draft.hands.size == @forecast.stations
+  claim @plans.size == @forecast.stations
   claim @takings.size <= hours and every paid in @takings { paid.size == @desks.size }
 
   // A plan is made only once the draft is over, and only from the station's own hand.
-  claim every station, desk in @desks {
-    if desk.plan is some(plan) {
+  claim every station, made in @plans {
+    if made is some(plan) {
       @draft.is_over() and plan.is_drawn_from(@draft.hands[station])
     }
   }
@@ -44,8 +46,10 @@ pub type Game {
     every desk in @desks { desk == Desk {} }
   }
 
-  // A decision changes nothing but a desk until the step ends.
-  claim every pub method except [advance] { identical(self, Game { ..old self, desks: @desks }) }
+  // A decision changes nothing that's public until the step ends.
+  claim every pub method except [advance] {
+    identical(self, Game { ..old self, desks: @desks, plans: @plans })
+  }
 
 pub fn Game.new(stations: Size, seed: i128) -> Game {
   require min_stations <= stations <= max_stations
@@ -54,7 +58,13 @@ pub fn Game.new(stations: Size, seed: i128) -> Game {
   var rng = random.new(seed)
   outlook = forecast.draw(edit rng, stations)
   crates = cards.deal(edit rng, stations)
-  Game { forecast: outlook, draft: Draft(crates), desks: List.filled(stations, Desk {}), rng }
+  Game {
+    forecast: outlook,
+    draft: Draft(crates),
+    desks: List.filled(stations, Desk {}),
+    plans: List.filled(stations, none),
+    rng,
+  }
 }
 
 pub fn Game.stations(self) -> Size { @forecast.stations }
@@ -63,12 +73,17 @@ pub fn Game.stage(self) -> Stage {
   if @takings.size == hours { :over } else if @draft.is_over() { :planning } else { :drafting }
 }
 
-pub fn Game.desk(self, station: Int) -> read Desk { @desks[station] }
+// This is secret. Only the station's own player may be shown it.
+pub fn Game.plan_of(self, station: Int) -> read Schedule? { @plans[station] }
 
 pub fn Game.has_decided(self, station: Int) -> Bool {
   claim result == @is_done(station)
 
   @desks[station].pick is not none or @desks[station].is_ready
+}
+
+pub fn Game.undecided(self, stations: [Int]) -> List<Int> {
+  stations.filter(station => not @has_decided(station))
 }
 
 // Like `has_decided`, for claims, which need an answer for any number.
@@ -94,6 +109,11 @@ pub fn Game.leaders(self) -> List<Int> {
   everyone.filter(station => everyone.all(rival => @total(rival) <= @total(station)))
 }
 
+spec fn Game.foul_in(self, station: Int, stage: Stage) -> Foul? {
+  if @stage() != stage { return :wrong_stage(@stage()) }
+  if @is_done(station) { :already_decided } else { none }
+}
+
 fn Game.check_turn(self, station: Int, stage: Stage) {
   if @stage() != stage { fail Foul.wrong_stage(@stage()) }
   if @has_decided(station) { fail Foul.already_decided }
@@ -106,6 +126,12 @@ pub fn Game.pick(edit self, station: Int, number: Int) {
   }
 
   claim if fails { @desks == old @desks }
+  claim @plans == old @plans
+  claim if (old self).foul_in(station, :drafting) is some(foul) {
+    fails foul
+  } else {
+    fails == not @draft.crates[station].any(card => card.number == number)
+  }
 
   @check_turn(station, :drafting)
   if @draft.offered(station, number) is none { fail Foul.not_in_crate(number) }
@@ -117,13 +143,21 @@ pub fn Game.plan(edit self, station: Int, entries: [Entry]) {
   require 0 <= station < @stations()
   claim if succeeds {
     plan = schedule.arrange(@draft.hands[station], entries)
-    @desks == (old @desks).with_item_at(station, Desk { plan })
+    not @is_done(station) and @plans == (old @plans).with_item_at(station, plan)
   }
 
-  claim if fails { @desks == old @desks }
+  claim if fails { @plans == old @plans }
+  claim @desks == old @desks
+  claim if (old self).foul_in(station, :planning) is some(foul) {
+    fails Foul(found) and found == foul
+  } else if schedule.arrange(@draft.hands[station], entries) fails Fault(fault) {
+    fails Fault(found) and found == fault
+  } else {
+    succeeds
+  }
 
   @check_turn(station, :planning)
-  @desks[station].plan = schedule.arrange(@draft.hands[station], entries)
+  @plans[station] = schedule.arrange(@draft.hands[station], entries)
 }
 
 pub fn Game.ready(edit self, station: Int) {
@@ -133,9 +167,17 @@ pub fn Game.ready(edit self, station: Int) {
   }
 
   claim if fails { @desks == old @desks }
+  claim @plans == old @plans
+  claim if (old self).foul_in(station, :planning) is some(foul) {
+    fails foul
+  } else if @plans[station] is none {
+    fails Foul.no_plan
+  } else {
+    succeeds
+  }
 
   @check_turn(station, :planning)
-  if @desks[station].plan is none { fail Foul.no_plan }
+  if @plans[station] is none { fail Foul.no_plan }
   @desks[station].is_ready = true
 }
 
@@ -143,6 +185,7 @@ pub fn Game.ready(edit self, station: Int) {
 pub fn Game.advance(edit self) {
   require @stage() is not :over
   claim @stations() == old @stations() and every desk in @desks { desk == Desk {} }
+  claim every plan in @plans { plan is none }
   claim if old @stage() is :drafting {
     has_drafted(old self, self)
   } else {
@@ -176,14 +219,14 @@ spec fn has_aired(before: Game, after: Game) -> Bool {
   paid = after.takings.last() else return false
   aired.forecast == before.forecast
     and after.takings == before.takings + [paid]
-    and every station, desk in before.desks {
-      is_right_to_air(aired.schedules[station], desk, before.draft.hands[station])
+    and every station, made in before.plans {
+      is_right_to_air(aired.schedules[station], made, before.draft.hands[station])
         and paid.get(station) == sales.owed_to(aired, station)
     }
 }
 
-spec fn is_right_to_air(plan: Schedule, desk: Desk, hand: [Card]) -> Bool {
-  plan.is_drawn_from(hand) and (desk.plan is none or desk.plan == plan)
+spec fn is_right_to_air(plan: Schedule, made: Schedule?, hand: [Card]) -> Bool {
+  plan.is_drawn_from(hand) and (made is none or made == plan)
 }
 
 fn Game.finish_round(edit self) {
@@ -202,20 +245,31 @@ fn Game.go_on_air(edit self) {
   claim has_aired(old self, self)
 
   var schedules = List<Schedule>()
-  for station, desk in @desks {
+  for station, made in @plans {
     invariant schedules.size == station
-      and every done, plan in schedules { is_right_to_air(plan, @desks[done], @draft.hands[done]) }
+      and every done, plan in schedules { is_right_to_air(plan, @plans[done], @draft.hands[done]) }
 
-    schedules.push(desk.plan else mate.plan(edit @rng, @forecast, @draft.hands, station))
+    schedules.push(made else mate.plan(edit @rng, @forecast, @draft.hands, station))
   }
 
   aired = broadcast.play(@forecast, schedules)
   stations = @stations()
   @desks = List.filled(stations, Desk {})
+  @plans = List.filled(stations, none)
   @takings.push(List.filled_by(stations, station => sales.takings(aired, station)))
   @last_broadcast = Frozen.of(aired)
   if @takings.size < hours {
     @forecast = forecast.draw(edit @rng, stations)
     @draft = Draft(cards.deal(edit @rng, stations))
   }
+}
+
+// Two games at the planning stage, which are alike but for what's in `owner`'s plan.
+pub spec fn differ_only_in_plan(a: Game, b: Game, owner: Int) -> Bool {
+  one = a.plans.get(owner) else return false
+  other = b.plans.get(owner) else return false
+  a.stage() is :planning
+    and identical(b, Game { ..a, plans: b.plans })
+    and b.plans == a.plans.with_item_at(owner, other)
+    and (one is none) == (other is none)
 }

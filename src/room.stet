@@ -1,5 +1,5 @@
 // A game and the people at it: who has which station, and what each of them is told.
-part timekeeping
+part secrecy, timekeeping
 
 import codec
 import sha256
@@ -7,7 +7,7 @@ import ./cards { max_stations }
 import ./command { Order, Refusal, StationName }
 import ./draft
 import ./game { Foul, Game, min_stations }
-import ./schedule { Fault }
+import ./schedule { Entry, Fault }
 import ./screens
 
 const pick_time = 1m
@@ -234,7 +234,7 @@ fn Room.started(self) -> edit Game fails Refusal {
 }
 
 fn Room.finish_turn(edit self, station: Int) {
-  if not @awaited().is_empty() { @show_awaited(station) }
+  if not @awaited().is_empty() { @tell(station, @waiting_for()) }
   @move_on()
 }
 
@@ -245,7 +245,8 @@ fn Room.awaited(self) -> List<Int> {
     if @is_awaited(station) { result.has(station) }
   }
 
-  @players().filter(station => not @seats[station].is_away and not @has_decided(station))
+  present = @players().filter(station => not @seats[station].is_away)
+  if @game is some(play) { play.undecided(present) } else { present }
 }
 
 // The stations that people run.
@@ -267,10 +268,20 @@ fn Room.has_decided(self, station: Int) -> Bool {
 // never runs on by itself, and never hurries a player whom nobody is waiting for.
 fn Room.move_on(edit self) {
   claim @seats == old @seats
-  claim if (old self).has_a_seat_each() { @is_on_time() and keeps_deadline(old self, self) }
-  claim if (old self).is_anyone_waiting() and not (old self).is_anyone_awaited() {
-    @step() > (old self).step()
+  claim if (old self).has_a_seat_each() and @step() == (old self).step() {
+    identical(self, Room { ..old self, deadline: @deadline, letters: @letters })
+      and @letters
+        == old @letters
+          + if old @deadline is none and @deadline is not none {
+            (old self).clock_notices()
+          } else {
+            []
+          }
   }
+
+  claim if (old self).has_a_seat_each() { @is_on_time() and keeps_deadline(old self, self) }
+  claim (@step() > (old self).step())
+    == ((old self).is_anyone_waiting() and not (old self).is_anyone_awaited())
 
   claim if old @deadline is none and @deadline is some(due) {
     any Clock.monotonic() returned now { now + 1m <= due <= now + 5m }
@@ -286,11 +297,18 @@ fn Room.move_on(edit self) {
 }
 
 fn Room.start_clock(edit self) {
+  @letters.append(@clock_notices())
+  @deadline = Clock.monotonic() + @time_allowed()
+}
+
+fn Room.time_allowed(self) -> Duration {
   play = @game else panic("only a game that has started has a clock")
-  allowed = if 0 < play.draft.rounds_done < draft.rounds { pick_time } else { thinking_time }
-  @deadline = Clock.monotonic() + allowed
-  notice = "A rival is waiting. You have {(allowed.seconds() / 60).with_noun("minute", "minutes")}."
-  for station in @awaited() { @tell(station, notice) }
+  if 0 < play.draft.rounds_done < draft.rounds { pick_time } else { thinking_time }
+}
+
+fn Room.clock_notices(self) -> List<Letter> {
+  minutes = (@time_allowed().seconds() / 60).with_noun("minute", "minutes")
+  letters_to(@seats, @awaited(), "A rival is waiting. You have {minutes}.")
 }
 
 fn Room.end_step(edit self) {
@@ -303,37 +321,38 @@ fn Room.end_step(edit self) {
 }
 
 fn Room.prompt_everyone(edit self) {
-  for station in 0..@seats.size { @prompt(station) }
+  for station in 0..@seats.size { @tell(station, @prompt(station)) }
 }
 
-fn Room.look(edit self, station: Int) {
-  @tell(station, "{@listing()}. You are {@seats[station].name}.")
-  if @game is some(play) and not @is_over() { @tell(station, screens.briefing(play, @names())) }
-  @prompt(station)
-}
+fn Room.look(edit self, station: Int) { @tell(station, "{@heading(station)}\n{@prompt(station)}") }
 
-fn Room.prompt(edit self, station: Int) {
-  play = @game else return @tell(
-    station,
-    "Rivals can `join {@number} NAME`, or you can add a `bot`. Then `start`.",
-  )
-
-  if play.has_decided(station) {
-    @show_plan(station)
-    @show_awaited(station)
+fn Room.heading(self, station: Int) -> Text {
+  title = "{@listing()}. You are {@seats[station].name}."
+  if @game is some(play) and not @is_over() {
+    "{title}\n{screens.briefing(play, @names())}"
   } else {
-    @tell(station, screens.prompt(play, @names(), station))
-    @show_plan(station)
+    title
   }
 }
 
-// This is the only place that shows a plan before it airs.
+// This and the reply to `plan` are all that show a plan before it airs.
+fn Room.prompt(self, station: Int) -> Text {
+  play = @game else return "Rivals can `join {@number} NAME`, or you can add a `bot`. Then `start`."
+  plan = screens.own_plan(play, station)
+  if play.has_decided(station) {
+    if plan is some(own) { "{own}\n{@waiting_for()}" } else { @waiting_for() }
+  } else {
+    choices = screens.prompt(play, @names(), station)
+    if plan is some(own) { "{choices}\n{own}" } else { choices }
+  }
+}
+
 fn Room.show_plan(edit self, station: Int) {
   if @game is some(play) and screens.own_plan(play, station) is some(text) { @tell(station, text) }
 }
 
-fn Room.show_awaited(edit self, station: Int) {
-  @tell(station, "Waiting for {@awaited().map(rival => @seats[rival].name).join(", ")}.")
+fn Room.waiting_for(self) -> Text {
+  "Waiting for {@awaited().map(rival => @seats[rival].name).join(", ")}."
 }
 
 fn Room.names(self) -> List<Text> { @seats.map(seat => seat.name) }
@@ -351,5 +370,9 @@ fn Room.tell(edit self, station: Int, text: Str) {
 }
 
 fn Room.announce(edit self, text: Str) {
-  for station in 0..@seats.size { @tell(station, text) }
+  @letters.append(letters_to(@seats, List.filled_by(@seats.size, station => station), text))
+}
+
+fn letters_to(seats: [Seat], stations: [Int], text: Str) -> List<Letter> {
+  stations.filter_map(station => Letter { client: try seats[station].client, text })
 }

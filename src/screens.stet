@@ -115,7 +115,7 @@ fn appeal(forecast: Forecast, card: Card) -> Text {
 
 // This is secret, so it's only for the station's own player.
 pub fn own_plan(play: Game, station: Int) -> Text? {
-  order = running_order(play.forecast, station, try play.desk(station).plan)
+  order = running_order(play.forecast, station, try play.plan_of(station))
   if play.has_decided(station) { order } else { "{order}\nType `ready`, or `plan` again." }
 }
 

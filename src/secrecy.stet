@@ -1,0 +1,150 @@
+// Proves that until an hour airs, nothing that a room tells anyone depends on a rival's plan. Each
+// function does the same thing to two rooms, and compares them. Nothing calls this code.
+part of room
+
+// The rooms are alike but for what's in `owner`'s plan, what its own player is sent, and the times
+// that they've read from the clock.
+spec fn are_twins(a: Room, b: Room, owner: Int) -> Bool {
+  one = a.game else return false
+  other = b.game else return false
+  seat = a.seats.get(owner) else return false
+  game.differ_only_in_plan(one, other, owner)
+    and a.number == b.number
+    and a.seats == b.seats
+    and a.has_a_seat_each()
+    and (a.deadline is none) == (b.deadline is none)
+    and a.letters.filter(letter => letter.client != seat.client)
+      == b.letters.filter(letter => letter.client != seat.client)
+}
+
+// A room's letters are taken after every change, so that's how the next one finds it.
+spec fn are_idle_twins(a: Room, b: Room, owner: Int) -> Bool {
+  are_twins(a, b, owner) and a.letters.is_empty() and b.letters.is_empty()
+}
+
+// The hour that was being planned has aired in both rooms, so its plans are no longer secret.
+spec fn have_aired(a: Room, b: Room, step: Int) -> Bool { a.step() > step and b.step() > step }
+
+// Which of two plans a player makes is all that's then different.
+pub fn planning_tells_nothing(
+  edit a: Room,
+  edit b: Room,
+  owner: Int,
+  client: ClientId,
+  one: List<Entry>,
+  other: List<Entry>,
+) -> ProofOnly<Bool> fails nothing {
+  proved require are_idle_twins(a, b, owner) and a.station_of(client) == owner
+  claim result
+
+  a.obey(client, :plan(one)) catch _ { return proof_only(true) }
+  b.obey(client, :plan(other)) catch _ { return proof_only(true) }
+  proof_only(are_twins(a, b, owner))
+}
+
+pub fn an_order_tells_nothing(
+  edit a: Room,
+  edit b: Room,
+  owner: Int,
+  client: ClientId,
+  order: Order,
+) -> ProofOnly<Bool> fails nothing {
+  proved require are_idle_twins(a, b, owner)
+
+  // Together, these cover every order. As one claim, they'd have too many paths to search.
+  claim if order is :pick(_) { result }
+  claim if order is :plan(_) { result }
+  claim if order is :ready { result }
+  claim if order is :look { result }
+  claim if order is :hands { result }
+  claim if order is :report { result }
+  claim if order is not (:pick(_) | :plan(_) | :ready | :look | :hands | :report) { result }
+
+  spec step = a.step()
+  prove b.station_of(client) == a.station_of(client)
+  is_same = try_order(edit a, client, order) == try_order(edit b, client, order)
+  proof_only(is_same and (are_twins(a, b, owner) or have_aired(a, b, step)))
+}
+
+fn try_order(edit here: Room, client: ClientId, order: Order) -> Refusal? {
+  here.obey(client, order) catch refusal { return refusal }
+  none
+}
+
+pub fn joining_tells_nothing(
+  edit a: Room,
+  edit b: Room,
+  owner: Int,
+  client: ClientId,
+  name: StationName,
+) -> ProofOnly<Bool> fails nothing {
+  proved require are_idle_twins(a, b, owner)
+  claim result
+
+  is_same = try_joining(edit a, client, name) == try_joining(edit b, client, name)
+  proof_only(is_same and are_twins(a, b, owner))
+}
+
+fn try_joining(edit here: Room, client: ClientId, name: StationName) -> Refusal? {
+  here.join(client, name) catch refusal { return refusal }
+  none
+}
+
+pub fn rejoining_tells_nothing(
+  edit a: Room,
+  edit b: Room,
+  owner: Int,
+  client: ClientId,
+  station: Int,
+) -> ProofOnly<Bool> fails nothing {
+  proved require are_idle_twins(a, b, owner)
+  claim result
+
+  is_same = a.rejoin(client, station) == b.rejoin(client, station)
+  proof_only(is_same and are_twins(a, b, owner))
+}
+
+pub fn leaving_tells_nothing(
+  edit a: Room,
+  edit b: Room,
+  owner: Int,
+  client: ClientId,
+) -> ProofOnly<Bool> fails nothing {
+  proved require are_idle_twins(a, b, owner)
+  claim result
+
+  spec step = a.step()
+  a.leave(client)
+  b.leave(client)
+  proof_only(are_twins(a, b, owner) or have_aired(a, b, step))
+}
+
+pub fn losing_contact_tells_nothing(
+  edit a: Room,
+  edit b: Room,
+  owner: Int,
+  client: ClientId,
+) -> ProofOnly<Bool> fails nothing {
+  proved require are_idle_twins(a, b, owner)
+  claim result
+
+  a.disconnect(client)
+  b.disconnect(client)
+  proof_only(are_twins(a, b, owner))
+}
+
+pub fn the_clock_tells_nothing(
+  edit a: Room,
+  edit b: Room,
+  owner: Int,
+  now: MonotonicTime,
+) -> ProofOnly<Bool> fails nothing {
+  proved require are_idle_twins(a, b, owner) and a.deadline == b.deadline
+  proved require a.is_on_time() and b.is_on_time()
+  claim result
+
+  spec step = a.step()
+  a.check_clock(now)
+  b.check_clock(now)
+  proof_only(are_twins(a, b, owner) or have_aired(a, b, step))
+}
