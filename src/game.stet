@@ -244,6 +244,11 @@ fn Game.go_on_air(edit self) {
   require @stage() is :planning
   claim has_aired(old self, self)
 
+  // The mate is told what every player knows, and nothing that's made from a plan.
+  claim before mate.plan(_, outlook, hands, _) {
+    outlook == old @forecast and hands == old @draft.hands
+  }
+
   var schedules = List<Schedule>()
   for station, made in @plans {
     invariant schedules.size == station

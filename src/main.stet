@@ -4,8 +4,20 @@ import cli
 import net
 import tasks
 import server/listener
+import ./game { Game }
+import ./room { Room }
 import ./state { Shared }
 import ./talk
+
+// A plan is only looked up by the changes to a room that secrecy.stet has a proof for.
+claim never uses Game.plan_of except [
+  Room.join,
+  Room.rejoin,
+  Room.leave,
+  Room.disconnect,
+  Room.obey,
+  Room.check_clock,
+]
 
 data Options is cli.Cli {
   listen: net.Address,  // where players connect

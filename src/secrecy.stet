@@ -148,3 +148,12 @@ pub fn the_clock_tells_nothing(
   b.check_clock(now)
   proof_only(are_twins(a, b, owner) or have_aired(a, b, step))
 }
+
+// This is all that the rest of the server asks of a room without changing it.
+pub proof fn asking_tells_nothing(a: Room, b: Room, owner: Int, key: Str) {
+  require are_twins(a, b, owner)
+  claim a.listing() == b.listing() and a.is_open() == b.is_open() and a.is_over() == b.is_over()
+  claim a.is_abandoned() == b.is_abandoned() and a.is_deserted() == b.is_deserted()
+  claim a.steps_at_stake() == b.steps_at_stake()
+  claim a.station_with_key(key) == b.station_with_key(key)
+}
