@@ -278,3 +278,8 @@ pub spec fn differ_only_in_plan(a: Game, b: Game, owner: Int) -> Bool {
     and b.plans == a.plans.with_item_at(owner, other)
     and (one is none) == (other is none)
 }
+
+pub spec fn keeps_choices(before: Game, after: Game, station: Int) -> Bool {
+  after.desks.get(station) == before.desks.get(station)
+    and after.plans.get(station) == before.plans.get(station)
+}

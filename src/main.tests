@@ -348,3 +348,58 @@ test "whatever slow rivals do, a round ends a minute after its first pick" (stal
     with scenarios {
   with_server(() => expect_round_to_end_on_time(stallings))
 }
+
+test "four players who plan at once each air their own plan, under their own name" with scenarios {
+  with_server(() => {
+    names = ["Tom", "Lulu", "Sal", "Rex"]  // Not in the order of the alphabet.
+    for at, name in names {
+      _ = send(name, if at == 0 { "host {name}" } else { "join 1 {name}" })
+    }
+
+    var screen = send("Tom", "start")
+    var hands = List<List<Text>>()
+    for round in 0..=10 {
+      screens =
+        names.map(name => if name == "Tom" { screen + receive(name) } else { receive(name) })
+      hands = screens.map(cards_on)
+      if round == 10 { break }
+      for at in reverse 0..4 { screen = pick_from(names[at], screens[at]) }
+    }
+
+    // Each airs one card in a minute of its own, before the first swell can come.
+    replies = simulate(only: [], () => tasks.map_index(4, at => {
+      send(names[at], "plan -{at + 1} {hands[at][0]}\nready") + receive(names[at])
+    }))
+
+    report = send("Sal", "report")
+    expect replies.all(reply => reply.contains(report))
+    expect report.contains("\nmin  Tom            Lulu           Sal            Rex\n")
+    rows = report.lines().filter(line => line.starts_with(":")).map(line => line.words().list())
+    for at in 0..4 {
+      expect rows.find_where(row => row[2 + 2 * at] != "...") == at + 1
+    }
+  })
+}
+
+test "a key has 32 digits, and nothing but the whole of it will do" with scenarios {
+  with_server(() => {
+    (ann, bob) = start_duel()
+    line = rejoin_line(bob)
+    expect line.size == "rejoin 1 ".size + 32 and line != rejoin_line(ann)
+
+    _ = send("cy", "host Sal\nbot\nstart")
+    guess = each(line[..10], line[..line.size - 1], "{line}0", line.replace("rejoin 1", "rejoin 2"))
+    expect send("eve", guess).ends_with("No game has that number and key. Over and out.\n")
+    expect receive("bob") == ""
+  })
+}
+
+test "the clock runs on while nobody is connected" with scenarios {
+  with_server(() => {
+    (first, _) = start_duel()
+    _ = pick_from("ann", first)
+    for player in ["ann", "bob"] { close(player) }
+    wait(301s)
+    expect send("ann", rejoin_line(first)).contains("Pick 2 of 10")
+  })
+}

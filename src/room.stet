@@ -121,6 +121,13 @@ pub fn Room.disconnect(edit self, client: ClientId) {
 }
 
 pub fn Room.station_with_key(self, key: Str) -> Int? {
+  // Only the whole key opens a station, and with it that station's plan.
+  claim if result is some(station) {
+    @seats[station].key is some(own) and own == key
+  } else {
+    every seat in @seats { not (seat.key is some(own) and own == key) }
+  }
+
   @seats.find_where(seat => seat.key is some(own) and sha256.constant_time_eq(own, key))
 }
 
@@ -138,6 +145,11 @@ fn Room.welcome_back(edit self, station: Int) {
 }
 
 pub fn Room.obey(edit self, client: ClientId, order: Order) {
+  // Nobody can decide or plan for another station.
+  claim every other, seat in old @seats {
+    if seat.client != client { keeps_choices_of(old self, self, other) }
+  }
+
   station = @station_of(client)
   if @seats[station].is_away { @welcome_back(station) }
   @carry_out(station, order) catch e {
@@ -170,7 +182,18 @@ pub fn Room.check_clock(edit self, now: MonotonicTime) {
   @move_on()
 }
 
+// Until the step ends, this station's pick and plan stay as they were.
+spec fn keeps_choices_of(before: Room, after: Room, station: Int) -> Bool {
+  was = before.game else return true
+  after.step() > before.step()
+    or (after.game is some(play) and game.keeps_choices(was, play, station))
+}
+
 fn Room.carry_out(edit self, station: Int, order: Order) {
+  claim every other in 0..@seats.size {
+    if other != station { keeps_choices_of(old self, self, other) }
+  }
+
   match order {
     :bot => @add_computer()
     :start => @start()
@@ -268,7 +291,8 @@ fn Room.has_decided(self, station: Int) -> Bool {
 // never runs on by itself, and never hurries a player whom nobody is waiting for.
 fn Room.move_on(edit self) {
   claim @seats == old @seats
-  claim if (old self).has_a_seat_each() and @step() == (old self).step() {
+  claim @step() >= (old self).step()
+  claim if @step() == (old self).step() {
     identical(self, Room { ..old self, deadline: @deadline, letters: @letters })
       and @letters
         == old @letters

@@ -26,6 +26,16 @@ test "a client that doesn't read is disconnected, and its outbox stops growing" 
   expect text.ends_with("You fell too far behind.\n") and text.size < max_outbox_size + 100
 }
 
+test "scrapping a game sends its players ashore, and leaves other games alone" {
+  var all = State {}, tx = Tx.for_test()
+  (ann, bob) = (all.connect(edit tx), all.connect(edit tx))
+  for client in [ann, bob] { _ = all.type_in(client, "host Lulu\nbot\nstart") }
+  all.scrap(edit tx, 1)
+  expect all.type_in(ann, "host Again")
+    .starts_with("Your game was stopped by a fault in the server.\nGame 3: Again.")
+  expect all.type_in(bob, "look").starts_with("Game 2: Lulu, Neptune.")
+}
+
 type Caller = Int where 0 <= it <= 3
 type Choice = Int where 0 <= it <= 9
 
