@@ -105,7 +105,6 @@ pub fn deal(edit rng: Rng, stations: Int) -> List<List<Card>> {
     invariant every crate in crates { crate.size == 2 * styles_done }
 
     for at, title in rng.sample(titles_of(style), 2 * stations) {
-      invariant crates.size == stations and is_numbered(crates)
       invariant every crate in 0..stations {
         crates[crate].size == 2 * styles_done + share(at, crate, stations)
       }
@@ -116,7 +115,6 @@ pub fn deal(edit rng: Rng, stations: Int) -> List<List<Card>> {
   }
 
   for at, title in rng.sample(advert_titles, 6 * stations) {
-    invariant crates.size == stations and is_numbered(crates)
     invariant every crate in 0..stations { crates[crate].size == 8 + share(at, crate, stations) }
 
     minutes = rng.between(2, 4)

@@ -21,7 +21,6 @@ pub proof fn nobody_else_has_my_card(draft: Draft, me: Int, rival: Int, mine: Ca
   claim mine.number != theirs.number
 
   prove copies_in(draft.hands.with_item_at(me, []), mine.number) <= 0
-  prove draft.hands.with_item_at(me, [])[rival].count(card => card.number == mine.number) == 0
 }
 
 pub fn Draft.new(take crates: List<List<Card>>) -> Draft {

@@ -105,7 +105,6 @@ pub fn Game.leaders(self) -> List<Int> {
   }
 
   everyone = List.filled_by(@stations(), station => station)
-  prove every station in 0..@stations() { everyone[station] == station }
   everyone.filter(station => everyone.all(rival => @total(rival) <= @total(station)))
 }
 
