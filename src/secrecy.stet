@@ -52,13 +52,14 @@ pub fn an_order_tells_nothing(
   proved require are_idle_twins(a, b, owner)
 
   // Together, these cover every order. As one claim, they'd have too many paths to search.
+  claim if order is :bot { result }
   claim if order is :pick(_) { result }
   claim if order is :plan(_) { result }
   claim if order is :ready { result }
   claim if order is :look { result }
   claim if order is :hands { result }
   claim if order is :report { result }
-  claim if order is not (:pick(_) | :plan(_) | :ready | :look | :hands | :report) { result }
+  claim if order is not (:bot | :pick(_) | :plan(_) | :ready | :look | :hands | :report) { result }
 
   spec step = a.step()
   prove b.station_of(client) == a.station_of(client)
