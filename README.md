@@ -46,25 +46,42 @@ After that the ship's mate plays for you until you press Enter. If you're cut of
 type the `rejoin` line that you were given at the start.
 
 ## What's proved, and what's tested
-Proved:
-- Every schedule fills exactly the hour. A plan that's accepted becomes those cards and gaps in that
-  order and then silence, with each card from the given hand and none twice.
-- A listener has one tuning for each minute, so they hear at most one station. They change it exactly
-  when a move is recorded, and its reason (boredom, a fade, or switching back on) is true of what
-  reached the shore.
-- By the rule for one minute, a listener stays with what they like, never outlasts their patience,
-  and moves to the next station that they like, or is off only if there's none.
-- A station's takings for an hour are each advertisement's fee for each listener who heard every
-  minute of it, and nothing else.
+Proved, for calls that don't panic:
+- **Schedules.** Every schedule fills exactly the hour, with no card twice. A plan becomes those
+  cards and gaps in that order, and then silence. It's refused only out of turn, or for a fault that
+  it has. Each station airs its own latest plan, or the mate's if it has none.
+- **Cards.** The draft loses no card and gives none to two stations. A station gets the card that it
+  picked from its crate, and airs only what it drafted, even when the mate plans.
+- **The air.** In each minute a station is faded if a swell was forecast, and otherwise plays the item
+  that's due.
+- **Listeners,** over the whole hour. Each starts on their forecast station and hears one at most.
+  They stay with what they like, never hear a fade or silence, and never outlast their patience. They
+  turn to the next station that they like, and are off only while there's none. Every change is
+  recorded as a move whose reason is true: someone who is bored has met silence, or has sat through
+  all their patience on that station.
+- **Money.** A station's takings for an hour are each advertisement's fee for each listener who heard
+  every minute of it, and nothing else. So one that a swell touches pays nothing. Earlier takings
+  never change, and the leaders are the stations with the most.
+- **Secrecy.** Until the hour airs, what's in a plan makes no difference to anything that its game
+  sends or refuses to anyone else, whatever they type and whoever rejoins or leaves
+  (src/secrecy.stet). The mate plans from the forecast, the hands and random numbers. Only a whole
+  key finds a station, and no order changes another station's pick or plan before the step ends.
+- **The clock** runs exactly while a player is waiting for a rival, and starts with one to five
+  minutes. Nothing cancels or restarts it until the step ends or everyone who was waiting has left
+  for good. If it's checked once it has run out, the step ends.
 
-Only tested:
-- That the schedules and swells become the right sounds, that boredom carries from minute to minute,
-  and that the printed report shows every move and payment. Random hours are read back from the
-  text and compared with a separate model.
-- That valid plans are accepted, that the draft loses and repeats no card, and that the right hand,
-  plan and takings go with each station.
-- That plans and keys stay secret, the clock, rejoining, and players acting at the same time. A
-  script plays 200 games at once on the built server.
+Those proofs stop at one game (src/room.stet), and say nothing of how long a reply takes. These are
+only tested:
+- **What's printed.** Every line of the report, with its counts, reasons, payers and losses, is
+  compared with a separate model on random hours. The scores and the verdict are compared with the
+  printed payments, and the briefing and the crates with the game.
+- **The server around the games:** that it parses commands, sends each line to the right connection,
+  keeps keys secret, and checks every game's clock each second. For secrecy, the same commands are
+  played against two different plans, and all that the other callers are sent is compared.
+- That a valid command gets through to its game, that crates pass the right way, that a game has
+  three hours of ten picks, and that the clock allows one minute or five as described above.
+- That the mate plans the same hour whatever a rival's plan holds.
+- Players acting at the same time. A script plays 200 games at once on the built server.
 
-Indexes and sums are checked at run time. A failed check ends one connection or one game, and not the
-server.
+Indexes, sums and each `require` are checked at run time. A failed check ends one connection or one
+game, and not the server.
