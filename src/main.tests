@@ -403,3 +403,13 @@ test "the clock runs on while nobody is connected" with scenarios {
     expect send("ann", rejoin_line(first)).contains("Pick 2 of 10")
   })
 }
+
+test "a stranger who keeps joining and leaving doesn't cost a slow reader their game"
+    with scenarios {
+  with_server(() => {
+    _ = send("ann", "host Lulu")
+    for _ in 0..10 { _ = send("eve", "join 1 Interference\nleave\n".repeat(400)) }
+    expect not receive("ann").contains("You fell too far behind.")
+    expect send("bob", "join 1 Rex").contains("Game 1: Lulu, Rex.")
+  })
+}

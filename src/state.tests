@@ -26,6 +26,21 @@ test "a client that doesn't read is disconnected, and its outbox stops growing" 
   expect text.ends_with("You fell too far behind.\n") and text.size < max_outbox_size + 100
 }
 
+test "a rival who keeps rejoining doesn't get a slow reader disconnected" {
+  var all = State {}, tx = Tx.for_test()
+  (ann, eve) = (all.connect(edit tx), all.connect(edit tx))
+  _ = all.type_in(ann, "host Lulu")
+  line = line_for(1, :rejoin, all.type_in(eve, "join 1 Interference\nstart"), 1)
+  all.disconnect(edit tx, eve)
+  for _ in 0..2000 {
+    again = all.connect(edit tx)
+    _ = all.type_in(again, line)
+    all.disconnect(edit tx, again)
+  }
+
+  expect not all.take_outbox(ann).is_last
+}
+
 test "scrapping a game sends its players ashore, and leaves other games alone" {
   var all = State {}, tx = Tx.for_test()
   (ann, bob) = (all.connect(edit tx), all.connect(edit tx))
