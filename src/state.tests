@@ -158,15 +158,27 @@ type World {
   all: State = State {},
   clients: List<ClientId> = [],
   seen: List<Text> = ["", "", "", ""],
-  hands: List<List<Int>> = [],
+  hands: List<List<Int>> = [[], [], [], []],
+}
+
+// Three players are in a game that hasn't started.
+fn World.gathered() -> World {
+  var world = World {}, tx = Tx.for_test()
+  for _ in 0..4 { world.clients.push(world.all.connect(edit tx)) }
+  for caller, move in [Move.host, :join, :join] { world.make(caller, move) }
+  world
+}
+
+// Three players and the computer are at their first pick.
+fn World.started() -> World {
+  var world = World.gathered()
+  for move in [Move.bot, :start] { world.make(0, move) }
+  world
 }
 
 // Three players and the computer have drafted for this hour.
 fn World.drafted(hour: Hour) -> World {
-  var world = World {}, tx = Tx.for_test()
-  for _ in 0..4 { world.clients.push(world.all.connect(edit tx)) }
-  for caller, move in [Move.host, :join, :join] { world.make(caller, move) }
-  for move in [Move.bot, :start] { world.make(0, move) }
+  var world = World.started()
   for played in 0..hour {
     moves = if played == 0 { List<Move>() } else { [:plan(5), :ready] }
     for move in moves + List.filled(10, Move.pick(0)) {
@@ -282,4 +294,47 @@ test "a player who rejoins is shown their own plan" {
   world.drop(owner)
   world.send(owner, world.seen[owner])
   expect world.seen[owner].contains("  :00-:{19 + owner}      silence {20 + owner} min")
+}
+
+type Phase = gathering | drafting | planning
+
+fn World.at(phase: Phase) -> World {
+  match phase {
+    :gathering => World.gathered()
+    :drafting => World.started()
+    :planning => World.drafted(1)
+  }
+}
+
+type Other = Int where 1 <= it <= 3
+type Routine = List<(Other, Probe)> where it.size <= 4
+
+// Caller 0 types nothing while the others repeat a routine. The start of a game and the end of a
+// step have a lot to tell, but there are only so many of those. In between, a screenful is plenty.
+fn World.expect_no_flood(take self, routine: [(Other, Probe)]) {
+  var lines = 0
+  for _ in 0..40 {
+    for (caller, probe) in routine {
+      @seen[0] = ""
+      @attempt(caller, probe)
+      has_moved_on = ["Type `pick", "Type `plan", "Closedown"].any(it => @seen[0].contains(it))
+      lines = if has_moved_on { 0 } else { lines + @seen[0].count("\n") }
+      expect lines <= 30
+    }
+  }
+}
+
+test "no two things that a rival or a stranger keeps doing will flood a player" {
+  world = World.at(each(Phase.all))
+  probes = [Move.join, :bot, :pick(0), :plan(5), :ready, :look, :leave, :rejoin].map(
+    move => Probe.make(move)
+  ) + [:ask(:quit), :reconnect, :drop, :pass_time]
+  caller = each(1, 3)
+  for at, first in probes {
+    for second in probes[at..] { world.expect_no_flood([(caller, first), (caller, second)]) }
+  }
+}
+
+test "whatever the others keep doing, a player isn't flooded" (phase: Phase, routine: Routine) {
+  World.at(phase).expect_no_flood(routine)
 }
