@@ -17,6 +17,7 @@ SPEC.md is a short brief, so these are decisions that its owner may want to chan
 5. I can air only the cards that I drafted, once each, and nobody else has them.
 6. No rival, human or computer, learns my schedule before it goes on the air.
 7. A slow or vanished rival can't hold up my game for good.
+8. Nobody without my key can get me disconnected, however often they come and go.
 
 ## Other rules
 - Anyone may join a game that hasn't started, and anyone in it may add a bot or start it. `games`
@@ -37,4 +38,6 @@ SPEC.md is a short brief, so these are decisions that its owner may want to chan
 - A refused command gets a line that begins with `!`, and changes nothing. A typo doesn't close the
   connection, since people type these commands. A wrong key does, and so do a line over 512 bytes,
   30 minutes of silence, and 128 KB of output that hasn't been read.
+- A player is told of 20 comings and goings between one command of theirs and the next, and then
+  just that there are more. The game's own news is never held back.
 - Rejoining closes the station's earlier connection. Keys travel in plain text, like everything else.

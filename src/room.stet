@@ -18,7 +18,8 @@ const computer_names: List<StationName> = ["Neptune", "Kraken", "Mermaid", "Barn
 
 pub type ClientId = Int
 
-pub data Letter { client: ClientId, text: Text }
+// Traffic is news of someone coming or going. Others can cause any amount of it.
+pub data Letter { client: ClientId, text: Text, is_traffic: Bool = false }
 
 data Seat {
   name: Text,
@@ -101,7 +102,7 @@ pub fn Room.leave(edit self, client: ClientId) {
   station = @station_of(client)
   if @game is none {
     seat = @seats.remove(station)
-    return @announce("{seat.name} has sailed away.")
+    return @announce_traffic("{seat.name} has sailed away.")
   }
 
   @seats[station] = Seat { name: @seats[station].name }
@@ -117,7 +118,9 @@ pub fn Room.disconnect(edit self, client: ClientId) {
   station = @station_of(client)
   @seats[station].client = none
   @last_parting = Clock.monotonic()
-  if not @is_over() { @announce("{@seats[station].name} has lost contact.") }
+  if not @is_over() {
+    @announce_traffic("{@seats[station].name} has lost contact.")
+  }
 }
 
 pub fn Room.station_with_key(self, key: Str) -> Int? {
@@ -141,7 +144,9 @@ pub fn Room.rejoin(edit self, client: ClientId, station: Int) -> ClientId? {
 
 fn Room.welcome_back(edit self, station: Int) {
   @seats[station].is_away = false
-  if not @is_over() { @announce("{@seats[station].name} is back at the controls.") }
+  if not @is_over() {
+    @announce_traffic("{@seats[station].name} is back at the controls.")
+  }
 }
 
 pub fn Room.obey(edit self, client: ClientId, order: Order) {
@@ -225,7 +230,7 @@ fn Room.add_seat(edit self, take seat: Seat) {
     fail Refusal { message: "That game already has a {seat.name}." }
   }
 
-  @announce("{seat.name} drops anchor.")
+  @announce_traffic("{seat.name} drops anchor.")
   @seats.push(seat)
 }
 
@@ -395,6 +400,14 @@ fn Room.tell(edit self, station: Int, text: Str) {
 
 fn Room.announce(edit self, text: Str) {
   @letters.append(letters_to(@seats, List.filled_by(@seats.size, station => station), text))
+}
+
+fn Room.announce_traffic(edit self, text: Str) {
+  @letters.append(@seats.filter_map(seat => Letter {
+    client: try seat.client,
+    text,
+    is_traffic: true,
+  }))
 }
 
 fn letters_to(seats: [Seat], stations: [Int], text: Str) -> List<Letter> {

@@ -3,10 +3,11 @@
 import shared_state { SharedState, Table, Tx, Visitor }
 import tasks
 import ./command { Command, Refusal, StationName }
-import ./room { ClientId, Room }
+import ./room { ClientId, Letter, Room }
 
 pub const max_clients = 2000
 const max_outbox_size = 128 << 10  // A client that falls further behind than this is disconnected.
+const max_traffic = 20  // A client that types nothing is told of this many comings and goings.
 const max_listed = 20
 const output_added = tasks.Notify.new()
 
@@ -18,7 +19,11 @@ const welcome = """
 // What a client has yet to be sent. If `is_last` is set, its connection ends after that.
 pub data Outbox { text: Text = "", is_last: Bool = false }
 
-type Client { outbox: Outbox = Outbox {}, room: Int? = none }
+type Client {
+  outbox: Outbox = Outbox {},
+  room: Int? = none,
+  traffic: Int = 0,  // How many comings and goings there have been since its last command.
+}
 
 pub shared port Shared = SharedState<State>
 
@@ -57,6 +62,7 @@ pub fn State.disconnect(edit self, edit tx: Tx, client: ClientId) {
 
 pub fn State.run(edit self, edit tx: Tx, client: ClientId, request: Command) {
   if @clients.at(client).outbox.is_last { return }  // It's about to be disconnected.
+  @clients.at_to_edit(client).traffic = 0
   match request {
     :help => @tell(edit tx, client, command.help)
     :rules => @tell(edit tx, client, command.rules)
@@ -179,8 +185,20 @@ fn State.change_room<R: Owned, E>(
   outcome = change(edit here)
   letters = here.take_letters()
   if here.is_abandoned() { @rooms.remove(number) }
-  for letter in letters { @tell(edit tx, letter.client, letter.text) }
+  for letter in letters { @deliver(edit tx, letter) }
   outcome
+}
+
+// Traffic is rationed, or anyone could fill a player's screen and outbox by coming and going.
+fn State.deliver(edit self, edit tx: Tx, letter: Letter) {
+  if not letter.is_traffic { return @tell(edit tx, letter.client, letter.text) }
+  @clients.at_to_edit(letter.client).traffic += 1
+  traffic = @clients.at(letter.client).traffic
+  if traffic <= max_traffic {
+    @tell(edit tx, letter.client, letter.text)
+  } else if traffic == max_traffic + 1 {
+    @tell(edit tx, letter.client, "Stations keep coming and going. Press Enter to catch up.")
+  }
 }
 
 // Queues one or more lines for a client. `text` has no final newline.

@@ -41,6 +41,25 @@ test "a rival who keeps rejoining doesn't get a slow reader disconnected" {
   expect not all.take_outbox(ann).is_last
 }
 
+test "a player is told of twenty comings and goings, and of more once they press Enter" {
+  var all = State {}, tx = Tx.for_test()
+  (ann, eve) = (all.connect(edit tx), all.connect(edit tx))
+  _ = all.type_in(ann, "host Lulu")
+  for _ in 0..2 {
+    _ = all.type_in(eve, "join 1 Rex\nleave\n".repeat(15))
+    expect all.take_outbox(ann).text
+      == "Rex drops anchor.\nRex has sailed away.\n".repeat(10)
+        + "Stations keep coming and going. Press Enter to catch up.\n"
+    expect all.type_in(ann, "\n").starts_with("Game 1: Lulu. You are Lulu.")
+  }
+
+  // The game's own news gets through regardless.
+  _ = all.type_in(eve, "join 1 Rex\nleave\n".repeat(15) + "join 1 Rex\nstart\npick 15\nleave")
+  text = all.take_outbox(ann).text
+  expect text.contains("type: rejoin 1 ") and text.contains("Pick 1 of 10")
+  expect text.contains("A rival is waiting.") and text.contains("the computer takes over")
+}
+
 test "scrapping a game sends its players ashore, and leaves other games alone" {
   var all = State {}, tx = Tx.for_test()
   (ann, bob) = (all.connect(edit tx), all.connect(edit tx))
