@@ -413,3 +413,26 @@ test "a stranger who keeps joining and leaving doesn't cost a slow reader their 
     expect send("bob", "join 1 Rex").contains("Game 1: Lulu, Rex.")
   })
 }
+
+test "a player who rejoins while a rival is waiting is told how long they have" with scenarios {
+  with_server(() => {
+    (first, theirs) = start_duel()
+    close("bob")
+    _ = pick_from("ann", first)
+    wait(150s)
+    expect send("bob", rejoin_line(theirs)).ends_with("A rival is waiting. You have 2 minutes.\n")
+  })
+}
+
+test "a player who takes the controls back in mid-round is told how long they have" with scenarios {
+  with_server(() => {
+    _ = send("ann", "host Lulu")
+    _ = send("bob", "join 1 Rex")
+    _ = send("cy", "join 1 Sal\nstart\npick 29")
+    _ = send("ann", "pick 1")
+    wait(301s)
+    _ = pick_from("ann", receive("ann"))
+    wait(50s)
+    expect send("bob", "").ends_with("A rival is waiting. You have 9 seconds.\n")
+  })
+}
