@@ -357,3 +357,38 @@ test "no two things that a rival or a stranger keeps doing will flood a player" 
 test "whatever the others keep doing, a player isn't flooded" (phase: Phase, routine: Routine) {
   World.at(phase).expect_no_flood(routine)
 }
+
+// After these probes the clock runs out. Whoever loses their turn to the mate, then or earlier, has
+// to have been warned in that step and on that connection.
+fn World.expect_fair_warning(take self, probes: [(Caller, Probe)]) {
+  for (caller, probe) in probes { @attempt(caller, probe) }
+  @attempt(0, :pass_time)
+  fresh_starts = ["DON'T TOUCH THAT DIAL", "back on shore", " took ", "=== On the air"]
+  for seen in @seen {
+    var is_warned = false
+    for line in seen.lines() {
+      if fresh_starts.any(start => line.contains(start)) { is_warned = false }
+      if line.starts_with("A rival is waiting.") { is_warned = true }
+      if line == "Press Enter to take the controls again." { expect is_warned }
+    }
+  }
+}
+
+// Caller 1 has run out of time once, and caller 0 is now waiting for caller 2.
+fn World.with_player_away() -> World {
+  var world = World.started()
+  for caller in [0, 2] { world.make(caller, :pick(0)) }
+  world.attempt(0, :pass_time)
+  world.make(0, :pick(0))
+  world
+}
+
+test "however a player comes back, they're warned before they run out of time" {
+  probe = each(Probe.make(:look), :ask(:hands), :ask(:report), :make(:plan(5)), :reconnect)
+  World.with_player_away().expect_fair_warning([(1, probe)])
+  World.drafted(1).expect_fair_warning([(0, :make(:plan(5))), (0, :make(:ready)), (1, probe)])
+}
+
+test "whatever anyone does, nobody runs out of time without a warning" (probes: Probes) {
+  World.with_player_away().expect_fair_warning(probes)
+}
