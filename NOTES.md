@@ -28,6 +28,8 @@ SPEC.md is a short brief, so these are decisions that its owner may want to chan
 - Each ship has a two-minute swell in each half hour. Its schedule runs on through the swell.
 - A listener whose radio is off carries on up the dial from the station that they left.
 - A pick is final, and so is `ready`. Until then a plan can be replaced.
+- A player who rejoins or takes the controls back while a rival is waiting is told how long is left,
+  rounded down. They get no extra time.
 - A player who runs out of time airs the last plan that they made. The mate plans only if there's none.
 - Stations that tie for the most money share the win.
 - `leave` and `quit` hand a station to the computer for good. A dropped connection keeps its station

@@ -47,11 +47,9 @@ pub type Room {
     }
   }
 
-  // A clock that starts has from one to five minutes to run.
-  claim every pub method {
-    if old @deadline is none and @deadline is some(due) {
-      any Clock.monotonic() returned now { now + 1m <= due <= now + 5m }
-    }
+  // Only these two can start the clock, and they claim how long it then has to run.
+  claim every pub method except [obey, leave] {
+    if old @deadline is none { @deadline is none }
   }
 
 pub fn Room.new(number: Int) -> Room {
@@ -94,7 +92,8 @@ pub fn Room.join(edit self, client: ClientId, name: StationName) {
   @look(@station_of(client))
 }
 
-pub fn Room.leave(edit self, client: ClientId) {
+pub fn Room.leave(edit self, client: ClientId, now: MonotonicTime) {
+  claim allows_fair_time(old self, self, now)
   claim every station, seat in old @seats {
     if old @game is not none and seat.client != client { @seats.get(station) == seat }
   }
@@ -106,18 +105,18 @@ pub fn Room.leave(edit self, client: ClientId) {
   }
 
   @seats[station] = Seat { name: @seats[station].name }
-  @last_parting = Clock.monotonic()
+  @last_parting = now
   if @is_over() { return }
   @announce("{@seats[station].name} has sailed away, and the computer takes over.")
-  @move_on()
+  @move_on(now)
 }
 
 // Once the game has started, a station is kept for its player, who is on the clock as usual.
-pub fn Room.disconnect(edit self, client: ClientId) {
-  if @game is none { return @leave(client) }
+pub fn Room.disconnect(edit self, client: ClientId, now: MonotonicTime) {
+  if @game is none { return @leave(client, now) }
   station = @station_of(client)
   @seats[station].client = none
-  @last_parting = Clock.monotonic()
+  @last_parting = now
   if not @is_over() {
     @announce_traffic("{@seats[station].name} has lost contact.")
   }
@@ -135,10 +134,11 @@ pub fn Room.station_with_key(self, key: Str) -> Int? {
 }
 
 // Returns the connection that had the station until now, which may not have noticed that it's dead.
-pub fn Room.rejoin(edit self, client: ClientId, station: Int) -> ClientId? {
+pub fn Room.rejoin(edit self, client: ClientId, station: Int, now: MonotonicTime) -> ClientId? {
   displaced = replace(edit @seats[station].client, client)
   @welcome_back(station)
   @look(station)
+  @warn_latecomer(station, now)
   displaced
 }
 
@@ -149,21 +149,26 @@ fn Room.welcome_back(edit self, station: Int) {
   }
 }
 
-pub fn Room.obey(edit self, client: ClientId, order: Order) {
+pub fn Room.obey(edit self, client: ClientId, order: Order, now: MonotonicTime) {
+  claim allows_fair_time(old self, self, now)
+
   // Nobody can decide or plan for another station.
   claim every other, seat in old @seats {
     if seat.client != client { keeps_choices_of(old self, self, other) }
   }
 
   station = @station_of(client)
-  if @seats[station].is_away { @welcome_back(station) }
-  @carry_out(station, order) catch e {
+  was_away = @seats[station].is_away
+  if was_away { @welcome_back(station) }
+  @carry_out(station, order, now) catch e {
     fail match e {
       Refusal(refusal) => refusal
       Foul(foul) => Refusal { message: screens.foul(foul) }
       Fault(fault) => Refusal { message: screens.fault(fault) }
     }
   }
+
+  if was_away { @warn_latecomer(station, now) }
 }
 
 pub fn Room.is_due(self, now: MonotonicTime) -> Bool {
@@ -184,7 +189,7 @@ pub fn Room.check_clock(edit self, now: MonotonicTime) {
     @tell(station, "Press Enter to take the controls again.")
   }
 
-  @move_on()
+  @move_on(now)
 }
 
 // Until the step ends, this station's pick and plan stay as they were.
@@ -194,7 +199,8 @@ spec fn keeps_choices_of(before: Room, after: Room, station: Int) -> Bool {
     or (after.game is some(play) and game.keeps_choices(was, play, station))
 }
 
-fn Room.carry_out(edit self, station: Int, order: Order) {
+fn Room.carry_out(edit self, station: Int, order: Order, now: MonotonicTime) {
+  claim allows_fair_time(old self, self, now)
   claim every other in 0..@seats.size {
     if other != station { keeps_choices_of(old self, self, other) }
   }
@@ -204,7 +210,7 @@ fn Room.carry_out(edit self, station: Int, order: Order) {
     :start => @start()
     :pick(number) => {
       @started().pick(station, number)
-      @finish_turn(station)
+      @finish_turn(station, now)
     }
     :plan(entries) => {
       @started().plan(station, entries)
@@ -212,7 +218,7 @@ fn Room.carry_out(edit self, station: Int, order: Order) {
     }
     :ready => {
       @started().ready(station)
-      @finish_turn(station)
+      @finish_turn(station, now)
     }
     :look => @look(station)
     :hands => @tell(station, screens.hands(@started(), @names()))
@@ -261,9 +267,9 @@ fn Room.started(self) -> edit Game fails Refusal {
   @game else fail Refusal { message: "The game hasn't started. Try `start`." }
 }
 
-fn Room.finish_turn(edit self, station: Int) {
+fn Room.finish_turn(edit self, station: Int, now: MonotonicTime) {
   if not @awaited().is_empty() { @tell(station, @waiting_for()) }
-  @move_on()
+  @move_on(now)
 }
 
 // The stations whose players have yet to decide.
@@ -294,7 +300,7 @@ fn Room.has_decided(self, station: Int) -> Bool {
 
 // Once a player has decided, this ends the step, or else puts the others on the clock. So a game
 // never runs on by itself, and never hurries a player whom nobody is waiting for.
-fn Room.move_on(edit self) {
+fn Room.move_on(edit self, now: MonotonicTime) {
   claim @seats == old @seats
   claim @step() >= (old self).step()
   claim if @step() == (old self).step() {
@@ -312,8 +318,14 @@ fn Room.move_on(edit self) {
   claim (@step() > (old self).step())
     == ((old self).is_anyone_waiting() and not (old self).is_anyone_awaited())
 
-  claim if old @deadline is none and @deadline is some(due) {
-    any Clock.monotonic() returned now { now + 1m <= due <= now + 5m }
+  claim allows_fair_time(old self, self, now)
+  claim if @step() == (old self).step() {
+    @deadline
+      == if (old self).is_anyone_waiting() {
+        old @deadline else now + (old self).time_allowed()
+      } else {
+        none
+      }
   }
 
   if not @players().any(station => @has_decided(station)) {
@@ -321,13 +333,13 @@ fn Room.move_on(edit self) {
   } else if @awaited().is_empty() {
     @end_step()
   } else if @deadline is none {
-    @start_clock()
+    @start_clock(now)
   }
 }
 
-fn Room.start_clock(edit self) {
+fn Room.start_clock(edit self, now: MonotonicTime) {
   @letters.append(@clock_notices())
-  @deadline = Clock.monotonic() + @time_allowed()
+  @deadline = now + @time_allowed()
 }
 
 fn Room.time_allowed(self) -> Duration {
@@ -336,8 +348,13 @@ fn Room.time_allowed(self) -> Duration {
 }
 
 fn Room.clock_notices(self) -> List<Letter> {
-  minutes = (@time_allowed().seconds() / 60).with_noun("minute", "minutes")
-  letters_to(@seats, @awaited(), "A rival is waiting. You have {minutes}.")
+  letters_to(@seats, @awaited(), screens.clock_warning(@time_allowed()))
+}
+
+// A player who comes back after the clock has started has missed its notice.
+fn Room.warn_latecomer(edit self, station: Int, now: MonotonicTime) {
+  due = @deadline else return
+  if not @has_decided(station) { @tell(station, screens.clock_warning(due - now)) }
 }
 
 fn Room.end_step(edit self) {

@@ -161,6 +161,19 @@ fn verdict(play: Game, names: [Text]) -> Text {
   "\nClosedown. {winners} {verb} the waves, with ${play.total(leaders[0])}."
 }
 
+// It rounds down, so a player has at least as long as they're told. The clock is only checked once
+// a second, so `left` can be just below zero.
+pub fn clock_warning(left: Duration) -> Text {
+  seconds = max(left.seconds(), 0)
+  time = if seconds < 60 {
+    seconds.with_noun("second", "seconds")
+  } else {
+    (seconds / 60).with_noun("minute", "minutes")
+  }
+
+  "A rival is waiting. You have {time}."
+}
+
 pub fn foul(committed: Foul) -> Text {
   match committed {
     :wrong_stage(:drafting) => "The draft isn't over yet."

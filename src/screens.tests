@@ -24,6 +24,17 @@ test "a running order shows the silence, and what a swell will hit" {
   ]
 }
 
+test "a clock warning never promises more time than there is" {
+  (left, told) = each(
+    (5m, "5 minutes"),
+    (119.9s, "1 minute"),
+    (59.9s, "59 seconds"),
+    (1s, "1 second"),
+    (0s - 1.5s, "0 seconds"),
+  )
+  expect clock_warning(left) == "A rival is waiting. You have {told}."
+}
+
 test "the screens follow a game from the briefing to the verdict" {
   var play = Game(2, 7)
   expect briefing(play, names).contains("Hour 1 of 3")

@@ -2,8 +2,7 @@
 // function does the same thing to two rooms, and compares them. Nothing calls this code.
 part of room
 
-// The rooms are alike but for what's in `owner`'s plan, what its own player is sent, and the times
-// that they've read from the clock.
+// The rooms are alike but for what's in `owner`'s plan, and what its own player is sent.
 spec fn are_twins(a: Room, b: Room, owner: Int) -> Bool {
   one = a.game else return false
   other = b.game else return false
@@ -12,7 +11,7 @@ spec fn are_twins(a: Room, b: Room, owner: Int) -> Bool {
     and a.number == b.number
     and a.seats == b.seats
     and a.has_a_seat_each()
-    and (a.deadline is none) == (b.deadline is none)
+    and a.deadline == b.deadline
     and a.letters.filter(letter => letter.client != seat.client)
       == b.letters.filter(letter => letter.client != seat.client)
 }
@@ -33,12 +32,17 @@ pub fn planning_tells_nothing(
   client: ClientId,
   one: List<Entry>,
   other: List<Entry>,
+  now: MonotonicTime,
 ) -> ProofOnly<Bool> fails nothing {
   proved require are_idle_twins(a, b, owner) and a.station_of(client) == owner
   claim result
 
-  a.obey(client, :plan(one)) catch _ { return proof_only(true) }
-  b.obey(client, :plan(other)) catch _ { return proof_only(true) }
+  spec deadline = a.deadline
+  prove b.station_of(client) == owner
+  a.obey(client, :plan(one), now) catch _ { return proof_only(true) }
+  prove a.deadline == deadline
+  b.obey(client, :plan(other), now) catch _ { return proof_only(true) }
+  prove b.deadline == deadline and a.seats == b.seats
   proof_only(are_twins(a, b, owner))
 }
 
@@ -48,6 +52,7 @@ pub fn an_order_tells_nothing(
   owner: Int,
   client: ClientId,
   order: Order,
+  now: MonotonicTime,
 ) -> ProofOnly<Bool> fails nothing {
   proved require are_idle_twins(a, b, owner)
 
@@ -63,12 +68,12 @@ pub fn an_order_tells_nothing(
 
   spec step = a.step()
   prove b.station_of(client) == a.station_of(client)
-  is_same = try_order(edit a, client, order) == try_order(edit b, client, order)
+  is_same = try_order(edit a, client, order, now) == try_order(edit b, client, order, now)
   proof_only(is_same and (are_twins(a, b, owner) or have_aired(a, b, step)))
 }
 
-fn try_order(edit here: Room, client: ClientId, order: Order) -> Refusal? {
-  here.obey(client, order) catch refusal { return refusal }
+fn try_order(edit here: Room, client: ClientId, order: Order, now: MonotonicTime) -> Refusal? {
+  here.obey(client, order, now) catch refusal { return refusal }
   none
 }
 
@@ -97,11 +102,12 @@ pub fn rejoining_tells_nothing(
   owner: Int,
   client: ClientId,
   station: Int,
+  now: MonotonicTime,
 ) -> ProofOnly<Bool> fails nothing {
   proved require are_idle_twins(a, b, owner)
   claim result
 
-  is_same = a.rejoin(client, station) == b.rejoin(client, station)
+  is_same = a.rejoin(client, station, now) == b.rejoin(client, station, now)
   proof_only(is_same and are_twins(a, b, owner))
 }
 
@@ -110,13 +116,14 @@ pub fn leaving_tells_nothing(
   edit b: Room,
   owner: Int,
   client: ClientId,
+  now: MonotonicTime,
 ) -> ProofOnly<Bool> fails nothing {
   proved require are_idle_twins(a, b, owner)
   claim result
 
   spec step = a.step()
-  a.leave(client)
-  b.leave(client)
+  a.leave(client, now)
+  b.leave(client, now)
   proof_only(are_twins(a, b, owner) or have_aired(a, b, step))
 }
 
@@ -125,12 +132,13 @@ pub fn losing_contact_tells_nothing(
   edit b: Room,
   owner: Int,
   client: ClientId,
+  now: MonotonicTime,
 ) -> ProofOnly<Bool> fails nothing {
   proved require are_idle_twins(a, b, owner)
   claim result
 
-  a.disconnect(client)
-  b.disconnect(client)
+  a.disconnect(client, now)
+  b.disconnect(client, now)
   proof_only(are_twins(a, b, owner))
 }
 
@@ -140,7 +148,7 @@ pub fn the_clock_tells_nothing(
   owner: Int,
   now: MonotonicTime,
 ) -> ProofOnly<Bool> fails nothing {
-  proved require are_idle_twins(a, b, owner) and a.deadline == b.deadline
+  proved require are_idle_twins(a, b, owner)
   proved require a.is_on_time() and b.is_on_time()
   claim result
 

@@ -54,7 +54,7 @@ pub fn State.connect(edit self, edit tx: Tx) -> ClientId {
 
 pub fn State.disconnect(edit self, edit tx: Tx, client: ClientId) {
   if @clients.at(client).room is some(number) {
-    @change_room(edit tx, number, here => here.disconnect(client))
+    @change_room(edit tx, number, here => here.disconnect(client, Clock.monotonic()))
   }
 
   @clients.remove(client)
@@ -75,7 +75,8 @@ pub fn State.run(edit self, edit tx: Tx, client: ClientId, request: Command) {
     :join(number, name) => @join(edit tx, client, number, name)
     :rejoin(number, key) => @rejoin(edit tx, client, number, key)
     :leave => @leave(edit tx, client)
-    :aboard(order) => @change_room(edit tx, @room_of(client), here => here.obey(client, order))
+    :aboard(order) =>
+      @change_room(edit tx, @room_of(client), here => here.obey(client, order, Clock.monotonic()))
   }
 }
 
@@ -140,7 +141,7 @@ fn State.rejoin(edit self, edit tx: Tx, client: ClientId, number: Int, key: Str)
   station = @rooms.get(number)?.station_with_key(key)
     else return @hang_up(edit tx, client, "No game has that number and key. Over and out.")
 
-  displaced = @change_room(edit tx, number, here => here.rejoin(client, station))
+  displaced = @change_room(edit tx, number, here => here.rejoin(client, station, Clock.monotonic()))
   @clients.at_to_edit(client).room = number
   if displaced is some(other) {
     @clients.at_to_edit(other).room = none
@@ -159,7 +160,7 @@ fn State.join(edit self, edit tx: Tx, client: ClientId, number: Int, name: Stati
 }
 
 fn State.leave(edit self, edit tx: Tx, client: ClientId) {
-  @change_room(edit tx, @room_of(client), here => here.leave(client))
+  @change_room(edit tx, @room_of(client), here => here.leave(client, Clock.monotonic()))
   @clients.at_to_edit(client).room = none
   @tell(edit tx, client, "You're back on shore.")
 }

@@ -17,6 +17,12 @@ spec fn keeps_deadline(before: Room, after: Room) -> Bool {
     }
 }
 
+// A clock that starts has from one to five minutes to run.
+spec fn allows_fair_time(before: Room, after: Room, now: MonotonicTime) -> Bool {
+  due = after.deadline else return true
+  before.deadline is not none or now + 1m <= due <= now + 5m
+}
+
 spec fn Room.has_run_out(self, now: MonotonicTime) -> Bool { @deadline is some(due) and now >= due }
 
 // This grows whenever a round of picks ends or an hour airs.
