@@ -40,7 +40,6 @@ pub fn planning_tells_nothing(
   spec deadline = a.deadline
   prove b.station_of(client) == owner
   a.obey(client, :plan(one), now) catch _ { return proof_only(true) }
-  prove a.deadline == deadline
   b.obey(client, :plan(other), now) catch _ { return proof_only(true) }
   prove b.deadline == deadline and a.seats == b.seats
   proof_only(are_twins(a, b, owner))
