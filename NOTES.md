@@ -8,6 +8,15 @@ SPEC.md is a short brief, so these are decisions that its owner may want to chan
 - **Do players know when the swells will come?** Yes, to the minute. The only thing that a player
   has to guess is what the rivals will play, and when.
 - **May a record run past the end of the hour?** No. A schedule that's too long is refused, not cut.
+- **Should one address be limited in how many games it has?** It isn't, since a club may share one. So
+  a stranger can fill the server with 2,000 half-played games in about four seconds. New games then
+  replace those of cut-off players who had played less, and their `rejoin` fails. And when 2,000
+  games with three bots each air at once, everyone else waits about eight seconds for a reply.
+- **Should a host control who joins and when the game starts?** They don't. A stranger can join, fill
+  the free stations with bots or start before the host's friends arrive.
+- **Should a pick that comes too late take the controls back from the mate?** It doesn't, since a
+  refused command changes nothing. The mate plays on until the player sends an empty line, or a
+  command for the game that isn't refused.
 
 ## Rules that must always hold
 1. A listener hears at most one station at a time.

@@ -79,7 +79,9 @@ only tested:
   keeps keys secret, and checks every game's clock each second. For secrecy, the same commands are
   played against two different plans, and all that the other callers are sent is compared.
 - That a valid command gets through to its game, that crates pass the right way, that a game has
-  three hours of ten picks, and that the clock allows one minute or five as described above.
+  three hours of ten picks, and that a slow player gets one minute or five as described above, and a
+  warning, before the mate takes over.
+- That others can't flood a player, or get them disconnected, by coming and going.
 - That the mate plans the same hour whatever a rival's plan holds.
 - Players acting at the same time. A script plays 200 games at once on the built server.
 
