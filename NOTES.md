@@ -2,16 +2,6 @@
 
 ## Open questions
 SPEC.md is a short brief, so these are decisions that its owner may want to change.
-- **What does a listener do if no station is playing anything they like?** They switch off, and hear
-  nothing until one is. The other reading is that they stay where they are, but then a bored
-  listener would go on paying for advertisements.
-- **Do players know when the swells will come?** Yes, to the minute. The only thing that a player
-  has to guess is what the rivals will play, and when.
-- **May a record run past the end of the hour?** No. A schedule that's too long is refused, not cut.
-- **Should one address be limited in how many games it has?** It isn't, since a club may share one. So
-  a stranger can fill the server with 2,000 half-played games in about four seconds. New games then
-  replace those of cut-off players who had played less, and their `rejoin` fails. And when 2,000
-  games with three bots each air at once, everyone else waits about eight seconds for a reply.
 - **Should a host control who joins and when the game starts?** They don't. A stranger can join, fill
   the free stations with bots or start before the host's friends arrive.
 - **Should a pick that comes too late take the controls back from the mate?** It doesn't, since a
@@ -34,8 +24,11 @@ SPEC.md is a short brief, so these are decisions that its owner may want to chan
 - A station's name is 1 to 12 ASCII letters or digits, and differs from its rivals' in more than case.
 - Each hour has a new audience, shared equally among the stations, and new cards. A crate has 14
   cards, and the four that are left after the draft are thrown away.
-- Each ship has a two-minute swell in each half hour. Its schedule runs on through the swell.
-- A listener whose radio is off carries on up the dial from the station that they left.
+- Each ship has a two-minute swell in each half hour, which is forecast to the minute. Its schedule
+  runs on through the swell.
+- A listener with nothing to like switches off, and hears nothing until there is something. They then
+  carry on up the dial from the station that they left.
+- A plan that runs past the end of the hour is refused, not cut.
 - A pick is final, and so is `ready`. Until then a plan can be replaced.
 - A player who rejoins or takes the controls back while a rival is waiting is told how long is left,
   rounded down. They get no extra time.
@@ -45,7 +38,7 @@ SPEC.md is a short brief, so these are decisions that its owner may want to chan
   once the game has started, and loses it before.
 - A game closes when its last player leaves, or when nobody has been connected to it for 30 minutes.
 - The server holds 2,000 connections and 2,000 games. At that many games, a new one replaces the
-  deserted game with the least play in it.
+  deserted game with the least play in it. There's no limit for one address.
 - A refused command gets a line that begins with `!`, and changes nothing. A typo doesn't close the
   connection, since people type these commands. A wrong key does, and so do a line over 512 bytes,
   30 minutes of silence, and 128 KB of output that hasn't been read.

@@ -16,6 +16,9 @@ Then connect, as with `nc 127.0.0.1 9000`, and type this to play the computer:
 Friends can `join 1 Veronica` before you start. `help` lists the commands, and `rules` explains the
 game. Games are kept in memory, so they end when the server stops.
 
+There's no limit for one address. So one caller can fill the server or slow it for everyone, and by
+filling it can displace a game that nobody is connected to. That game's players then can't `rejoin`.
+
 ## The game
 There are three hours of airtime, and the most money wins. Each hour goes like this.
 
