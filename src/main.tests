@@ -436,3 +436,59 @@ test "a player who takes the controls back in mid-round is told how long they ha
     expect send("bob", "").ends_with("A rival is waiting. You have 9 seconds.\n")
   })
 }
+
+// Bob runs out of time on the second pick. Returns Ann's third crate, and the one that Bob missed.
+fn miss_second_pick() -> (Text, Text) {
+  (first, theirs) = start_duel()
+  _ = pick_from("ann", first)
+  missed = pick_from("bob", theirs)
+  _ = pick_from("ann", receive("ann"))
+  wait(61s)
+  expect receive("bob").contains("Rex is out of time")
+  (receive("ann"), missed)
+}
+
+test "a pick that comes too late takes the controls back, so the next one is waited for"
+    with scenarios {
+  with_server(() => {
+    (third, missed) = miss_second_pick()
+    screen = pick_from("bob", missed)
+    refusal = "! Card {cards_on(missed)[0]} isn't in your crate.\n"
+    expect screen == "{refusal}Rex is back at the controls.\n{send("bob", "")}"
+    expect screen.contains("Pick 3 of 10") and not screen.contains("A rival is waiting.")
+    expect receive("ann") == "Rex is back at the controls.\n"
+
+    expect pick_from("ann", third) == "Waiting for Rex.\n"
+    expect receive("bob") == "A rival is waiting. You have 1 minute.\n"
+    card = cards_on(screen)[5]
+    expect send("bob", "pick {card}").contains("Pick 4 of 10")
+    expect cards_on(send("bob", "hands").split_text("Rex holds").list()[1]).has(card)
+  })
+}
+
+test "a `ready` that comes too late takes the controls back, and the hour stands" with scenarios {
+  with_server(() => {
+    _ = draft_duel()
+    _ = send("ann", "plan -60\nready")
+    wait(301s)
+    crate = receive("ann")
+    report = send("ann", "report")
+    expect receive("bob").contains(report) and report.contains("$ Rex earns")
+
+    screen = send("bob", "ready")
+    expect screen.starts_with("! The draft isn't over yet.\n")
+    expect screen.contains("=== Hour 2 of 3") and screen.contains("Pick 1 of 10")
+    expect pick_from("ann", crate) == "Rex is back at the controls.\nWaiting for Rex.\n"
+    expect send("ann", "report") == report
+  })
+}
+
+test "a typo takes the controls back, and a second one changes nothing" with scenarios {
+  with_server(() => {
+    _ = miss_second_pick()
+    refusal = "! I don't know that command. Try `help`.\n"
+    expect send("bob", "pcik 3").starts_with("{refusal}Rex is back at the controls.\n")
+    expect send("bob", "pcik 3") == refusal
+    expect receive("ann") == "Rex is back at the controls.\n"
+  })
+}
