@@ -80,6 +80,11 @@ pub fn State.run(edit self, edit tx: Tx, client: ClientId, request: Command) {
   }
 }
 
+// Answers a line that was refused, once that line's own changes have been dropped.
+pub fn State.refuse(edit self, edit tx: Tx, client: ClientId, refusal: Refusal) {
+  @tell(edit tx, client, "! {refusal.message}")
+}
+
 // Runs beside the connections until the server stops. A panic ends only the game that it's in.
 pub fn keep_time() {
   while tasks.sleep(1s) is :woke {
@@ -203,7 +208,7 @@ fn State.deliver(edit self, edit tx: Tx, letter: Letter) {
 }
 
 // Queues one or more lines for a client. `text` has no final newline.
-pub fn State.tell(edit self, edit tx: Tx, client: ClientId, text: Str) {
+fn State.tell(edit self, edit tx: Tx, client: ClientId, text: Str) {
   edit outbox = @clients.at_to_edit(client).outbox
   if outbox.is_last { return }
   outbox.is_last = outbox.text.size + text.size > max_outbox_size

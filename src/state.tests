@@ -102,7 +102,8 @@ fn line_for(caller: Caller, move: Move, seen: Str, latest_room: Int) -> Text {
 // Like the server, this drops the changes of a command that's refused.
 fn State.try_line(edit self, client: ClientId, line: Str) {
   var draft = self, tx = Tx.for_test()
-  draft.run(edit tx, client, command.parse(line)) catch _ { return }
+  draft.run(edit tx, client, command.parse(line)) catch e { return @refuse(edit tx, client, e) }
+
   self = draft
 }
 
@@ -162,6 +163,7 @@ type Probe =
   | make(Move)
   | ask(Question)
   | plan_card_of(Caller, Choice)
+  | mistype
   | reconnect
   | drop
   | pass_time
@@ -214,12 +216,7 @@ fn World.make(edit self, caller: Caller, move: Move) {
 }
 
 fn World.send(edit self, caller: Caller, line: Str) {
-  var draft = @all, tx = Tx.for_test()
-  draft.run(edit tx, @clients[caller], command.parse(line)) catch e {
-    return @seen[caller].add("! {e.message}\n")
-  }
-
-  @all = draft
+  @all.try_line(@clients[caller], line)
   @deliver()
 }
 
@@ -243,6 +240,7 @@ fn World.attempt(edit self, caller: Caller, probe: Probe) {
     :make(move) => @make(caller, move)
     :ask(question) => @send(caller, question.name)
     :plan_card_of(holder, choice) => @send(caller, "plan {@hands[holder].get(choice) else choice}")
+    :mistype => @send(caller, "pcik 3")
     :reconnect => {
       @drop(caller)
       @make(caller, :rejoin)
@@ -289,7 +287,7 @@ test "no command's reply depends on a rival's plan, before or after either is re
   moves = [Move.host, :join, :bot, :start, :pick(0), :plan(5), :ready, :look, :leave, :rejoin]
   probes = moves.map(move => Probe.make(move))
     + Question.all.map(question => Probe.ask(question))
-    + [:plan_card_of(owner, 0), :reconnect, :drop, :pass_time]
+    + [:plan_card_of(owner, 0), :mistype, :reconnect, :drop, :pass_time]
   ready = each(List<Caller>(), [owner], [(owner + 1) % 3], [owner, (owner + 1) % 3])
   opening = ready.flat_map(caller => [(caller, Probe.make(:plan(5))), (caller, Probe.make(:ready))])
   for caller in 0..4 {
@@ -347,7 +345,7 @@ test "no two things that a rival or a stranger keeps doing will flood a player" 
   world = World.at(each(Phase.all))
   probes = [Move.join, :bot, :pick(0), :plan(5), :ready, :look, :leave, :rejoin].map(
     move => Probe.make(move)
-  ) + [:ask(:quit), :reconnect, :drop, :pass_time]
+  ) + [:ask(:quit), :mistype, :reconnect, :drop, :pass_time]
   caller = each(1, 3)
   for at, first in probes {
     for second in probes[at..] { world.expect_no_flood([(caller, first), (caller, second)]) }
@@ -391,4 +389,100 @@ test "however a player comes back, they're warned before they run out of time" {
 
 test "whatever anyone does, nobody runs out of time without a warning" (probes: Probes) {
   World.with_player_away().expect_fair_warning(probes)
+}
+
+// Between them, the parser, the server, the room and the game refuse these, at any stage.
+const bad_lines: List<Text> = [
+  "pcik 3",
+  "pick",
+  "host Bad!",
+  "join 9 Rex",
+  "join 1 Radio London",
+  "start",
+  "pick 99",
+  "plan 99",
+]
+
+type Lapse = none_yet | missed_pick | missed_pick_and_waited_for | missed_plan | missed_last_plan
+
+// Caller 1 is the one who has run out of time.
+fn World.after(lapse: Lapse) -> World {
+  var world = match lapse {
+    :none_yet => return World.started()
+    :missed_pick_and_waited_for => return World.with_player_away()
+    :missed_pick => World.started()
+    :missed_plan => World.drafted(1)
+    :missed_last_plan => World.drafted(3)
+  }
+
+  for caller in [0, 2] { world.decide(caller) }
+  world.attempt(0, :pass_time)
+  world
+}
+
+// Makes a pick or locks in a plan. Whichever isn't due is refused.
+fn World.decide(edit self, caller: Caller) {
+  for move in [Move.pick(0), :plan(0), :ready] { @make(caller, move) }
+}
+
+// Returns the world with blank screens, so that they show only what happens next.
+fn World.cleared(take self) -> World {
+  @seen = List.filled(4, "")
+  self
+}
+
+// Returns what everyone has been sent, once the clock has run out and they've all pressed Enter.
+fn World.sequel(take self) -> List<Text> {
+  @attempt(0, :pass_time)
+  for caller in 0..4 { @send(caller, "") }
+  @seen
+}
+
+// After its `!` line, a refusal is Enter if that would relieve the mate, and otherwise nothing.
+fn World.expect_refusals_to_be_enter(self, caller: Caller) {
+  var entered = @cleared()
+  entered.send(caller, "")
+  is_relief = entered.seen[caller].contains("is back at the controls.")
+  expected = if is_relief { entered } else { @cleared() }
+  sequel = expected.sequel()
+  for line in bad_lines {
+    var refused = @cleared()
+    refused.send(caller, line)
+    (first, rest) = refused.seen[caller].cut('\n')
+    expect first.starts_with("! ")
+    refused.seen[caller] = "{rest else ""}"
+    expect refused.seen == expected.seen
+    for client in @clients {
+      expect refused.all.clients.at(client) == expected.all.clients.at(client)
+    }
+
+    expect refused.sequel() == sequel
+  }
+}
+
+test "whatever has happened, a refusal relieves the mate as Enter does, or else changes nothing" (
+  probes: Probes,
+) {
+  var world = World.after(each(Lapse.all))
+  for (caller, probe) in probes { world.attempt(caller, probe) }
+  for caller in 0..4 { world.expect_refusals_to_be_enter(caller) }
+}
+
+type Rival = Int where it == 0 or it == 2
+type Hurries = List<(Rival, Probe)> where it.size <= 8
+
+test "however rivals hurry, a player who was refused is waited for until time runs out" (
+  choice: Choice,
+  hurries: Hurries,
+) {
+  var world = World.after(each(Lapse.all))
+  world.send(1, bad_lines[choice % bad_lines.size])
+  step = world.all.rooms.at(1).steps_at_stake()
+  for (rival, probe) in hurries {
+    if probe is not :pass_time { world.attempt(rival, probe) }
+  }
+
+  for rival in [0, 2] { world.decide(rival) }
+  expect world.all.rooms.get(1)?.steps_at_stake() == step
+  world.expect_fair_warning([])
 }

@@ -45,7 +45,7 @@ pub fn handle_connection(edit connection: listener.Connection) {
 
 fn run_line(client: ClientId, line: Str) {
   shared_state.change(Shared, (all, tx) => all.run(edit tx, client, command.parse(line))) catch e {
-    shared_state.change(Shared, (all, tx) => all.tell(edit tx, client, "! {e.message}"))
+    shared_state.change(Shared, (all, tx) => all.refuse(edit tx, client, e))
   }
 }
 
