@@ -4,9 +4,6 @@
 SPEC.md is a short brief, so these are decisions that its owner may want to change.
 - **Should a host control who joins and when the game starts?** They don't. A stranger can join, fill
   the free stations with bots or start before the host's friends arrive.
-- **Should a pick that comes too late take the controls back from the mate?** It doesn't, since a
-  refused command changes nothing. The mate plays on until the player sends an empty line, or a
-  command for the game that isn't refused.
 
 ## Rules that must always hold
 1. A listener hears at most one station at a time.
@@ -17,6 +14,8 @@ SPEC.md is a short brief, so these are decisions that its owner may want to chan
 6. No rival, human or computer, learns my schedule before it goes on the air.
 7. A slow or vanished rival can't hold up my game for good.
 8. Nobody without my key can get me disconnected, however often they come and go.
+9. If I'm in a game and have just been refused, the mate doesn't play for me again until a clock has
+   run out on me, with a warning.
 
 ## Other rules
 - Anyone may join a game that hasn't started, and anyone in it may add a bot or start it. `games`
@@ -39,9 +38,10 @@ SPEC.md is a short brief, so these are decisions that its owner may want to chan
 - A game closes when its last player leaves, or when nobody has been connected to it for 30 minutes.
 - The server holds 2,000 connections and 2,000 games. At that many games, a new one replaces the
   deserted game with the least play in it. There's no limit for one address.
-- A refused command gets a line that begins with `!`, and changes nothing. A typo doesn't close the
-  connection, since people type these commands. A wrong key does, and so do a line over 512 bytes,
-  30 minutes of silence, and 128 KB of output that hasn't been read.
+- A refused command gets a line that begins with `!`, and changes nothing. But if the mate is standing
+  in for that player and the game isn't over, it then counts as Enter, and takes the controls back.
+- A typo doesn't close the connection, since people type these commands. A wrong key does, and so do
+  a line over 512 bytes, 30 minutes of silence, and 128 KB of output that hasn't been read.
 - A player is told of 20 comings and goings between one command of theirs and the next, and then
   just that there are more. The game's own news is never held back.
 - Rejoining closes the station's earlier connection. Keys travel in plain text, like everything else.

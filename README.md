@@ -45,8 +45,9 @@ The report has a row for each minute, with each station's audience:
          $ Kraken earns $27 from Sudsy Soap Flakes (3 x $9): Thelma, Ivy, Yvonne
 
 Once a rival is waiting, you have a minute to pick, or five for a plan or an hour's first pick.
-After that the ship's mate plays for you until you press Enter. If you're cut off, connect again and
-type the `rejoin` line that you were given at the start.
+After that the ship's mate plays for you until you press Enter. A line that's refused, such as a late
+pick or a typo, gives you the controls back too. If you're cut off, connect again and type the
+`rejoin` line that you were given at the start.
 
 ## What's proved, and what's tested
 Proved, for calls that don't panic:
@@ -84,6 +85,7 @@ only tested:
 - That a valid command gets through to its game, that crates pass the right way, that a game has
   three hours of ten picks, and that a slow player gets one minute or five as described above, and a
   warning, before the mate takes over.
+- That a refused line does what Enter would if the mate is standing in, and otherwise nothing.
 - That others can't flood a player, or get them disconnected, by coming and going.
 - That the mate plans the same hour whatever a rival's plan holds.
 - Players acting at the same time. A script plays 200 games at once on the built server.

@@ -20,7 +20,7 @@ pub type Command =
 // A command that's for the game that the player is in.
 pub type Order = bot | start | pick(Int) | plan(List<Entry>) | ready | look | hands | report
 
-// A command that can't be carried out, with what to tell the player. It changes nothing.
+// A command that can't be carried out, with what to tell the player. Its changes are dropped.
 pub data Refusal { message: Text }
 
 pub const help = """

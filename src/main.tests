@@ -492,3 +492,32 @@ test "a typo takes the controls back, and a second one changes nothing" with sce
     expect receive("ann") == "Rex is back at the controls.\n"
   })
 }
+
+test "a refusal in mid-round warns of the time that's left, and adds none" with scenarios {
+  with_server(() => {
+    _ = send("ann", "host Lulu")
+    _ = send("bob", "join 1 Rex")
+    _ = send("cy", "join 1 Sal\nstart\npick 29")
+    _ = send("ann", "pick 1")
+    wait(301s)
+    _ = pick_from("ann", receive("ann"))
+    wait(50s)
+    expect send("bob", "pick 99").ends_with("A rival is waiting. You have 9 seconds.\n")
+    wait(10s)
+    expect receive("bob").contains("Rex is out of time")
+  })
+}
+
+test "a late pick that races a rival's next one takes the controls back just once" with scenarios {
+  with_server(() => {
+    (third, _) = miss_second_pick()
+    (players, lines) = (["ann", "bob"], ["pick {cards_on(third)[0]}", "pick 99\npick 99"])
+    replies = simulate(only: [], () => tasks.map_index(2, i => {
+      send(players[i], lines[i]) + receive(players[i])
+    }))
+
+    expect replies.all(reply => reply.count("Rex is back at the controls.") == 1)
+    expect replies[0].contains("Waiting for Rex.") != replies[0].contains("Pick 4 of 10")
+    expect replies[0].contains("Waiting for Rex.") == replies[1].contains("A rival is waiting.")
+  })
+}

@@ -75,6 +75,10 @@ pub fn Room.has_expired(self, now: MonotonicTime) -> Bool {
   @is_deserted() and @last_parting is some(parting) and parting + kept_deserted <= now
 }
 
+pub fn Room.is_mate_standing_in(self, client: ClientId) -> Bool {
+  @seats[@station_of(client)].is_away and not @is_over()
+}
+
 // How many steps of play its players would lose if the room closed now.
 pub fn Room.steps_at_stake(self) -> Int {
   play = @game else return 0

@@ -158,10 +158,11 @@ pub fn the_clock_tells_nothing(
 }
 
 // This is all that the rest of the server asks of a room without changing it.
-pub proof fn asking_tells_nothing(a: Room, b: Room, owner: Int, key: Str) {
+pub proof fn asking_tells_nothing(a: Room, b: Room, owner: Int, key: Str, client: ClientId) {
   require are_twins(a, b, owner)
   claim a.listing() == b.listing() and a.is_open() == b.is_open() and a.is_over() == b.is_over()
   claim a.is_abandoned() == b.is_abandoned() and a.is_deserted() == b.is_deserted()
   claim a.steps_at_stake() == b.steps_at_stake()
+  claim a.is_mate_standing_in(client) == b.is_mate_standing_in(client)
   claim a.station_with_key(key) == b.station_with_key(key)
 }

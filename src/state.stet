@@ -80,9 +80,13 @@ pub fn State.run(edit self, edit tx: Tx, client: ClientId, request: Command) {
   }
 }
 
-// Answers a line that was refused, once that line's own changes have been dropped.
+// Answers a line that was refused, once that line's own changes have been dropped. The line still
+// shows that its player is back, so if the mate is standing in for them, it counts as Enter.
 pub fn State.refuse(edit self, edit tx: Tx, client: ClientId, refusal: Refusal) {
   @tell(edit tx, client, "! {refusal.message}")
+  number = @clients.at(client).room else return
+  if not @rooms.at(number).is_mate_standing_in(client) { return }
+  @run(edit tx, client, :aboard(:look)) catch _ { panic("a player can always look") }
 }
 
 // Runs beside the connections until the server stops. A panic ends only the game that it's in.

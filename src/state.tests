@@ -391,12 +391,12 @@ test "whatever anyone does, nobody runs out of time without a warning" (probes: 
   World.with_player_away().expect_fair_warning(probes)
 }
 
-// Between them, the parser, the server, the room and the game refuse these, at any stage.
+// Between them, the parser, the server, the room and the game refuse these in a started game.
 const bad_lines: List<Text> = [
   "pcik 3",
   "pick",
   "host Bad!",
-  "join 9 Rex",
+  "join 99 Rex",
   "join 1 Radio London",
   "start",
   "pick 99",
@@ -446,6 +446,7 @@ fn World.expect_refusals_to_be_enter(self, caller: Caller) {
   expected = if is_relief { entered } else { @cleared() }
   sequel = expected.sequel()
   for line in bad_lines {
+    if line == "start" and entered.seen[caller].contains("Then `start`.") { continue }
     var refused = @cleared()
     refused.send(caller, line)
     (first, rest) = refused.seen[caller].cut('\n')
