@@ -521,3 +521,68 @@ test "a late pick that races a rival's next one takes the controls back just onc
     expect replies[0].contains("Waiting for Rex.") == replies[1].contains("A rival is waiting.")
   })
 }
+
+const keep_out = "! That game is private. Check its code.\n"
+
+// The code in the line that a private game's players are shown.
+fn code_on(screen: Str) -> Text {
+  (_, rest) = screen.cut_text(" NAME ")
+  (rest else panic("no code was given")).cut('`').0
+}
+
+test "a stranger can't start a private game before the host's friend arrives" with scenarios {
+  with_server(() => {
+    screen = send("ann", "private Caroline")
+    expect screen.contains("Game 1: Caroline. You are Caroline.\nRivals can `join 1 NAME ")
+    code = code_on(screen)
+    expect send("eve", "games").ends_with("\nNo game is waiting. Open one with `host NAME`.\n")
+    for line in ["join 1 Pest", "join 1 Caroline", "join 1 Pest {code[..7]}"] {
+      expect send("eve", line) == keep_out
+    }
+
+    expect send("eve", "bot\nstart") == "! You're not in a game. Try `help`.\n".repeat(2)
+    expect receive("ann") == ""
+    expect send("eve", "join 1 Veronica {code.upper_ascii()}").contains("You are Veronica.")
+    expect receive("ann") == "Veronica drops anchor.\n"
+  })
+}
+
+test "a code outlasts the player who opened the game, and is never a key" with scenarios {
+  with_server(() => {
+    code = code_on(send("ann", "private Caroline"))
+    _ = send("bob", "join 1 Veronica {code}")
+    _ = send("ann", "leave")
+    expect send("ann", "games").starts_with("No game is waiting.")
+    expect code_on(send("bob", "look")) == code
+
+    line = rejoin_line(send("bob", "bot\nstart"))
+    expect send("ann", "join 1 Caroline {code}") == "! That game has already started.\n"
+    expect send("ann", "join 1 Caroline") == keep_out
+
+    guess = write_bytes("ann", "rejoin 1 {code}\n", 1s)
+    expect guess.bytes() == "No game has that number and key. Over and out.\n"
+    expect guess.is_closed()
+    expect send("bob-again", line).contains("You are Veronica.")
+  })
+}
+
+test "an open game takes no code, and a private one takes a one-word name" with scenarios {
+  with_server(() => {
+    expect send("ann", "host Caroline").contains("Rivals can `join 1 NAME`, or")
+    _ = receive("bob")
+    for line in ["join 1 Radio London", "join 1 St. Mary", "join the first game"] {
+      expect send("bob", line) == "! Give the game and a one-word name: `join 1 Veronica`.\n"
+    }
+
+    expect send("bob", "join 1 London").contains("You are London.")
+    expect send("bob", "start").contains("Pick 1 of 10")
+
+    _ = receive("cy")
+    for name in ["Radio London", "", "Bad!"] {
+      expect send("cy", "private {name}") == send("cy", "host {name}")
+    }
+
+    expect send("bob", "private Again") == "! `leave` this game first.\n"
+    expect send("cy", "private London").starts_with("Game 2: London.")
+  })
+}
