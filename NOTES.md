@@ -2,8 +2,11 @@
 
 ## Open questions
 SPEC.md is a short brief, so these are decisions that its owner may want to change.
-- **Should a host control who joins and when the game starts?** They don't. A stranger can join, fill
-  the free stations with bots or start before the host's friends arrive.
+- **What's the answer to a join with a code, for a game that doesn't exist?** "There's no such game",
+  since the likely caller is a friend whose game has closed. Only for an open game is the code a word
+  too many.
+- **Should the refusal of `private Radio London` suggest `private`?** It has the same words as for
+  `host`, as was asked, so its example is `host Caroline`. Whoever copies that gets an open game.
 
 ## Rules that must always hold
 1. A listener hears at most one station at a time.
@@ -16,10 +19,16 @@ SPEC.md is a short brief, so these are decisions that its owner may want to chan
 8. Nobody without my key can get me disconnected, however often they come and go.
 9. If I'm in a game and have just been refused, the mate doesn't play for me again until a clock has
    run out on me, with a warning.
+10. Nobody gets into my private game, or learns its code from the server, unless they have the code or
+    the key of one of its stations.
 
 ## Other rules
-- Anyone may join a game that hasn't started, and anyone in it may add a bot or start it. `games`
-  lists the newest 20 that have a free station.
+- Anyone may join an open game that hasn't started. `games` lists the newest 20 that have a free
+  station.
+- A code is eight lower-case letters or digits, drawn afresh for each private game. It's shown until
+  the game starts. A code given for an open game is refused as a word too many.
+- A join with a missing or wrong code is told that the game is private, before it's told that the game
+  is full, has started or has that name. Nobody aboard is told, and the caller may try again.
 - A station's name is 1 to 12 ASCII letters or digits, and differs from its rivals' in more than case.
 - Each hour has a new audience, shared equally among the stations, and new cards. A crate has 14
   cards, and the four that are left after the draft are thrown away.

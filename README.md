@@ -13,8 +13,14 @@ Then connect, as with `nc 127.0.0.1 9000`, and type this to play the computer:
     start
     pick 1
 
-Friends can `join 1 Veronica` before you start. `help` lists the commands, and `rules` explains the
-game. Games are kept in memory, so they end when the server stops.
+Anyone can find that game with `games`, and `join 1 Veronica` before you start. To keep a game for
+your friends, open it with `private Caroline` instead. It's never listed, and its players are shown
+the line that a friend needs, such as `join 1 NAME k3x9w2ab`. The case of the code doesn't matter. It
+lasts as long as the game, even if you leave, and is only for joining: `rejoin` needs just a key. In
+either kind of game, anyone aboard can add a `bot` or `start`.
+
+`help` lists the commands, and `rules` explains the game. Games are kept in memory, so they end when
+the server stops.
 
 There's no limit for one address. So one caller can fill the server or slow it for everyone, and by
 filling it can displace a game that nobody is connected to. That game's players then can't `rejoin`.

@@ -12,7 +12,9 @@ pub type Command =
   | quit
   | games
   | host(StationName)
+  | private(StationName)
   | join(room: Int, name: StationName)
+  | join_private(room: Int, name: Text, code: Text)  // For an open game, it's a word too many.
   | rejoin(room: Int, key: Text)
   | leave
   | aboard(Order)
@@ -23,25 +25,29 @@ pub type Order = bot | start | pick(Int) | plan(List<Entry>) | ready | look | ha
 // A command that can't be carried out, with what to tell the player. Its changes are dropped.
 pub data Refusal { message: Text }
 
+pub const join_usage = "Give the game and a one-word name: `join 1 Veronica`."
+
 pub const help = """
   Finding a game
-    games              list the games that are waiting for stations
-    host NAME          open a game, and give your station a name
-    join GAME NAME     join one
-    bot                add a station that the computer runs
-    start              begin, with two to four stations
-    rejoin GAME KEY    get your station back after you've been cut off
+    games                list the open games that are waiting for stations
+    host NAME            open a game, and give your station a name
+    join GAME NAME       join one
+    private NAME         open a game that isn't listed, with a code to give your friends
+    join GAME NAME CODE  join one of those
+    bot                  add a station that the computer runs (anyone aboard can)
+    start                begin, with two to four stations (anyone aboard can)
+    rejoin GAME KEY      get your station back after you've been cut off
   Playing
-    pick NUMBER        take a card from the crate
-    plan 7 23 -2 4     air these cards in order, where -2 is two minutes of silence
-    ready              lock in your plan
-    hands              what every station has drafted
-    report             the account of the last hour again
+    pick NUMBER          take a card from the crate
+    plan 7 23 -2 4       air these cards in order, where -2 is two minutes of silence
+    ready                lock in your plan
+    hands                what every station has drafted
+    report               the account of the last hour again
   At any time
-    rules              how to play
-    look               where things stand, and what you have to decide (or just press Enter)
-    leave              give up your station
-    quit               leave, and hang up
+    rules                how to play
+    look                 where things stand, and what you have to decide (or just press Enter)
+    leave                give up your station
+    quit                 leave, and hang up
   """
 
 pub const rules = """
@@ -76,9 +82,13 @@ pub fn parse(line: Str) -> Command fails Refusal {
     ("quit", []) => :quit
     ("games", []) => :games
     ("host", [name]) => :host(station_name(name))
-    ("host", _) => fail Refusal { message: "Give your station a one-word name: `host Caroline`." }
+    ("private", [name]) => :private(station_name(name))
+    ("host" | "private", _) => fail Refusal {
+      message: "Give your station a one-word name: `host Caroline`.",
+    }
     ("join", [room, name]) => :join(number(room), station_name(name))
-    ("join", _) => fail Refusal { message: "Give the game and a one-word name: `join 1 Veronica`." }
+    ("join", [room, name, code]) if room.to_int() is some(game) => :join_private(game, name, code)
+    ("join", _) => fail Refusal { message: join_usage }
     ("rejoin", [room, key]) => :rejoin(number(room), key)
     ("leave", []) => :leave
     ("bot", []) => :aboard(:bot)
@@ -95,7 +105,7 @@ pub fn parse(line: Str) -> Command fails Refusal {
   }
 }
 
-fn station_name(word: Str) -> StationName {
+pub fn station_name(word: Str) -> StationName {
   StationName.of(word) else fail Refusal { message: "A name is 1 to 12 letters or digits." }
 }
 
@@ -114,5 +124,7 @@ expect parse("") == :aboard(:look)
 expect parse("plan 7 -2 4") == :aboard(:plan([:card(7), :gap(2), :card(4)]))
 expect parse("plan {each("-0", "-61", "--1", "-", "x")}") fails Refusal { .. }
 expect parse("join 3 Radio390") == :join(3, "Radio390")
+expect parse("join 3 Rex AbCd1234") == :join_private(3, "Rex", "AbCd1234")
+expect parse("join 3 Radio London abcd1234") fails Refusal { .. }
 expect parse("join 99999999999999999999 Rex") fails Refusal { .. }
 expect parse("host {each("ThirteenChars", "a->b", "\u{1b}c", "Café")}") fails Refusal { .. }

@@ -586,3 +586,48 @@ test "an open game takes no code, and a private one takes a one-word name" with 
     expect send("cy", "private London").starts_with("Game 2: London.")
   })
 }
+
+test "each private game has a code of its own, of eight lower-case letters or digits"
+    with scenarios {
+  with_server(() => {
+    codes = List.filled_by(30, at => code_on(send("host-{at}", "private Lulu")))
+    expect Set.of(codes).size == 30 and codes.all(code => code.size == 8)
+    expect codes.join("").bytes.all(byte => byte is 'a'..='z' | '0'..='9')
+    expect Set.of(codes.join("").bytes).size > 30
+    expect send("eve", "join 1 Pest {codes[1]}").ends_with(keep_out)
+  })
+}
+
+test "private games don't crowd an open one off the list" with scenarios {
+  with_server(() => {
+    _ = send("ann", "host Lulu")
+    for at in 0..20 { _ = send("host-{at}", "private Rex") }
+    expect send("ann", "games") == "Game 1: Lulu\n"
+  })
+}
+
+test "a friend with the code is refused as they would be in an open game" with scenarios {
+  with_server(() => {
+    code = code_on(send("ann", "private Lulu"))
+    expect send("ann", "join 1 Rex {code}") == "! `leave` this game first.\n"
+    expect send("bob", "join 1 LULU {code}").ends_with("! That game already has a LULU.\n")
+    expect send("bob", "join 1 Bad! {code}") == "! A name is 1 to 12 letters or digits.\n"
+    _ = send("ann", "bot\nbot\nbot")
+    expect send("bob", "join 1 Rex {code}") == "! That game has no room for another station.\n"
+    _ = send("ann", "leave")
+    expect send("bob", "join 1 Rex {code}") == "! There's no such game. Try `games`.\n"
+  })
+}
+
+test "of friends and strangers who join at once, only the friends get in" with scenarios {
+  with_server(() => {
+    code = code_on(send("ann", "private Lulu"))
+    replies = simulate(only: [], () => tasks.map_index(6, i => {
+      send("guest-{i}", "join 1 Ship{i} {if i % 2 == 0 { code } else { "" }}")
+    }))
+
+    for i, reply in replies {
+      expect if i % 2 == 0 { reply.contains("You are Ship{i}.") } else { reply.ends_with(keep_out) }
+    }
+  })
+}

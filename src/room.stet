@@ -1,6 +1,7 @@
 // A game and the people at it: who has which station, and what each of them is told.
 part secrecy, timekeeping
 
+import clock { random_id }
 import codec
 import sha256
 import ./cards { max_stations }
@@ -13,6 +14,7 @@ import ./screens
 const pick_time = 1m
 const thinking_time = 5m  // For a plan, and for an hour's first pick, which follows a long read.
 const kept_deserted = 30m
+const code_size = 8
 
 const computer_names: List<StationName> = ["Neptune", "Kraken", "Mermaid", "Barnacle"]
 
@@ -30,6 +32,7 @@ data Seat {
 
 pub type Room {
   number: Int,
+  code: Text?,                          // What it takes to join, if the game is private.
   seats: List<Seat> = [],               // In their order on the dial.
   game: Game? = none,                   // None while the stations gather.
   deadline: MonotonicTime? = none,      // The clock runs only while a player is kept waiting.
@@ -52,16 +55,23 @@ pub type Room {
     if old @deadline is none { @deadline is none }
   }
 
-pub fn Room.new(number: Int) -> Room {
+// Lower-case letters and digits, straight from the system, so no other game says anything of them.
+pub fn draw_code() -> Text { random_id(36.pow(code_size)).to_radix(36, width: code_size) }
+
+pub fn Room.new(number: Int, code: Text?) -> Room {
   claim result.is_on_time()
 
-  Room { number }
+  Room { number, code }
 }
 
 // Returns what the room has had to say since this was last called.
 pub fn Room.take_letters(edit self) -> List<Letter> { replace(edit @letters, []) }
 
-pub fn Room.is_open(self) -> Bool { @game is none and @seats.size < max_stations }
+pub fn Room.is_private(self) -> Bool { @code is not none }
+
+pub fn Room.is_listed(self) -> Bool { @has_free_station() and not @is_private() }
+
+fn Room.has_free_station(self) -> Bool { @game is none and @seats.size < max_stations }
 
 pub fn Room.is_over(self) -> Bool { @game?.stage() == :over }
 
@@ -91,9 +101,18 @@ pub fn Room.steps_at_stake(self) -> Int {
 
 pub fn Room.listing(self) -> Text { "Game {@number}: {@names().join(", ")}" }
 
-pub fn Room.join(edit self, client: ClientId, name: StationName) {
+pub fn Room.join(edit self, client: ClientId, name: StationName, code: Text?) {
+  if not @admits(code) {
+    fail Refusal { message: "That game is private. Check its code." }
+  }
+
   @add_seat(Seat { name, key: codec.hex(Random.bytes(16)), client })
   @look(@station_of(client))
+}
+
+fn Room.admits(self, code: Text?) -> Bool {
+  own = @code else return true
+  code is some(given) and sha256.constant_time_eq(own, given.lower_ascii())
 }
 
 pub fn Room.leave(edit self, client: ClientId, now: MonotonicTime) {
@@ -232,7 +251,7 @@ fn Room.carry_out(edit self, station: Int, order: Order, now: MonotonicTime) {
 
 fn Room.add_seat(edit self, take seat: Seat) {
   @check_not_started()
-  if not @is_open() {
+  if not @has_free_station() {
     fail Refusal { message: "That game has no room for another station." }
   }
 
@@ -387,7 +406,7 @@ fn Room.heading(self, station: Int) -> Text {
 
 // This and the reply to `plan` are all that show a plan before it airs.
 fn Room.prompt(self, station: Int) -> Text {
-  play = @game else return "Rivals can `join {@number} NAME`, or you can add a `bot`. Then `start`."
+  play = @game else return "Rivals can `{@invitation()}`, or you can add a `bot`. Then `start`."
   plan = screens.own_plan(play, station)
   if play.has_decided(station) {
     if plan is some(own) { "{own}\n{@waiting_for()}" } else { @waiting_for() }
@@ -395,6 +414,11 @@ fn Room.prompt(self, station: Int) -> Text {
     choices = screens.prompt(play, @names(), station)
     if plan is some(own) { "{choices}\n{own}" } else { choices }
   }
+}
+
+// This is all that shows the code.
+fn Room.invitation(self) -> Text {
+  if @code is some(code) { "join {@number} NAME {code}" } else { "join {@number} NAME" }
 }
 
 fn Room.show_plan(edit self, station: Int) {

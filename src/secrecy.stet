@@ -9,6 +9,7 @@ spec fn are_twins(a: Room, b: Room, owner: Int) -> Bool {
   seat = a.seats.get(owner) else return false
   game.differ_only_in_plan(one, other, owner)
     and a.number == b.number
+    and a.code == b.code
     and a.seats == b.seats
     and a.has_a_seat_each()
     and a.deadline == b.deadline
@@ -82,16 +83,17 @@ pub fn joining_tells_nothing(
   owner: Int,
   client: ClientId,
   name: StationName,
+  code: Text?,
 ) -> ProofOnly<Bool> fails nothing {
   proved require are_idle_twins(a, b, owner)
   claim result
 
-  is_same = try_joining(edit a, client, name) == try_joining(edit b, client, name)
+  is_same = try_joining(edit a, client, name, code) == try_joining(edit b, client, name, code)
   proof_only(is_same and are_twins(a, b, owner))
 }
 
-fn try_joining(edit here: Room, client: ClientId, name: StationName) -> Refusal? {
-  here.join(client, name) catch refusal { return refusal }
+fn try_joining(edit here: Room, client: ClientId, name: StationName, code: Text?) -> Refusal? {
+  here.join(client, name, code) catch refusal { return refusal }
   none
 }
 
@@ -160,7 +162,8 @@ pub fn the_clock_tells_nothing(
 // This is all that the rest of the server asks of a room without changing it.
 pub proof fn asking_tells_nothing(a: Room, b: Room, owner: Int, key: Str, client: ClientId) {
   require are_twins(a, b, owner)
-  claim a.listing() == b.listing() and a.is_open() == b.is_open() and a.is_over() == b.is_over()
+  claim a.listing() == b.listing() and a.is_listed() == b.is_listed()
+  claim a.is_private() == b.is_private() and a.is_over() == b.is_over()
   claim a.is_abandoned() == b.is_abandoned() and a.is_deserted() == b.is_deserted()
   claim a.steps_at_stake() == b.steps_at_stake()
   claim a.is_mate_standing_in(client) == b.is_mate_standing_in(client)

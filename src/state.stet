@@ -72,7 +72,12 @@ pub fn State.run(edit self, edit tx: Tx, client: ClientId, request: Command) {
     }
     :games => @tell(edit tx, client, @open_games())
     :host(name) => @host(edit tx, client, name)
+    :private(name) => @host(edit tx, client, name, room.draw_code())
     :join(number, name) => @join(edit tx, client, number, name)
+    :join_private(number, name, code) => {
+      if @rooms.get(number)?.is_private() == false { fail Refusal { message: command.join_usage } }
+      @join(edit tx, client, number, command.station_name(name), code)
+    }
     :rejoin(number, key) => @rejoin(edit tx, client, number, key)
     :leave => @leave(edit tx, client)
     :aboard(order) =>
@@ -123,17 +128,17 @@ fn State.scrap(edit self, edit tx: Tx, number: Int) {
 }
 
 fn State.open_games(self) -> Text {
-  numbers = @rooms.keys_where((_, here) => here.is_open()).sorted()
+  numbers = @rooms.keys_where((_, here) => here.is_listed()).sorted()
   if numbers.is_empty() { return "No game is waiting. Open one with `host NAME`." }
   numbers.last_items(max_listed).map(number => @rooms.at(number).listing()).join("\n")
 }
 
-fn State.host(edit self, edit tx: Tx, client: ClientId, name: StationName) {
+fn State.host(edit self, edit tx: Tx, client: ClientId, name: StationName, code: Text? = none) {
   @leave_finished_game(edit tx, client)
   if @rooms.size() >= @max_rooms { @close_least_missed() }
   @last_room += 1
-  @rooms.put(@last_room, Room(@last_room))
-  @join(edit tx, client, @last_room, name)
+  @rooms.put(@last_room, Room(@last_room, code))
+  @join(edit tx, client, @last_room, name, code)
 }
 
 // Someone who opens games and drops them fills the server with unplayed ones, so those go first.
@@ -158,13 +163,20 @@ fn State.rejoin(edit self, edit tx: Tx, client: ClientId, number: Int, key: Str)
   }
 }
 
-fn State.join(edit self, edit tx: Tx, client: ClientId, number: Int, name: StationName) {
+fn State.join(
+  edit self,
+  edit tx: Tx,
+  client: ClientId,
+  number: Int,
+  name: StationName,
+  code: Text? = none,
+) {
   @leave_finished_game(edit tx, client)
   if not @rooms.has(number) {
     fail Refusal { message: "There's no such game. Try `games`." }
   }
 
-  @change_room(edit tx, number, here => here.join(client, name))
+  @change_room(edit tx, number, here => here.join(client, name, code))
   @clients.at_to_edit(client).room = number
 }
 
