@@ -93,6 +93,7 @@ only tested:
   warning, before the mate takes over.
 - That a refused line does what Enter would if the mate is standing in, and otherwise nothing.
 - That others can't flood a player, or get them disconnected, by coming and going.
+- That a check that fails on the timer stops only its own game, and the other games' clocks run on.
 - That the mate plans the same hour whatever a rival's plan holds.
 - Players acting at the same time. A script plays 200 games at once on the built server.
 

@@ -1,4 +1,5 @@
 import clock { FakeRandom }
+import sim
 
 // Types each line for a client, and returns all that it has been sent.
 fn State.type_in(edit self, client: ClientId, lines: Str) -> Text {
@@ -68,6 +69,48 @@ test "scrapping a game sends its players ashore, and leaves other games alone" {
   expect all.type_in(ann, "host Again")
     .starts_with("Your game was stopped by a fault in the server.\nGame 3: Again.")
   expect all.type_in(bob, "look").starts_with("Game 2: Lulu, Neptune.")
+}
+
+// Like `type_in`, on the state that `keep_time` watches.
+fn type_live(client: ClientId, lines: Str) -> Text {
+  shared_state.change(Shared, (all, _) => all.type_in(client, lines))
+}
+
+test "a check that fails on the timer stops its own game, and the other clocks run on"
+    with Shared = new() {
+  // In each game, the first player has picked, and the second is on the clock.
+  var games = List<(ClientId, ClientId)>()
+  for number in 1..=2 {
+    (quick, slow) =
+      shared_state.change(Shared, (all, tx) => { (all.connect(edit tx), all.connect(edit tx)) })
+
+    _ = type_live(quick, "host Lulu")
+    _ = type_live(slow, "join {number} Rex\nstart")
+    _ = type_live(quick, "pick 1")
+    expect type_live(slow, "") == "A rival is waiting. You have 5 minutes.\n"
+    games.push((quick, slow))
+  }
+
+  damaged = each(0, 1)
+  shared_state.change(Shared, (all, _) => room.damage(edit all.rooms.at_to_edit(damaged + 1)))
+  sim.allow_panics(1)
+  tasks.cancel_when(() => {
+    _ = tasks.sleep(302s)
+    for client in [games[damaged].0, games[damaged].1] {
+      expect type_live(client, "") == "Your game was stopped by a fault in the server.\n"
+      expect type_live(client, "host Again").contains("You are Again.")
+    }
+
+    (quick, slow) = games[1 - damaged]
+    screen = type_live(quick, "")
+    expect screen.starts_with("Rex is out of time") and screen.contains("Pick 2 of 10")
+
+    _ = type_live(slow, "look")
+    expect type_live(quick, "pick {last_numbers(screen)[0]}").ends_with("Waiting for Rex.\n")
+    _ = tasks.sleep(62s)
+    later = type_live(quick, "")
+    expect later.starts_with("Rex is out of time") and later.contains("Pick 3 of 10")
+  }, keep_time)
 }
 
 type Caller = Int where 0 <= it <= 3
