@@ -79,6 +79,8 @@ Proved, for calls that don't panic:
 - **The clock** runs exactly while a player is waiting for a rival, and starts with one to five
   minutes. Nothing cancels or restarts it until the step ends or everyone who was waiting has left
   for good. If it's checked once it has run out, the step ends.
+- **The controls.** Enter always gives a player the controls. Others can't take them away, or end a
+  step in which that player has yet to decide. Only a clock that has run out on the player can.
 
 Those proofs stop at one game (src/room.stet), and say nothing of how long a reply takes. These are
 only tested:

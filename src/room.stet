@@ -55,6 +55,11 @@ pub type Room {
     if old @deadline is none { @deadline is none }
   }
 
+  // Only the clock hands a player's turn to the mate. The other two claim it of everyone else.
+  claim every pub method except [check_clock, obey, leave] {
+    every station in 0..(old @seats).size { keeps_waiting_for(old self, self, station) }
+  }
+
 // Lower-case letters and digits, straight from the system, so no other game says anything of them.
 pub fn draw_code() -> Text { random_id(36.pow(code_size)).to_radix(36, width: code_size) }
 
@@ -118,6 +123,10 @@ fn Room.admits(self, code: Text?) -> Bool {
 pub fn Room.leave(edit self, client: ClientId, now: MonotonicTime) {
   claim allows_fair_time(old self, self, now)
   claim every station, seat in old @seats {
+    if seat.client != client { keeps_waiting_for(old self, self, station) }
+  }
+
+  claim every station, seat in old @seats {
     if old @game is not none and seat.client != client { @seats.get(station) == seat }
   }
 
@@ -180,6 +189,15 @@ pub fn Room.obey(edit self, client: ClientId, order: Order, now: MonotonicTime) 
     if seat.client != client { keeps_choices_of(old self, self, other) }
   }
 
+  // Enter always gives a player the controls, and only their own decision can end their turn.
+  claim if order is :look { succeeds }
+  claim if succeeds { not @is_mate_standing_in(client) }
+  claim every each, seat in old @seats {
+    if seat.client != client or order is not (:pick(_) | :ready) {
+      keeps_waiting_for(old self, self, each)
+    }
+  }
+
   station = @station_of(client)
   was_away = @seats[station].is_away
   if was_away { @welcome_back(station) }
@@ -204,6 +222,11 @@ pub fn Room.check_clock(edit self, now: MonotonicTime) {
   // When time is up the step ends, whatever the slow have done, and until then nothing happens.
   claim if (old self).is_on_time() and (old self).has_run_out(now) { @step() > (old self).step() }
   claim if not (old self).has_run_out(now) { identical(self, old self) }
+
+  // A player who has decided keeps the controls.
+  claim every station, seat in old @seats {
+    if not (old self).is_awaited(station) { @seats.get(station) == seat }
+  }
 
   if not @is_due(now) { return }
   for station in @awaited() {

@@ -17,6 +17,13 @@ spec fn keeps_deadline(before: Room, after: Room) -> Bool {
     }
 }
 
+// A player who has the controls keeps them, and until they've decided, the step doesn't end.
+spec fn keeps_waiting_for(before: Room, after: Room, station: Int) -> Bool {
+  if before.game is none or before.seats.get(station)?.is_away != false { return true }
+  after.seats.get(station)?.is_away == false
+    and (not before.is_awaited(station) or after.step() == before.step())
+}
+
 // A clock that starts has from one to five minutes to run.
 spec fn allows_fair_time(before: Room, after: Room, now: MonotonicTime) -> Bool {
   due = after.deadline else return true
