@@ -81,6 +81,9 @@ Proved, for calls that don't panic:
   for good. If it's checked once it has run out, the step ends.
 - **The controls.** Enter always gives a player the controls. Others can't take them away, or end a
   step in which that player has yet to decide. Only a clock that has run out on the player can.
+- **Private games.** A join without the whole code gets the same refusal whatever the state of the
+  game, and changes nothing. One with the code is treated as in an open game. The code never changes.
+  Only `join` and `rejoin` bring anyone aboard, and a game sends its news only to those aboard.
 
 Those proofs stop at one game (src/room.stet), and say nothing of how long a reply takes. These are
 only tested:
@@ -94,6 +97,9 @@ only tested:
   three hours of ten picks, and that a slow player gets one minute or five as described above, and a
   warning, before the mate takes over.
 - That a refused line does what Enter would if the mate is standing in, and otherwise nothing.
+- That a code has eight letters or digits and differs from game to game, that `games` leaves private
+  games out, and that `rejoin` takes a key and never a code. Strangers try random commands and near
+  misses of the code, and all that they and the players are sent is checked.
 - That others can't flood a player, or get them disconnected, by coming and going.
 - That a check that fails on the timer stops only its own game, and the other games' clocks run on.
 - That the mate plans the same hour whatever a rival's plan holds.

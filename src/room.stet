@@ -1,5 +1,5 @@
 // A game and the people at it: who has which station, and what each of them is told.
-part secrecy, timekeeping
+part admission, secrecy, timekeeping
 
 import clock { random_id }
 import codec
@@ -60,11 +60,22 @@ pub type Room {
     every station in 0..(old @seats).size { keeps_waiting_for(old self, self, station) }
   }
 
+  // A code lasts as long as its game.
+  claim every pub method { @code == old @code }
+
+  // Nothing is sent to an outsider. Letters are taken after every change, so each starts with none.
+  claim every pub method {
+    if (old @letters).is_empty() { @writes_only_aboard() }
+  }
+
+  // There's no other way aboard.
+  claim every pub method except [join, rejoin] { lets_in_only(old self, self, none) }
+
 // Lower-case letters and digits, straight from the system, so no other game says anything of them.
 pub fn draw_code() -> Text { random_id(36.pow(code_size)).to_radix(36, width: code_size) }
 
 pub fn Room.new(number: Int, code: Text?) -> Room {
-  claim result.is_on_time()
+  claim result.is_on_time() and result.code == code and result.seats.is_empty()
 
   Room { number, code }
 }
@@ -74,7 +85,11 @@ pub fn Room.take_letters(edit self) -> List<Letter> { replace(edit @letters, [])
 
 pub fn Room.is_private(self) -> Bool { @code is not none }
 
-pub fn Room.is_listed(self) -> Bool { @has_free_station() and not @is_private() }
+pub fn Room.is_listed(self) -> Bool {
+  claim if @code is not none { not result }
+
+  @has_free_station() and not @is_private()
+}
 
 fn Room.has_free_station(self) -> Bool { @game is none and @seats.size < max_stations }
 
@@ -107,6 +122,15 @@ pub fn Room.steps_at_stake(self) -> Int {
 pub fn Room.listing(self) -> Text { "Game {@number}: {@names().join(", ")}" }
 
 pub fn Room.join(edit self, client: ClientId, name: StationName, code: Text?) {
+  claim lets_in_only(old self, self, client)
+
+  // Whoever hasn't got the code learns nothing else of the game, and leaves no trace in it.
+  claim if old @code is some(own) and code?.lower_ascii() != own {
+    fails Refusal { message: "That game is private. Check its code." } and identical(self, old self)
+  } else {
+    succeeds == ((old self).has_free_station() and not (old self).has_name(name))
+  }
+
   if not @admits(code) {
     fail Refusal { message: "That game is private. Check its code." }
   }
@@ -167,6 +191,8 @@ pub fn Room.station_with_key(self, key: Str) -> Int? {
 
 // Returns the connection that had the station until now, which may not have noticed that it's dead.
 pub fn Room.rejoin(edit self, client: ClientId, station: Int, now: MonotonicTime) -> ClientId? {
+  claim lets_in_only(old self, self, client)
+
   displaced = replace(edit @seats[station].client, client)
   @welcome_back(station)
   @look(station)
@@ -230,6 +256,8 @@ pub fn Room.check_clock(edit self, now: MonotonicTime) {
 
   if not @is_due(now) { return }
   for station in @awaited() {
+    invariant if (old self).writes_only_aboard() { @writes_only_aboard() }
+
     @seats[station].is_away = true
     @announce("{@seats[station].name} is out of time, so the ship's mate stands in.")
     @tell(station, "Press Enter to take the controls again.")
@@ -246,6 +274,7 @@ spec fn keeps_choices_of(before: Room, after: Room, station: Int) -> Bool {
 }
 
 fn Room.carry_out(edit self, station: Int, order: Order, now: MonotonicTime) {
+  claim if (old self).writes_only_aboard() { @writes_only_aboard() }
   claim allows_fair_time(old self, self, now)
   claim every other in 0..@seats.size {
     if other != station { keeps_choices_of(old self, self, other) }
@@ -293,10 +322,14 @@ fn Room.add_computer(edit self) {
 }
 
 fn Room.start(edit self) {
+  claim if (old self).writes_only_aboard() { @writes_only_aboard() }
+
   @check_not_started()
   if @seats.size < min_stations { fail Refusal { message: "You need a rival. Try `bot`." } }
   @game = Game(@seats.size, Random.below(Int.max_value()))
   for station in 0..@seats.size {
+    invariant if (old self).writes_only_aboard() { @writes_only_aboard() }
+
     key = @seats[station].key else continue
     @tell(station, "If you're cut off, connect again and type: rejoin {@number} {key}")
   }
@@ -347,6 +380,7 @@ fn Room.has_decided(self, station: Int) -> Bool {
 // Once a player has decided, this ends the step, or else puts the others on the clock. So a game
 // never runs on by itself, and never hurries a player whom nobody is waiting for.
 fn Room.move_on(edit self, now: MonotonicTime) {
+  claim if (old self).writes_only_aboard() { @writes_only_aboard() }
   claim @seats == old @seats
   claim @step() >= (old self).step()
   claim if @step() == (old self).step() {
@@ -404,6 +438,8 @@ fn Room.warn_latecomer(edit self, station: Int, now: MonotonicTime) {
 }
 
 fn Room.end_step(edit self) {
+  claim if (old self).writes_only_aboard() { @writes_only_aboard() }
+
   @deadline = none
   names = @names()
   edit play = @game else panic("only a game that has started moves on")
@@ -413,7 +449,11 @@ fn Room.end_step(edit self) {
 }
 
 fn Room.prompt_everyone(edit self) {
-  for station in 0..@seats.size { @tell(station, @prompt(station)) }
+  for station in 0..@seats.size {
+    invariant if (old self).writes_only_aboard() { @writes_only_aboard() }
+
+    @tell(station, @prompt(station))
+  }
 }
 
 fn Room.look(edit self, station: Int) { @tell(station, "{@heading(station)}\n{@prompt(station)}") }
@@ -467,6 +507,8 @@ fn Room.tell(edit self, station: Int, text: Str) {
 }
 
 fn Room.announce(edit self, text: Str) {
+  claim if (old self).writes_only_aboard() { @writes_only_aboard() }
+
   @letters.append(letters_to(@seats, List.filled_by(@seats.size, station => station), text))
 }
 
