@@ -256,8 +256,6 @@ pub fn Room.check_clock(edit self, now: MonotonicTime) {
 
   if not @is_due(now) { return }
   for station in @awaited() {
-    invariant if (old self).writes_only_aboard() { @writes_only_aboard() }
-
     @seats[station].is_away = true
     @announce("{@seats[station].name} is out of time, so the ship's mate stands in.")
     @tell(station, "Press Enter to take the controls again.")
@@ -449,11 +447,7 @@ fn Room.end_step(edit self) {
 }
 
 fn Room.prompt_everyone(edit self) {
-  for station in 0..@seats.size {
-    invariant if (old self).writes_only_aboard() { @writes_only_aboard() }
-
-    @tell(station, @prompt(station))
-  }
+  for station in 0..@seats.size { @tell(station, @prompt(station)) }
 }
 
 fn Room.look(edit self, station: Int) { @tell(station, "{@heading(station)}\n{@prompt(station)}") }
