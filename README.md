@@ -103,7 +103,8 @@ only tested:
 - That others can't flood a player, or get them disconnected, by coming and going.
 - That a check that fails on the timer stops only its own game, and the other games' clocks run on.
 - That the mate plans the same hour whatever a rival's plan holds.
-- Players acting at the same time. A script plays 200 games at once on the built server.
+- Players acting at the same time. A script plays 200 games at once on the built server, half of
+  them private.
 
 Indexes, sums and each `require` are checked at run time. A failed check ends one connection or one
 game, and not the server.

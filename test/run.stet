@@ -1,5 +1,5 @@
 // Plays 200 whole games at once on the built server, each with three players and a computer.
-// The server's path is in PROGRAM, and a free port in PORT.
+// Half of them are private. The server's path is in PROGRAM, and a free port in PORT.
 import exec
 import net
 import settings
@@ -32,14 +32,14 @@ fn cards_on(screen: Str) -> List<Text> {
   rows.map(row => "{row.words().first() else panic("a blank row")}")
 }
 
-fn gather(port: net.Port) -> List<Player> {
+fn gather(port: net.Port, opening: Str) -> List<Player> {
   var crew = List<Player>()
   for _ in 0..players { crew.push(Player { socket: net.connect("127.0.0.1", port) }) }
-  crew[0].send("host Ship0")
+  crew[0].send("{opening} Ship0")
   _ = crew[0].read_to("Rivals can `join ")
-  number = crew[0].read_to(" ")
+  invitation = crew[0].read_to("`")
   for at in 1..players {
-    crew[at].send("join {number} Ship{at}")
+    crew[at].send("join {invitation.replace("NAME", "Ship{at}")}")
     _ = crew[at].read_to("You are")
   }
 
@@ -47,8 +47,8 @@ fn gather(port: net.Port) -> List<Player> {
   crew
 }
 
-fn play_game(port: net.Port) {
-  var crew = gather(port)
+fn play_game(port: net.Port, opening: Str) {
+  var crew = gather(port, opening)
   for _ in 0..3 {
     for round in 0..10 {
       for edit player in crew {
@@ -81,12 +81,19 @@ fn main() {
     else panic("the server didn't start")
   if Exec.stream(server, :output)?.next() is none { panic("the server didn't start") }
 
-  _ = tasks.map_index(games, _ => play_game(port))
+  _ = tasks.map_index(games, at => play_game(port, if at % 2 == 0 { "host" } else { "private" }))
 
   // The longest line that's allowed, with the most entries that it can hold.
   var caller = Player { socket: net.connect("127.0.0.1", port) }
   caller.send("plan{" 1".repeat(253)}")
   _ = caller.read_to("! You're not in a game.")
+
+  // The longest code that a line can hold.
+  var host = Player { socket: net.connect("127.0.0.1", port) }
+  host.send("private Lulu")
+  _ = host.read_to("Game {games + 1}: Lulu.")
+  caller.send("join {games + 1} Pest ".pad_end(511, 'X'))
+  _ = caller.read_to("! That game is private.")
 
   if exec.stop(server, :term, 10s) is not :exited(0) { panic("the server didn't stop cleanly") }
 }
