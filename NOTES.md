@@ -7,6 +7,9 @@ SPEC.md is a short brief, so these are decisions that its owner may want to chan
   too many.
 - **Should the refusal of `private Radio London` suggest `private`?** It has the same words as for
   `host`, as was asked, so its example is `host Caroline`. Whoever copies that gets an open game.
+- **Should guesses at a code be slowed?** They aren't, since a wrong one leaves the connection open and
+  there's no limit for one address. A caller on the same machine made 600,000 a second, which is a
+  chance of about 1 in 8,000 for each ten minutes that a private game waits to start.
 
 ## Rules that must always hold
 1. A listener hears at most one station at a time.
