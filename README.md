@@ -82,8 +82,8 @@ Proved, for calls that don't panic:
 - **The controls.** Enter always gives a player the controls. Others can't take them away, or end a
   step in which that player has yet to decide. Only a clock that has run out on the player can.
 - **Private games.** A join without the whole code gets the same refusal whatever the state of the
-  game, and changes nothing. One with the code is treated as in an open game. The code never changes.
-  Only `join` and `rejoin` bring anyone aboard, and a game sends its news only to those aboard.
+  game, and changes nothing. One with the code gets in whenever it would in an open game. The code
+  never changes. Only `join` and `rejoin` bring anyone aboard, and news is sent only to those aboard.
 
 Those proofs stop at one game (src/room.stet), and say nothing of how long a reply takes. These are
 only tested:
