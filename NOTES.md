@@ -2,14 +2,11 @@
 
 ## Open questions
 SPEC.md is a short brief, so these are decisions that its owner may want to change.
-- **What's the answer to a join with a code, for a game that doesn't exist?** "There's no such game",
-  since the likely caller is a friend whose game has closed. Only for an open game is the code a word
-  too many.
-- **Should the refusal of `private Radio London` suggest `private`?** It has the same words as for
-  `host`, as was asked, so its example is `host Caroline`. Whoever copies that gets an open game.
-- **Should guesses at a code be slowed?** They aren't, since a wrong one leaves the connection open and
-  there's no limit for one address. A caller on the same machine made 600,000 a second, which is a
-  chance of about 1 in 8,000 for each ten minutes that a private game waits to start.
+- **Should a guess, a swap or a rehearsal take the controls back from the mate?** It does, as `plan`
+  and every other order does. So rivals are told that the player "is back at the controls", just as
+  for Enter, and the mate no longer plans for them. Rivals aren't told what was typed.
+- **Is `guess Veronica x` malformed, or an order to be checked as a plan is?** Malformed, so a word
+  that's no number is told the form of `guess`. A gap such as -61 gets the same words as in `plan`.
 
 ## Rules that must always hold
 1. A listener hears at most one station at a time.
@@ -24,14 +21,22 @@ SPEC.md is a short brief, so these are decisions that its owner may want to chan
    run out on me, with a warning.
 10. Nobody gets into my private game, or learns its code from the server, unless they have the code or
     the key of one of its stations.
+11. If every station airs what I rehearsed, the account, my rows and the takings are as rehearsed.
+12. A rehearsal tells me nothing of a rival's real plan, and no rival learns of my guesses, swaps or
+    rehearsals.
+13. Guessing and rehearsing change nothing in the game: no plan, no money, no report, nothing that the
+    computer will do, and no card to come.
 
 ## Other rules
 - Anyone may join an open game that hasn't started. `games` lists the newest 20 that have a free
   station.
 - A code is eight lower-case letters or digits, drawn afresh for each private game. It's shown until
-  the game starts. A code given for an open game is refused as a word too many.
+  the game starts. A code given for an open game is refused as a word too many, and one for a game
+  that doesn't exist is told that there's no such game.
 - A join with a missing or wrong code is told that the game is private, before it's told that the game
-  is full, has started or has that name. Nobody aboard is told, and the caller may try again.
+  is full, has started or has that name. Nobody aboard is told, and the caller may try again, as
+  fast as they like.
+- `private` without a one-word name suggests `private Caroline`, and `host` suggests `host Caroline`.
 - A station's name is 1 to 12 ASCII letters or digits, and differs from its rivals' in more than case.
 - Each hour has a new audience, shared equally among the stations, and new cards. A crate has 14
   cards, and the four that are left after the draft are thrown away.
@@ -41,6 +46,16 @@ SPEC.md is a short brief, so these are decisions that its owner may want to chan
   carry on up the dial from the station that they left.
 - A plan that runs past the end of the hour is refused, not cut.
 - A pick is final, and so is `ready`. Until then a plan can be replaced.
+- `rehearse`, `guess` and `swap` are allowed exactly when `plan` is, and get its refusals at other
+  times. The form is checked first, then the time, and then the rest. Only `guess` needs no plan.
+- A guess is checked for its rival's name, in any case, and then as a plan from that rival's hand. It's
+  shown as it was typed, so silence at its end is shown only if it was typed. A refused one leaves the
+  earlier guess standing.
+- A swap is checked for a plan, then that both cards are held, then that they differ and one is
+  planned, and then for its length. All the gaps after a plan's last card become one silence, which
+  fills the hour. A gap can't be swapped, so `swap -2 4` is told the form.
+- A row of a rehearsal or a report fits in 80 columns. A player gets rows only for their own station,
+  even if the mate planned it.
 - A player who rejoins or takes the controls back while a rival is waiting is told how long is left,
   rounded down. They get no extra time.
 - A player who runs out of time airs the last plan that they made. The mate plans only if there's none.
