@@ -84,7 +84,7 @@ pub fn parse(line: Str) -> Command fails Refusal {
     ("host", [name]) => :host(station_name(name))
     ("private", [name]) => :private(station_name(name))
     ("host" | "private", _) => fail Refusal {
-      message: "Give your station a one-word name: `host Caroline`.",
+      message: "Give your station a one-word name: `{verb} Caroline`.",
     }
     ("join", [room, name]) => :join(number(room), station_name(name))
     ("join", [room, name, code]) if room.to_int() is some(game) => :join_private(game, name, code)

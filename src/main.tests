@@ -578,9 +578,13 @@ test "an open game takes no code, and a private one takes a one-word name" with 
     expect send("bob", "start").contains("Pick 1 of 10")
 
     _ = receive("cy")
-    for name in ["Radio London", "", "Bad!"] {
-      expect send("cy", "private {name}") == send("cy", "host {name}")
+    for name in ["Radio London", ""] {
+      expect send("cy", "private {name}")
+        == "! Give your station a one-word name: `private Caroline`.\n"
+      expect send("cy", "host {name}") == "! Give your station a one-word name: `host Caroline`.\n"
     }
+
+    expect send("cy", "private Bad!") == send("cy", "host Bad!")
 
     expect send("bob", "private Again") == "! `leave` this game first.\n"
     expect send("cy", "private London").starts_with("Game 2: London.")
