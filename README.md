@@ -50,6 +50,12 @@ The report has a row for each minute, with each station's audience:
            Kraken -> Neptune, bored by the Sudsy Soap Flakes advert: Wilf, Kitty
          $ Kraken earns $27 from Sudsy Soap Flakes (3 x $9): Thelma, Ivy, Yvonne
 
+It ends with a row for each card and silence of your own hour, and then the takings. A row says how
+many listeners heard its first minute and its last, and what an advertisement earned:
+
+    :00-:06  17  soul    Sweet Static             6 -> 7
+    :07-:09   9  advert  Zip Scooters             7 -> 4   4 x $6 = $24
+
 Once a rival is waiting, you have a minute to pick, or five for a plan or an hour's first pick.
 After that the ship's mate plays for you until you press Enter. A line that's refused, such as a late
 pick or a typo, gives you the controls back too. If you're cut off, connect again and type the

@@ -26,6 +26,15 @@ fn rejoin_line(screen: Str) -> Text {
   (rest else panic("no key was given")).lines()[0]
 }
 
+// Only a player's own rows begin with a time, after two spaces.
+fn rows_on(screen: Str) -> List<Text> {
+  screen.lines().filter(line => line.starts_with("  :")).map(line => "{line}")
+}
+
+fn without_rows(screen: Str) -> Text {
+  screen.lines().filter(line => not line.starts_with("  :")).join("\n")
+}
+
 // Ann is Lulu and Bob is Rex. Returns what each sees at the start.
 fn start_duel() -> (Text, Text) {
   _ = send("ann", "host Lulu")
@@ -372,7 +381,12 @@ test "four players who plan at once each air their own plan, under their own nam
     }))
 
     report = send("Sal", "report")
-    expect replies.all(reply => reply.contains(report))
+    for at, name in names {
+      own = send(name, "report")
+      expect replies[at].contains(own) and without_rows(own) == without_rows(report)
+      expect rows_on(own).size == 3 and rows_on(own)[1].words().get(1) == hands[at][0]
+    }
+
     expect report.contains("\nmin  Tom            Lulu           Sal            Rex\n")
     rows = report.lines().filter(line => line.starts_with(":")).map(line => line.words().list())
     for at in 0..4 {
@@ -473,7 +487,8 @@ test "a `ready` that comes too late takes the controls back, and the hour stands
     wait(301s)
     crate = receive("ann")
     report = send("ann", "report")
-    expect receive("bob").contains(report) and report.contains("$ Rex earns")
+    expect without_rows(receive("bob")).contains(without_rows(report))
+      and report.contains("$ Rex earns")
 
     screen = send("bob", "ready")
     expect screen.starts_with("! The draft isn't over yet.\n")

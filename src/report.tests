@@ -40,7 +40,7 @@ test "the account shows each minute, each move with its reason, and each payment
     """
 }
 
-fn random_broadcast(seed: Int, stations: Size) -> Broadcast {
+pub fn random_broadcast(seed: Int, stations: Size) -> Broadcast {
   var rng = random.new(seed), schedules = List<Schedule>()
   for crate in cards.deal(edit rng, stations) {
     var entries = List<Entry>(), filled = 0
@@ -195,6 +195,39 @@ fn Expected.lines(self, aired: Broadcast, names: [Text]) -> List<Text> {
   }
 
   lines
+}
+
+// A station's rows, without their runs of spaces.
+pub fn model_rows(aired: Broadcast, station: Int) -> List<Text> {
+  expected = model(aired)
+  var rows = List<Text>(), first = 0
+  for item in aired.schedules[station].items {
+    last = first + item.minutes() - 1
+    playing = expected.on_air[station][first]
+    name = if playing is some(card) {
+      "{card.number} {word_for(card).lower_ascii()} {card.title}"
+    } else {
+      "silence"
+    }
+
+    counts = [first, last].map(minute => "{expected.heard[minute].count(at => at == station)}")
+    var line = ":{first.zero_pad(2)}-:{last.zero_pad(2)} {name} {counts.join(" -> ")}"
+    if playing is some(card) and card.content is :advert(fee) {
+      payers = (expected.payers.get(card.number) else []).size
+      line.add(" {payers} x ${fee} = ${payers * fee}")
+    }
+
+    if aired.forecast.swells.any(
+      it => it.station == station and it.start <= last and first < it.end
+    ) {
+      line.add(" ~ swell")
+    }
+
+    rows.push(line)
+    first = last + 1
+  }
+
+  rows
 }
 
 // What a player can work out from the printed account alone: who heard what, and the takings.

@@ -295,7 +295,8 @@ fn Room.carry_out(edit self, station: Int, order: Order, now: MonotonicTime) {
     }
     :look => @look(station)
     :hands => @tell(station, screens.hands(@started(), @names()))
-    :report => @tell(station, screens.last_hour(@started(), @names()) else "Nothing has aired.")
+    :report =>
+      @tell(station, screens.last_hour(@started(), @names(), station) else "Nothing has aired.")
   }
 }
 
@@ -442,7 +443,8 @@ fn Room.end_step(edit self) {
   names = @names()
   edit play = @game else panic("only a game that has started moves on")
   play.advance()
-  @announce(screens.news(play, names))
+  news = List.filled_by(names.size, station => screens.news(play, names, station))
+  for station, text in news { @tell(station, text) }
   @prompt_everyone()
 }
 

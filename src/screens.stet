@@ -1,9 +1,11 @@
 // What a player is shown of a game. `names` has one name for each station.
+import ./broadcast { Broadcast }
 import ./cards { Card }
 import ./draft { rounds }
 import ./forecast { Forecast }
 import ./game { Foul, Game, hours }
 import ./report { clock }
+import ./sales
 import ./schedule { Fault, Item, Schedule }
 
 const hour_titles: [Text; hours] = ["the breakfast show", "the teatime show", "the midnight show"]
@@ -70,10 +72,10 @@ pub fn hands(play: Game, names: [Text]) -> Text {
   lines.join("\n")
 }
 
-// What came of the step that has just ended.
-pub fn news(play: Game, names: [Text]) -> Text {
+// What a station is told of the step that has just ended.
+pub fn news(play: Game, names: [Text], station: Int) -> Text {
   if play.stage() is not :over and play.draft.rounds_done > 0 { return picks(play, names) }
-  aired = last_hour(play, names) else panic("a step has ended")
+  aired = last_hour(play, names, station) else panic("a step has ended")
   if play.stage() is :over { aired } else { "{aired}\n{briefing(play, names)}" }
 }
 
@@ -125,11 +127,14 @@ fn running_order(forecast: Forecast, station: Int, plan: Schedule) -> Text {
     .filled_by(plan.items.size, index => {
       start = plan.start_of(index)
       end = start + plan.items[index].minutes()
-      is_hit = List.filled_by(end - start, at => forecast.is_faded(station, start + at)).has(true)
       line = "  {span(start, end)}  {item_line(plan.items[index])}"
-      if is_hit { "{line.pad_end(58)}~ swell" } else { line }
+      if is_hit(forecast, station, start, end) { "{line.pad_end(58)}~ swell" } else { line }
     })
     .join("\n")
+}
+
+fn is_hit(forecast: Forecast, station: Int, start: Int, end: Int) -> Bool {
+  List.filled_by(end - start, at => forecast.is_faded(station, start + at)).has(true)
 }
 
 fn item_line(item: Item) -> Text {
@@ -139,11 +144,36 @@ fn item_line(item: Item) -> Text {
   }
 }
 
-// The account of the latest hour and the scores after it, or none if nothing has aired.
-pub fn last_hour(play: Game, names: [Text]) -> Text? {
+// A row for each item of a station's hour: who heard its first minute and its last, and what it
+// earned. An advertisement that a swell hits earns $0, which leaves room for the warning.
+fn rows(aired: Broadcast, station: Int) -> List<Text> {
+  plan = aired.schedules[station]
+  List.filled_by(plan.items.size, index => {
+    start = plan.start_of(index)
+    end = start + plan.items[index].minutes()
+    first = "{aired.audience_of(station, start).size}".pad_start(2)
+    last = aired.audience_of(station, end - 1).size
+    var line = "  {span(start, end)}  {item_name(plan.items[index]).pad_end(36)}{first} -> {last}"
+    if sales.sale(aired, station, index) is some(sold) {
+      line = "{line.pad_end(57)}{sold.hearers.size} x ${sold.fee} = ${sold.dollars}"
+    }
+
+    if is_hit(aired.forecast, station, start, end) { "{line.pad_end(71)}~ swell" } else { line }
+  })
+}
+
+fn item_name(item: Item) -> Text {
+  :card(card) = item else return "    silence"
+  "{"{card.number}".pad_start(2)}  {kind(card).pad_end(8)}{card.title}"
+}
+
+// The account of the latest hour, the viewer's own rows and the scores, or none if nothing has
+// aired.
+pub fn last_hour(play: Game, names: [Text], viewer: Int) -> Text? {
   aired = try play.last_broadcast
   var lines: List<Text> = ["", "=== On the air: {hour_titles[play.takings.size - 1]} ==="]
   lines.append(report.account(aired, names))
+  lines.append(rows(aired, viewer))
   lines.push("Takings so far:")
   for station, name in names {
     hourly = play.takings.map(paid => "${paid[station]}").join(" + ")

@@ -1,5 +1,5 @@
 import ./forecast { Swell }
-import ./samples { advert, fan, record, running }
+import ./samples { advert, commercial_break, fan, record, running }
 
 const names: List<Text> = ["Lulu", "Rex"]
 
@@ -24,6 +24,41 @@ test "a running order shows the silence, and what a swell will hit" {
   ]
 }
 
+test "a row says who heard its first minute and its last, and what an advertisement earned" {
+  expect rows(commercial_break([Swell { station: 0, start: 30, end: 32 }]), 0) == [
+    "  :00-:04   1  soul    Tune 1                   2 -> 2",
+    "  :05-:07   2  advert  Brand 2                  2 -> 1   1 x $6 = $6",
+    "  :08-:59      silence                          0 -> 0                 ~ swell",
+  ]
+}
+
+test "the widest rows fit in 80 columns" {
+  audience = List.filled(12, fan("Ann", :chatter, 5, 0))
+  swells: List<Swell> = [Swell { station: 0, start: 9, end: 11 }]
+  title = "Requests from the Shore"
+  hand: List<Card> = [
+    Card { ..advert(54, 20, 4), title },
+    Card { ..record(55, :chatter, 5), title },
+    Card { ..advert(56, 20, 4), title },
+  ]
+  expect rows(broadcast.play(Forecast { stations: 1, audience, swells }, [running(hand)]), 0) == [
+    "  :00-:03  54  advert  Requests from the Shore 12 -> 12  12 x $20 = $240",
+    "  :04-:08  55  chatter Requests from the Shore 12 -> 12",
+    "  :09-:12  56  advert  Requests from the Shore  0 -> 0   0 x $20 = $0  ~ swell",
+    "  :13-:59      silence                          0 -> 0",
+  ]
+}
+
+test "every row is the model's, and fits in 80 columns" (seed: Int) {
+  stations = each(2..=4)
+  aired = report.random_broadcast(seed, stations)
+  for station in 0..stations {
+    printed = rows(aired, station)
+    expect squeezed(printed.join("\n")) == report.model_rows(aired, station)
+    expect printed.all(line => line.size <= 80)
+  }
+}
+
 test "a clock warning never promises more time than there is" {
   (left, told) = each(
     (5m, "5 minutes"),
@@ -39,7 +74,7 @@ test "the screens follow a game from the briefing to the verdict" {
   var play = Game(2, 7)
   expect briefing(play, names).contains("Hour 1 of 3")
   expect prompt(play, names, 0).contains("Pick 1 of 10. You hold nothing.")
-  expect last_hour(play, names) is none
+  expect last_hour(play, names, 0) is none
 
   while play.stage() is :drafting { play.advance() }
   expect prompt(play, names, 0).contains("Arrange your hour.")
@@ -50,7 +85,7 @@ test "the screens follow a game from the briefing to the verdict" {
     play.advance()
   }
 
-  expect (last_hour(play, names) else "").contains("  Lulu          $0 + $0 + $0 = $0\n")
+  expect (last_hour(play, names, 0) else "").contains("  Lulu          $0 + $0 + $0 = $0\n")
   expect prompt(play, names, 0) == "\nClosedown. Rex rules the waves, with ${play.total(1)}."
 }
 
@@ -83,8 +118,8 @@ test "the scores and the verdict add up the payments that the reports printed" (
   var play = Game(crew.size, seed), earned = List.filled(crew.size, List<Int>())
   for hour in 1..=3 {
     play.air_hour()
-    screen = last_hour(play, crew) else panic("an hour has aired")
-    expect news(play, crew).starts_with(screen)
+    screen = last_hour(play, crew, 0) else panic("an hour has aired")
+    expect news(play, crew, 0).starts_with(screen)
 
     var scores: List<Text> = ["Takings so far:"]
     for station, name in crew {
@@ -104,6 +139,19 @@ test "the scores and the verdict add up the payments that the reports printed" (
   verb = if winners.size == 1 { "rules" } else { "share" }
   expect prompt(play, crew, 0)
     == "\nClosedown. {winners.join(" and ")} {verb} the waves, with ${best}."
+}
+
+test "a station's report has its own rows between the account and the scores" (seed: Int) {
+  crew = fleet[..each(2..=4)]
+  var play = Game(crew.size, seed)
+  play.air_hour()
+  aired = play.last_broadcast else panic("an hour has aired")
+  for station in 0..crew.size {
+    screen = last_hour(play, crew, station) else panic("an hour has aired")
+    middle = report.account(aired, crew) + rows(aired, station)
+    expect screen.contains(" ===\n{middle.join("\n")}\nTakings so far:\n")
+    expect news(play, crew, station).starts_with(screen)
+  }
 }
 
 test "a tie is announced as shared" {
@@ -143,7 +191,7 @@ test "each station is shown its own crate and hand, and who took what" (seed: In
     }
 
     play.advance()
-    for station, line in news(play, fleet).lines() {
+    for station, line in news(play, fleet, 0).lines() {
       card = play.draft.hands[station].last() else panic("a round has been played")
       expect line.starts_with("{fleet[station]} took {card.title} (")
     }

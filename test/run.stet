@@ -67,7 +67,10 @@ fn play_game(port: net.Port, opening: Str) {
   var endings = Set<Text>()
   for edit player in crew {
     _ = player.read_to("=== On the air: the midnight show")
-    endings.add(player.read_to("the waves"))
+    ending = player.read_to("the waves")
+
+    // Each player has rows of their own, and the rest is the same for all.
+    endings.add(ending.lines().filter(line => not line.starts_with("  :")).join("\n"))
   }
 
   if endings.size != 1 { panic("the players were told different results") }
