@@ -20,7 +20,16 @@ pub type Command =
   | aboard(Order)
 
 // A command that's for the game that the player is in.
-pub type Order = bot | start | pick(Int) | plan(List<Entry>) | ready | look | hands | report
+pub type Order =
+  | bot
+  | start
+  | pick(Int)
+  | plan(List<Entry>)
+  | rehearse(is_full: Bool)
+  | ready
+  | look
+  | hands
+  | report
 
 // A command that can't be carried out, with what to tell the player. Its changes are dropped.
 pub data Refusal { message: Text }
@@ -40,6 +49,8 @@ pub const help = """
   Playing
     pick NUMBER          take a card from the crate
     plan 7 23 -2 4       air these cards in order, where -2 is two minutes of silence
+    rehearse             try your plan in private, against a guess at each rival's
+    rehearse full        the same, with the minute-by-minute account
     ready                lock in your plan
     hands                what every station has drafted
     report               the account of the last hour again
@@ -97,6 +108,9 @@ pub fn parse(line: Str) -> Command fails Refusal {
     ("pick", _) => fail Refusal { message: "Give one card's number: `pick 7`." }
     ("plan", []) => fail Refusal { message: "Give the cards in order: `plan 7 23 -2 4`." }
     ("plan", entries) => :aboard(:plan(entries.map(entry)))
+    ("rehearse", []) => :aboard(:rehearse(false))
+    ("rehearse", [word]) if word.equals_no_case_ascii("full") => :aboard(:rehearse(true))
+    ("rehearse", _) => fail Refusal { message: "Type `rehearse`, or `rehearse full`." }
     ("ready", []) => :aboard(:ready)
     ("look", []) => :aboard(:look)
     ("hands", []) => :aboard(:hands)
@@ -123,6 +137,12 @@ expect parse("help me") fails Refusal { .. }
 expect parse("") == :aboard(:look)
 expect parse("plan 7 -2 4") == :aboard(:plan([:card(7), :gap(2), :card(4)]))
 expect parse("plan {each("-0", "-61", "--1", "-", "x")}") fails Refusal { .. }
+expect parse("REHEARSE Full") == :aboard(:rehearse(true))
+
+expect parse("rehearse {each("7", "fully", "full full")}") fails Refusal {
+  message: "Type `rehearse`, or `rehearse full`.",
+}
+
 expect parse("join 3 Radio390") == :join(3, "Radio390")
 expect parse("join 3 Rex AbCd1234") == :join_private(3, "Rex", "AbCd1234")
 expect parse("join 3 Radio London abcd1234") fails Refusal { .. }

@@ -27,3 +27,9 @@ test "no card is lost or held twice" (seed: Int) {
 
   expect draft.hands.all(hand => hand.size == 10)
 }
+
+// A draft that has ended with these hands.
+pub fn ended_with(hands: List<List<Card>>) -> Draft {
+  expect hands.all(hand => hand.size == rounds)
+  Draft { crates: List.filled(hands.size, []), hands, rounds_done: rounds }
+}

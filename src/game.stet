@@ -180,6 +180,21 @@ pub fn Game.ready(edit self, station: Int) {
   @desks[station].is_ready = true
 }
 
+// Plays a station's plan against a guess at each rival's. `guesses` has an order for every station,
+// from that station's hand, and its own isn't used. This is secret, as the plan is.
+pub fn Game.rehearse(self, station: Int, guesses: [List<Entry>]) -> Broadcast {
+  require 0 <= station < @stations() and guesses.size == @stations()
+
+  @check_turn(station, :planning)
+  own = @plans[station] else fail Foul.no_plan
+  schedules = List.filled_by(@stations(), each => {
+    if each == station { return own }
+    schedule.arrange(@draft.hands[each], guesses[each]) catch _ { panic("a guess has no fault") }
+  })
+
+  broadcast.play(@forecast, schedules)
+}
+
 // Ends the step. The mate supplies any pick or plan that's missing.
 pub fn Game.advance(edit self) {
   require @stage() is not :over

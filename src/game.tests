@@ -4,6 +4,11 @@ fn drafted(seed: Int) -> Game {
   game
 }
 
+// A game that's ready to plan its first hour, with this audience and these hands.
+pub fn rigged(outlook: Forecast, hands: List<List<Card>>) -> Game {
+  Game { ..Game(hands.size, 1), forecast: outlook, draft: draft.ended_with(hands) }
+}
+
 fn Game.aired(self) -> read Broadcast { @last_broadcast else panic("nothing has aired") }
 
 test "a pick has to come from the station's own crate, and is final" {

@@ -19,6 +19,8 @@ claim never uses Game.plan_of except [
   Room.check_clock,
 ]
 
+claim never uses Game.rehearse except [Room.obey]
+
 data Options is cli.Cli {
   listen: net.Address,  // where players connect
 }

@@ -650,3 +650,19 @@ test "of friends and strangers who join at once, only the friends get in" with s
     }
   })
 }
+
+test "a rehearsal is allowed just when a plan is, and needs one" with scenarios {
+  with_server(() => {
+    expect send("cy", "rehearse").ends_with("! You're not in a game. Try `help`.\n")
+    _ = draft_duel()
+    expect send("ann", "rehearse") == "! Make a `plan` first.\n"
+    _ = send("ann", "plan -60")
+    expect send("ann", "rehearse").starts_with("=== Rehearsal ===\nGuess for Rex: ")
+    expect receive("bob") == ""
+
+    _ = send("ann", "ready")
+    expect send("ann", "rehearse") == "! You've already decided, and that's final.\n"
+    _ = send("bob", "plan -60\nready")
+    expect send("bob", "rehearse") == "! The draft isn't over yet.\n"
+  })
+}

@@ -52,6 +52,9 @@ pub fn plan(edit rng: Rng, forecast: Forecast, hands: [List<Card>], station: Int
   fit(best)
 }
 
+// What the mate expects a rival to air from this hand. A player's rehearsals start from it too.
+pub fn usual_guess(hand: [Card]) -> List<Entry> { fitting(alternate(hand)) }
+
 fn is_advert(card: Card) -> Bool { card.content is :advert(_) }
 
 fn alternate(hand: [Card]) -> List<Card> {
@@ -68,10 +71,14 @@ fn alternate(hand: [Card]) -> List<Card> {
   order
 }
 
-// Airs the cards in order, leaving out any that would run past the hour.
 fn fit(order: [Card]) -> Schedule {
   claim result.is_drawn_from(order)
 
+  schedule.arrange(order, fitting(order)) catch _ { panic("these cards fit in the hour") }
+}
+
+// The cards in order, leaving out any that would run past the hour.
+fn fitting(order: [Card]) -> List<Entry> {
   var entries = List<Entry>(), filled = 0
   for card in order {
     if filled + card.minutes > hour { continue }
@@ -79,5 +86,5 @@ fn fit(order: [Card]) -> Schedule {
     filled += card.minutes
   }
 
-  schedule.arrange(order, entries) catch _ { panic("these cards fit in the hour") }
+  entries
 }

@@ -26,3 +26,9 @@ test "rehearsing earns more than just alternating the cards" {
 
   expect rehearsed > plain * 5 / 4
 }
+
+test "when one sort of card runs out, the usual guess goes on with the other" {
+  adverts = List.filled_by(3, at => advert(10 + at, 4, 2))
+  expect usual_guess(adverts) == [:card(10), :card(11), :card(12)]
+  expect usual_guess(adverts + [record(1, :soul, 5)]) == [:card(1), :card(10), :card(11), :card(12)]
+}

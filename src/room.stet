@@ -8,6 +8,7 @@ import ./cards { max_stations }
 import ./command { Order, Refusal, StationName }
 import ./draft
 import ./game { Foul, Game, min_stations }
+import ./mate
 import ./schedule { Entry, Fault }
 import ./screens
 
@@ -289,6 +290,7 @@ fn Room.carry_out(edit self, station: Int, order: Order, now: MonotonicTime) {
       @started().plan(station, entries)
       @show_plan(station)
     }
+    :rehearse(is_full) => @rehearse(station, is_full)
     :ready => {
       @started().ready(station)
       @finish_turn(station, now)
@@ -343,6 +345,12 @@ fn Room.check_not_started(self) {
 
 fn Room.started(self) -> edit Game fails Refusal {
   @game else fail Refusal { message: "The game hasn't started. Try `start`." }
+}
+
+fn Room.rehearse(edit self, station: Int, is_full: Bool) {
+  guesses = @started().draft.hands.map(hand => mate.usual_guess(hand))
+  tried = @started().rehearse(station, guesses)
+  @tell(station, screens.rehearsal(tried, @names(), station, guesses, is_full))
 }
 
 fn Room.finish_turn(edit self, station: Int, now: MonotonicTime) {
@@ -463,7 +471,7 @@ fn Room.heading(self, station: Int) -> Text {
   }
 }
 
-// This and the reply to `plan` are all that show a plan before it airs.
+// This, the reply to `plan` and a rehearsal are all that show a plan before it airs.
 fn Room.prompt(self, station: Int) -> Text {
   play = @game else return "Rivals can `{@invitation()}`, or you can add a `bot`. Then `start`."
   plan = screens.own_plan(play, station)

@@ -6,7 +6,7 @@ import ./forecast { Forecast }
 import ./game { Foul, Game, hours }
 import ./report { clock }
 import ./sales
-import ./schedule { Fault, Item, Schedule }
+import ./schedule { Entry, Fault, Item, Schedule }
 
 const hour_titles: [Text; hours] = ["the breakfast show", "the teatime show", "the midnight show"]
 
@@ -165,6 +165,37 @@ fn rows(aired: Broadcast, station: Int) -> List<Text> {
 fn item_name(item: Item) -> Text {
   :card(card) = item else return "    silence"
   "{"{card.number}".pad_start(2)}  {kind(card).pad_end(8)}{card.title}"
+}
+
+// This is secret, so it's only for the viewer. `guesses` has an order for every station.
+pub fn rehearsal(
+  tried: Broadcast,
+  names: [Text],
+  viewer: Int,
+  guesses: [List<Entry>],
+  is_full: Bool,
+) -> Text {
+  var lines: List<Text> = ["=== Rehearsal ==="]
+  for station, name in names {
+    if station != viewer { lines.push(guess(name, guesses[station])) }
+  }
+
+  if is_full { lines.append(report.account(tried, names)) }
+  lines.append(rows(tried, viewer))
+  takings =
+    List.filled_by(names.size, station => { "{names[station]} ${sales.takings(tried, station)}" })
+
+  lines.push("Would take: {takings.join(", ")}.")
+  lines.join("\n")
+}
+
+fn guess(rival: Str, order: [Entry]) -> Text {
+  words = order.map(entry => match entry {
+    :card(number) => "{number}"
+    :gap(minutes) => "-{minutes}"
+  })
+
+  "Guess for {rival}: {words.join(" ")}"
 }
 
 // The account of the latest hour, the viewer's own rows and the scores, or none if nothing has

@@ -1,5 +1,9 @@
 import clock { FakeRandom }
 import sim
+import ./cards { Card }
+import ./forecast { Forecast }
+import ./game
+import ./samples { advert, fan, record }
 
 // Types each line for a client, and returns all that it has been sent.
 fn State.type_in(edit self, client: ClientId, lines: Str) -> Text {
@@ -612,4 +616,80 @@ test "every wrong code gets the same refusal, whoever is aboard and however far 
     tried.send(2, "join 1 {name} {wrong_code(guess, code, "")}")
     expect tried.seen == ["", "", "! That game is private. Check its code.\n", ""]
   }
+}
+
+const caroline = 0
+const veronica = 1
+
+fn carolines_hand() -> List<Card> {
+  List.filled_by(6, at => record(at + 1, :soul, [4, 6, 5, 9, 10, 7][at]))
+    + [record(7, :folk, 4), record(8, :folk, 4), advert(9, 6, 3), advert(10, 4, 2)]
+}
+
+// Ten records that nobody likes.
+fn filler(first: Int) -> List<Card> { List.filled_by(10, at => record(first + at, :beat, 6)) }
+
+// Caroline and Veronica have drafted these hands. Six soul fans start on Caroline, in a calm sea.
+fn World.duel(hers: List<Card>, theirs: List<Card>) -> World {
+  var world = World {}, tx = Tx.for_test()
+  for _ in 0..4 { world.clients.push(world.all.connect(edit tx)) }
+  world.send(caroline, "host Caroline")
+  for line in ["join 1 Veronica", "start"] { world.send(veronica, line) }
+  audience = [1, 2, 3, 3, 4, 5].map(patience => fan("Fan{patience}", :soul, patience, 0))
+  play = game.rigged(Forecast { stations: 2, audience, swells: [] }, [hers, theirs])
+  room.replace_game(edit world.all.rooms.at_to_edit(1), play)
+  world
+}
+
+// Sends a line, and returns just what its sender is then sent.
+fn World.ask(edit self, caller: Caller, line: Str) -> Text {
+  before = @seen[caller].size
+  @send(caller, line)
+  @seen[caller][before..]
+}
+
+test "a rehearsal shows who would hear an advertisement, and what it would earn" {
+  var world = World.duel(carolines_hand(), filler(20))
+  world.send(caroline, "plan 9")
+  expect world.ask(caroline, "rehearse").lines() == [
+    "=== Rehearsal ===",
+    "Guess for Veronica: 20 21 22 23 24 25 26 27 28 29",
+    "  :00-:02   9  advert  Brand 9                  6 -> 4   4 x $6 = $24",
+    "  :03-:59      silence                          0 -> 0",
+    "Would take: Caroline $24, Veronica $0.",
+  ]
+}
+
+// In the order drafted.
+fn veronicas_hand() -> List<Card> {
+  [advert(9, 9, 4), advert(10, 6, 3)]
+    + List.filled_by(4, at => record(at + 1, :soul, 10))
+    + [record(5, :folk, 8), advert(11, 4, 2), record(6, :beat, 7), record(7, :chatter, 3)]
+}
+
+test "the usual guess alternates programmes with advertisements, and skips what won't fit" {
+  var world = World.duel(filler(20), veronicas_hand())
+  world.send(caroline, "plan 20")
+  expect world.ask(caroline, "rehearse").lines()[1] == "Guess for Veronica: 1 9 2 10 3 11 4 5 7"
+}
+
+test "a full rehearsal adds the account, before the rows" {
+  var world = World.duel(carolines_hand(), filler(20))
+  world.send(caroline, "plan 1 9")
+  (heading, rest) = world.ask(caroline, "rehearse").cut_text("  :00-")
+  full = world.ask(caroline, "rehearse full")
+  expect full.starts_with("{heading}Caroline starts with Fan1, ")
+  expect full.ends_with(" to the off switch.\n  :00-{rest else panic("there are no rows")}")
+  expect full.lines().count(line => line.starts_with(":")) == 60
+}
+
+test "a rehearsal has a guess for each rival, and everyone's takings, in dial order" {
+  var world = World.drafted(1)
+  world.send(1, "plan -60")
+  lines = world.ask(1, "rehearse").lines().map(line => line.words().list().join(" "))
+  expect lines[1..4].map(line => line.cut(':').0)
+    == ["Guess for Ship0", "Guess for Ship2", "Guess for Neptune"]
+  expect lines[4] == ":00-:59 silence 0 -> 0 ~ swell"
+  expect lines[5].words().filter(word => not word.starts_with("$")).join(" ")
+    == "Would take: Ship0 Ship1 Ship2 Neptune"
 }
