@@ -26,6 +26,7 @@ pub type Order =
   | pick(Int)
   | plan(List<Entry>)
   | rehearse(is_full: Bool)
+  | guess(rival: Text, entries: List<Entry>)  // With no entries, it's the usual guess again.
   | ready
   | look
   | hands
@@ -51,6 +52,8 @@ pub const help = """
     plan 7 23 -2 4       air these cards in order, where -2 is two minutes of silence
     rehearse             try your plan in private, against a guess at each rival's
     rehearse full        the same, with the minute-by-minute account
+    guess NAME 15 9 -2 8 say what you think a rival will air, for your rehearsals
+    guess NAME           go back to the usual guess
     ready                lock in your plan
     hands                what every station has drafted
     report               the account of the last hour again
@@ -111,6 +114,11 @@ pub fn parse(line: Str) -> Command fails Refusal {
     ("rehearse", []) => :aboard(:rehearse(false))
     ("rehearse", [word]) if word.equals_no_case_ascii("full") => :aboard(:rehearse(true))
     ("rehearse", _) => fail Refusal { message: "Type `rehearse`, or `rehearse full`." }
+    ("guess", [rival, ..]) if words[2..].all(word => word.to_int() is not none) =>
+      :aboard(:guess(rival, words[2..].map(entry)))
+    ("guess", _) => fail Refusal {
+      message: "Give a rival, and their cards in order: `guess Veronica 15 9 -2 8`.",
+    }
     ("ready", []) => :aboard(:ready)
     ("look", []) => :aboard(:look)
     ("hands", []) => :aboard(:hands)
@@ -141,6 +149,13 @@ expect parse("REHEARSE Full") == :aboard(:rehearse(true))
 
 expect parse("rehearse {each("7", "fully", "full full")}") fails Refusal {
   message: "Type `rehearse`, or `rehearse full`.",
+}
+
+expect parse("guess rex 7 -2") == :aboard(:guess("rex", [:card(7), :gap(2)]))
+expect parse("guess Rex -61") fails Refusal { message: "A gap is from -1 to -60." }
+
+expect parse("guess {each("", "Radio London", "Rex 7 x")}") fails Refusal {
+  message: "Give a rival, and their cards in order: `guess Veronica 15 9 -2 8`.",
 }
 
 expect parse("join 3 Radio390") == :join(3, "Radio390")

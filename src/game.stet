@@ -113,7 +113,7 @@ spec fn Game.foul_in(self, station: Int, stage: Stage) -> Foul? {
   if @is_done(station) { :already_decided } else { none }
 }
 
-fn Game.check_turn(self, station: Int, stage: Stage) {
+pub fn Game.check_turn(self, station: Int, stage: Stage) {
   if @stage() != stage { fail Foul.wrong_stage(@stage()) }
   if @has_decided(station) { fail Foul.already_decided }
 }

@@ -43,8 +43,10 @@ fn start_duel() -> (Text, Text) {
 }
 
 // Plays the first draft of a duel, and returns what each sees at its end.
-fn draft_duel() -> (Text, Text) {
-  var screens = start_duel()
+fn draft_duel() -> (Text, Text) { draft_from(start_duel()) }
+
+fn draft_from(crates: (Text, Text)) -> (Text, Text) {
+  var screens = crates
   for _ in 0..10 {
     expect pick_from("ann", screens.0) == "Waiting for Rex.\n"
     screens.1 = pick_from("bob", screens.1)
@@ -664,5 +666,44 @@ test "a rehearsal is allowed just when a plan is, and needs one" with scenarios 
     expect send("ann", "rehearse") == "! You've already decided, and that's final.\n"
     _ = send("bob", "plan -60\nready")
     expect send("bob", "rehearse") == "! The draft isn't over yet.\n"
+  })
+}
+
+// The lines from "Lulu starts with" to the last of a player's own rows.
+fn account_and_rows(screen: Str) -> List<Text> {
+  lines = screen.lines().map(line => "{line}")
+  first = lines.find_where(line => line.contains(" starts with ")) else panic("there's no account")
+  last = lines.find_last_where(line => line.starts_with("  :")) else panic("there are no rows")
+  lines[first..last + 1]
+}
+
+// Six of a hand's cards, which always fit in the hour.
+fn order_from(screen: Str) -> Text {
+  hand = cards_on(screen)
+  [9, 0, 8, 1, 7, 2].map(at => hand[at]).join(" ")
+}
+
+test "an hour airs as it was rehearsed, if the guess was right" with scenarios {
+  with_server(() => {
+    first = draft_duel()
+    _ = send("ann", "plan {order_from(first.0)}\nready")
+    bobs = send("bob", "plan {order_from(first.1)}\nready")
+    (mine, theirs) = draft_from((receive("ann"), bobs))
+    old_report = send("ann", "report")
+
+    _ = send("ann", "plan {order_from(mine)}\nguess Rex {order_from(theirs)}")
+    rehearsed = send("ann", "rehearse full")
+    expect send("ann", "report") == old_report
+
+    _ = send("bob", "plan {order_from(theirs)}\nready")
+    expect receive("ann") == "A rival is waiting. You have 5 minutes.\n"
+    real = send("ann", "ready")
+    expect account_and_rows(real) == account_and_rows(rehearsed)
+    expect real.starts_with(send("ann", "report"))
+
+    scores = real.lines().filter(line => line.contains(" + $")).map(line => line.words().list())
+    expect rehearsed.ends_with("Would take: Lulu {scores[0][3]}, Rex {scores[1][3]}.\n")
+    numbers = rows_on(receive("bob")).map(row => "{row.words().list()[1]}")
+    expect numbers[..6].join(" ") == order_from(theirs)
   })
 }

@@ -39,6 +39,10 @@ pub type Room {
   deadline: MonotonicTime? = none,      // The clock runs only while a player is kept waiting.
   last_parting: MonotonicTime? = none,  // When a player last disconnected or left.
   letters: List<Letter> = [],
+
+  // What players have guessed this hour, by their station and the rival's. These are secret, and
+  // are kept out of the game so that they can't affect it.
+  guesses: Map<(Int, Int), List<Entry>> = Map(),
 }
   claim every pub method {
     if (old self).is_on_time() { @is_on_time() and keeps_deadline(old self, self) }
@@ -291,6 +295,7 @@ fn Room.carry_out(edit self, station: Int, order: Order, now: MonotonicTime) {
       @show_plan(station)
     }
     :rehearse(is_full) => @rehearse(station, is_full)
+    :guess(rival, entries) => @guess(station, rival, entries)
     :ready => {
       @started().ready(station)
       @finish_turn(station, now)
@@ -348,9 +353,34 @@ fn Room.started(self) -> edit Game fails Refusal {
 }
 
 fn Room.rehearse(edit self, station: Int, is_full: Bool) {
-  guesses = @started().draft.hands.map(hand => mate.usual_guess(hand))
+  guesses = @guesses_of(station)
   tried = @started().rehearse(station, guesses)
   @tell(station, screens.rehearsal(tried, @names(), station, guesses, is_full))
+}
+
+fn Room.guess(edit self, station: Int, name: Str, entries: [Entry]) {
+  @started().check_turn(station, :planning)
+  rival = @rival_named(station, name)
+    else fail Refusal { message: "You have no rival of that name." }
+  _ = schedule.arrange(@started().draft.hands[rival], entries) catch Fault.not_yours(number) {
+    fail Refusal { message: "{@seats[rival].name} doesn't hold card {number}." }
+  }
+
+  if entries.is_empty() {
+    @guesses.swap_remove((station, rival))
+  } else {
+    @guesses[(station, rival)] = entries
+  }
+
+  @tell(station, screens.guess(@seats[rival].name, @guesses_of(station)[rival]))
+}
+
+// What a station expects each station to air.
+fn Room.guesses_of(self, station: Int) -> List<List<Entry>> {
+  hands = @started().draft.hands
+  List.filled_by(hands.size, rival => {
+    @guesses.get((station, rival)) else mate.usual_guess(hands[rival])
+  })
 }
 
 fn Room.finish_turn(edit self, station: Int, now: MonotonicTime) {
@@ -448,6 +478,7 @@ fn Room.end_step(edit self) {
   claim if (old self).writes_only_aboard() { @writes_only_aboard() }
 
   @deadline = none
+  @guesses.clear()  // They're only made in an hour's last step.
   names = @names()
   edit play = @game else panic("only a game that has started moves on")
   play.advance()
@@ -500,6 +531,11 @@ fn Room.names(self) -> List<Text> { @seats.map(seat => seat.name) }
 
 fn Room.has_name(self, name: Str) -> Bool {
   @seats.any(seat => seat.name.equals_no_case_ascii(name))
+}
+
+fn Room.rival_named(self, station: Int, name: Str) -> Int? {
+  found = try @seats.find_where(seat => seat.name.equals_no_case_ascii(name))
+  if found == station { none } else { found }
 }
 
 fn Room.station_of(self, client: ClientId) -> Int {

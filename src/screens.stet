@@ -189,7 +189,7 @@ pub fn rehearsal(
   lines.join("\n")
 }
 
-fn guess(rival: Str, order: [Entry]) -> Text {
+pub fn guess(rival: Str, order: [Entry]) -> Text {
   words = order.map(entry => match entry {
     :card(number) => "{number}"
     :gap(minutes) => "-{minutes}"

@@ -651,9 +651,10 @@ fn World.ask(edit self, caller: Caller, line: Str) -> Text {
 test "a rehearsal shows who would hear an advertisement, and what it would earn" {
   var world = World.duel(carolines_hand(), filler(20))
   world.send(caroline, "plan 9")
+  expect world.ask(caroline, "guess veronica -60") == "Guess for Veronica: -60\n"
   expect world.ask(caroline, "rehearse").lines() == [
     "=== Rehearsal ===",
-    "Guess for Veronica: 20 21 22 23 24 25 26 27 28 29",
+    "Guess for Veronica: -60",
     "  :00-:02   9  advert  Brand 9                  6 -> 4   4 x $6 = $24",
     "  :03-:59      silence                          0 -> 0",
     "Would take: Caroline $24, Veronica $0.",
@@ -692,4 +693,50 @@ test "a rehearsal has a guess for each rival, and everyone's takings, in dial or
   expect lines[4] == ":00-:59 silence 0 -> 0 ~ swell"
   expect lines[5].words().filter(word => not word.starts_with("$")).join(" ")
     == "Would take: Ship0 Ship1 Ship2 Neptune"
+}
+
+test "a guess outlasts a new plan, until a bare `guess` brings the usual one back" {
+  var world = World.duel(filler(20), veronicas_hand())
+  world.send(caroline, "plan 20")
+  usual = world.ask(caroline, "rehearse")
+  expect world.ask(caroline, "guess Veronica 7 -2 9") == "Guess for Veronica: 7 -2 9\n"
+  world.send(caroline, "plan 20")
+  expect world.ask(caroline, "rehearse").lines()[1] == "Guess for Veronica: 7 -2 9"
+
+  // Caroline's record drives all six fans to Veronica, and five of them can bear card 11.
+  expect world.ask(caroline, "guess VERONICA 1 11 -5") == "Guess for Veronica: 1 11 -5\n"
+  expect world.ask(caroline, "rehearse").ends_with("Would take: Caroline $0, Veronica $20.\n")
+
+  expect world.ask(caroline, "guess Veronica") == "Guess for Veronica: 1 9 2 10 3 11 4 5 7\n"
+  expect world.ask(caroline, "rehearse") == usual
+}
+
+test "a guess needs a rival and an order that they could air, or the earlier one stands" {
+  var world = World.duel(carolines_hand()[..8] + filler(20)[..2], filler(9))
+  expect world.ask(caroline, "guess Veronica 10 9") == "Guess for Veronica: 10 9\n"
+  world.send(caroline, "plan 7")
+  before = world.ask(caroline, "rehearse")
+  (line, refusal) = each(
+    ("guess Caroline", "You have no rival of that name."),
+    ("guess caroline 7", "You have no rival of that name."),
+    ("guess Nobody 1", "You have no rival of that name."),
+    ("guess Bad! 9", "You have no rival of that name."),
+    ("guess veronica 9 7", "Veronica doesn't hold card 7."),
+    ("guess Veronica 9 9", "Card 9 can only air once."),
+    ("guess Veronica 9 -55", "That's 61 minutes, which is 1 too many."),
+  )
+  expect world.ask(caroline, line) == "! {refusal}\n"
+  expect world.ask(caroline, "rehearse") == before
+}
+
+test "a guess is for one rival, person or computer, and is its maker's alone" {
+  var world = World.drafted(1)
+  for caller in 0..2 { world.send(caller, "plan -60") }
+  (mine, theirs) =
+    (world.ask(0, "rehearse").lines().map(line => "{line}"), world.ask(1, "rehearse"))
+  world.send(0, "guess neptune -7")
+  world.send(0, "guess ship2 -8")
+  expect world.ask(0, "rehearse").lines()[1..4]
+    == [mine[1], "Guess for Ship2: -8", "Guess for Neptune: -7"]
+  expect world.ask(1, "rehearse") == theirs
 }
