@@ -27,6 +27,7 @@ pub type Order =
   | plan(List<Entry>)
   | rehearse(is_full: Bool)
   | guess(rival: Text, entries: List<Entry>)  // With no entries, it's the usual guess again.
+  | swap(one: Int, other: Int)
   | ready
   | look
   | hands
@@ -54,6 +55,7 @@ pub const help = """
     rehearse full        the same, with the minute-by-minute account
     guess NAME 15 9 -2 8 say what you think a rival will air, for your rehearsals
     guess NAME           go back to the usual guess
+    swap 7 4             exchange two cards in your plan, or bring one in, and rehearse
     ready                lock in your plan
     hands                what every station has drafted
     report               the account of the last hour again
@@ -119,6 +121,9 @@ pub fn parse(line: Str) -> Command fails Refusal {
     ("guess", _) => fail Refusal {
       message: "Give a rival, and their cards in order: `guess Veronica 15 9 -2 8`.",
     }
+    ("swap", [one, other]) if is_card(one) and is_card(other) =>
+      :aboard(:swap(number(one), number(other)))
+    ("swap", _) => fail Refusal { message: "Give two cards' numbers: `swap 7 4`." }
     ("ready", []) => :aboard(:ready)
     ("look", []) => :aboard(:look)
     ("hands", []) => :aboard(:hands)
@@ -135,6 +140,8 @@ fn entry(word: Str) -> Entry {
   gap = word.strip_prefix("-") else return :card(number(word))
   :gap(Minutes.of(number(gap)) else fail Refusal { message: "A gap is from -1 to -60." })
 }
+
+fn is_card(word: Str) -> Bool { word.to_int() is not none and not word.starts_with("-") }
 
 fn number(word: Str) -> Int {
   word.to_int() else fail Refusal { message: "That needs a number. Try `help`." }
@@ -156,6 +163,12 @@ expect parse("guess Rex -61") fails Refusal { message: "A gap is from -1 to -60.
 
 expect parse("guess {each("", "Radio London", "Rex 7 x")}") fails Refusal {
   message: "Give a rival, and their cards in order: `guess Veronica 15 9 -2 8`.",
+}
+
+expect parse("swap 7 4") == :aboard(:swap(7, 4))
+
+expect parse("swap {each("", "7", "7 4 2", "7 x", "-2 4")}") fails Refusal {
+  message: "Give two cards' numbers: `swap 7 4`.",
 }
 
 expect parse("join 3 Radio390") == :join(3, "Radio390")

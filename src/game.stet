@@ -16,7 +16,12 @@ pub const min_stations = 2
 
 pub type Stage = drafting | planning | over
 
-pub type Foul = wrong_stage(Stage) | already_decided | not_in_crate(number: Int) | no_plan
+pub type Foul =
+  | wrong_stage(Stage)
+  | already_decided
+  | not_in_crate(number: Int)
+  | no_plan
+  | nothing_to_swap
 
 // What a station has decided in this step. Rivals may only learn whether it has.
 data Desk { pick: Int? = none, is_ready: Bool = false }
@@ -157,6 +162,22 @@ pub fn Game.plan(edit self, station: Int, entries: [Entry]) {
 
   @check_turn(station, :planning)
   @plans[station] = schedule.arrange(@draft.hands[station], entries)
+}
+
+// Exchanges two cards of a station's plan, or puts one from its hand in the place of another.
+pub fn Game.swap(edit self, station: Int, one: Int, other: Int) {
+  require 0 <= station < @stations()
+
+  @check_turn(station, :planning)
+  before = @plans[station] else fail Foul.no_plan
+  hand = @draft.hands[station]
+  if not hand.any(card => card.number == one) { fail Fault.not_yours(one) }
+  if not hand.any(card => card.number == other) { fail Fault.not_yours(other) }
+  if one == other or not (before.has_card(one) or before.has_card(other)) {
+    fail Foul.nothing_to_swap
+  }
+
+  @plans[station] = schedule.arrange(hand, before.exchanging(one, other))
 }
 
 pub fn Game.ready(edit self, station: Int) {

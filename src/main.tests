@@ -653,19 +653,41 @@ test "of friends and strangers who join at once, only the friends get in" with s
   })
 }
 
-test "a rehearsal is allowed just when a plan is, and needs one" with scenarios {
+// Each of the commands for trying a plan gets the refusal that `plan` does.
+fn expect_trials_refused(player: Str, refusal: Str) {
+  for line in ["plan 1", "rehearse", "rehearse full", "guess Rex", "guess Nobody 1", "swap 1 2"] {
+    expect send(player, line) == "! {refusal}\n"
+  }
+}
+
+test "rehearsing, guessing and swapping are allowed just when a plan is" with scenarios {
   with_server(() => {
-    expect send("cy", "rehearse").ends_with("! You're not in a game. Try `help`.\n")
-    _ = draft_duel()
-    expect send("ann", "rehearse") == "! Make a `plan` first.\n"
+    _ = receive("cy")
+    expect_trials_refused("cy", "You're not in a game. Try `help`.")
+    crates = start_duel()
+    expect_trials_refused("ann", "The draft isn't over yet.")
+
+    _ = draft_from(crates)
+    for line in ["rehearse", "swap 1 2"] { expect send("ann", line) == "! Make a `plan` first.\n" }
+    expect send("ann", "guess Rex -5") == "Guess for Rex: -5\n"
     _ = send("ann", "plan -60")
-    expect send("ann", "rehearse").starts_with("=== Rehearsal ===\nGuess for Rex: ")
+    expect send("ann", "rehearse").starts_with("=== Rehearsal ===\nGuess for Rex: -5\n")
     expect receive("bob") == ""
 
     _ = send("ann", "ready")
-    expect send("ann", "rehearse") == "! You've already decided, and that's final.\n"
+    expect_trials_refused("ann", "You've already decided, and that's final.")
     _ = send("bob", "plan -60\nready")
-    expect send("bob", "rehearse") == "! The draft isn't over yet.\n"
+    expect_trials_refused("bob", "The draft isn't over yet.")
+
+    _ = send("cy", "host Sal\nbot")
+    expect_trials_refused("cy", "The game hasn't started. Try `start`.")
+    var screen = send("cy", "start")
+    for _ in 0..3 {
+      for _ in 0..10 { screen = pick_from("cy", screen) }
+      screen = send("cy", "plan -60\nready")
+    }
+
+    expect_trials_refused("cy", "The game is over.")
   })
 }
 
@@ -705,5 +727,44 @@ test "an hour airs as it was rehearsed, if the guess was right" with scenarios {
     expect rehearsed.ends_with("Would take: Lulu {scores[0][3]}, Rex {scores[1][3]}.\n")
     numbers = rows_on(receive("bob")).map(row => "{row.words().list()[1]}")
     expect numbers[..6].join(" ") == order_from(theirs)
+  })
+}
+
+test "a guess outlasts a rejoin but not the hour, and swapping gains no time" with scenarios {
+  with_server(() => {
+    crates = start_duel()
+    (mine, _) = draft_from(crates)
+    _ = send("ann", "plan {order_from(mine)}\nguess Rex -7")
+    before = send("ann", "rehearse")
+    close("ann")
+    _ = send("ann", rejoin_line(crates.0))
+    expect send("ann", "rehearse") == before
+
+    began = checkpoint().at
+    _ = send("bob", "plan -60\nready")
+    hand = cards_on(mine)
+    var latest = ""
+    for at in [0, 8, 1, 7, 2] {
+      wait(50s)
+      latest = send("ann", "swap {hand[9]} {hand[at]}")
+      expect latest.ends_with(send("ann", "rehearse"))
+    }
+
+    wait(298s - Duration.from_ms(checkpoint().at - began))
+    expect receive("bob") == ""
+    wait(3s)
+    bobs = receive("bob")
+    expect bobs.starts_with("Lulu is out of time")
+    aired = rows_on(receive("ann"))
+    expect aired.map(row => row[..46]) == rows_on(latest).map(row => row[..46])
+    expect aired.map(row => row[..46]) != rows_on(before).map(row => row[..46])
+
+    anns = send("ann", "")
+    _ = receive("bob")
+    (_, theirs) = draft_from((anns, bobs))
+    guess = send("ann", "plan -60\nrehearse").lines().first_where(line => line.starts_with("Guess"))
+      else panic("there's no guess")
+    expect "{guess}\n" == send("ann", "guess Rex")
+    expect guess.words().list()[3..].all(number => cards_on(theirs).has("{number}"))
   })
 }

@@ -296,6 +296,10 @@ fn Room.carry_out(edit self, station: Int, order: Order, now: MonotonicTime) {
     }
     :rehearse(is_full) => @rehearse(station, is_full)
     :guess(rival, entries) => @guess(station, rival, entries)
+    :swap(one, other) => {
+      @started().swap(station, one, other)
+      @rehearse(station, is_full: false)
+    }
     :ready => {
       @started().ready(station)
       @finish_turn(station, now)

@@ -98,6 +98,20 @@ spec fn is_as_asked(item: Item, entry: Entry, hand: [Card]) -> Bool {
   }
 }
 
+pub fn Schedule.has_card(self, number: Int) -> Bool { @items.any(item => item.is_card(number)) }
+
+// The entries that ask for this schedule, with each of two cards in the other's place. They stop at
+// the last card, so that the silence after it can stretch or shrink.
+pub fn Schedule.exchanging(self, one: Int, other: Int) -> List<Entry> {
+  last_card = @items.find_last_where(item => item is :card(_)) else return []
+  @items[..last_card + 1].map(item => match item {
+    :silence(minutes) => :gap(minutes)
+    :card(card) if card.number == one => :card(other)
+    :card(card) if card.number == other => :card(one)
+    :card(card) => :card(card.number)
+  })
+}
+
 // The minute in which the item at `index` begins.
 pub fn Schedule.start_of(self, index: Int) -> Int {
   require 0 <= index <= @items.size

@@ -243,6 +243,7 @@ pub fn foul(committed: Foul) -> Text {
     :already_decided => "You've already decided, and that's final."
     :not_in_crate(number) => "Card {number} isn't in your crate."
     :no_plan => "Make a `plan` first."
+    :nothing_to_swap => "Give two different cards, with at least one in your plan."
   }
 }
 

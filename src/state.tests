@@ -740,3 +740,49 @@ test "a guess is for one rival, person or computer, and is its maker's alone" {
     == [mine[1], "Guess for Ship2: -8", "Guess for Neptune: -7"]
   expect world.ask(1, "rehearse") == theirs
 }
+
+// The card numbers and silences in the rows on a screen, as in "3 2 silence 1 silence".
+fn order_on(screen: Str) -> Text {
+  rows = screen.lines().filter(line => line.starts_with("  :"))
+  rows.map(row => row.words().list()[1]).join(" ")
+}
+
+test "a swap exchanges two cards or brings one in, and the last one that fitted airs" {
+  var world = World.duel(carolines_hand(), filler(20))
+  world.send(caroline, "plan 1 2 -40 3 -5")
+  first = world.ask(caroline, "swap 1 3")
+  expect order_on(first) == "3 2 silence 1 silence" and first == world.ask(caroline, "rehearse")
+  expect first.contains("  :11-:50      silence") and first.contains("  :55-:59      silence")
+
+  second = world.ask(caroline, "swap 4 1")
+  expect order_on(second) == "3 2 silence 4" and second.contains("  :51-:59   4  ")
+  no_pair = "Give two different cards, with at least one in your plan."
+  for (line, refusal) in [
+    ("swap 4 5", "That's 61 minutes, which is 1 too many."),
+    ("swap 3 3", no_pair),
+    ("swap 5 6", no_pair),
+    ("swap 3 20", "You don't hold card 20."),
+    ("swap 20 5", "You don't hold card 20."),
+    ("swap 20 20", "You don't hold card 20."),
+  ] {
+    expect world.ask(caroline, line) == "! {refusal}\n"
+  }
+
+  world.send(caroline, "ready")
+  world.send(veronica, "plan -60")
+  world.send(veronica, "ready")
+  expect order_on(world.ask(caroline, "report")) == "3 2 silence 4"
+}
+
+test "all the silence after the last card gives way to a swap, and no other gap does" {
+  var world = World.duel(carolines_hand(), filler(20))
+  world.send(caroline, each("plan -1 -2 1 -50 -2 -1", "plan -1 -2 1 -3", "plan -1 -2 1"))
+  screen = world.ask(caroline, "swap 1 5")
+  expect order_on(screen) == "silence silence 5 silence" and screen.contains("  :03-:12   5  ")
+}
+
+test "a plan of silence has nothing to swap" {
+  var world = World.duel(carolines_hand(), filler(20))
+  world.send(caroline, "plan -60")
+  expect world.ask(caroline, "swap 1 2").starts_with("! Give two different cards")
+}
