@@ -33,7 +33,7 @@ There are three hours of airtime, and the most money wins. Each hour goes like t
 2. **Draft.** Everyone `pick`s a record, some chatter or an advertisement from a crate and passes it
    on, ten times. Picks are public.
 3. **Plan,** in secret. `plan 7 23 -2 4` airs cards 7 and 23, two minutes of silence and then card 4.
-   The rest of the hour is silence. `ready` locks it in.
+   The rest of the hour is silence. Rehearse it if you like (see below), and `ready` locks it in.
 4. **On the air.** A listener stays while they like what's on, and sits through as many other
    minutes in a row as their patience. One more bores them. Silence bores them at once, and a swell
    drives them off. They turn to the next station that's playing something they like, or switch off
@@ -60,6 +60,19 @@ Once a rival is waiting, you have a minute to pick, or five for a plan or an hou
 After that the ship's mate plays for you until you press Enter. A line that's refused, such as a late
 pick or a typo, gives you the controls back too. If you're cut off, connect again and type the
 `rejoin` line that you were given at the start.
+
+### Rehearsing
+Whenever you could `plan`, you can try your plan in private, as often as you like. The clock runs on.
+
+- `rehearse` plays it against your guess for each rival, with this hour's listeners and swells. It
+  shows the guesses, your rows, and what every station would take. `rehearse full` adds the
+  minute-by-minute account. If the guesses are right, that's just what will air.
+- `guess Veronica 15 9 -2 8` says what you think a rival will air from their hand. It lasts for the
+  hour. Before you guess, and after a bare `guess Veronica`, the usual guess alternates their
+  programmes with their advertisements, each in the order drafted, and skips any card that won't fit.
+- `swap 7 4` exchanges two cards in your plan, or puts one that you hold in the place of one that's
+  planned, and rehearses the new plan. Silence at the end stretches or shrinks to fill the hour, and
+  other gaps keep their lengths.
 
 ## What's proved, and what's tested
 Proved, for calls that don't panic:

@@ -75,6 +75,10 @@ pub const rules = """
   PLAN. Arrange your cards in secret. You needn't use them all. They can't run past the hour, and
   any minutes that you don't fill are silence.
 
+  REHEARSE. Until you're ready, `rehearse` shows what your plan would earn if each rival aired your
+  `guess` for them. The usual guess alternates their programmes with their adverts, in the order
+  drafted. `swap` changes two cards and rehearses again. Rivals see nothing, and the clock runs on.
+
   LISTENERS. Each likes two things, and stays while you play either. Anything else is dull, adverts
   too. Patience is how many dull minutes in a row they'll sit through: one more and they're bored.
   Silence bores them at once, and a swell that fades your signal drives everyone away.

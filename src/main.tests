@@ -768,3 +768,13 @@ test "a guess outlasts a rejoin but not the hour, and swapping gains no time" wi
     expect guess.words().list()[3..].all(number => cards_on(theirs).has("{number}"))
   })
 }
+
+test "the help, the rules and the reply to a plan tell of rehearsing" with scenarios {
+  with_server(() => {
+    _ = draft_duel()
+    for line in ["help", "rules", "plan -60"] {
+      screen = send("ann", line)
+      expect ["rehearse", "guess", "swap"].all(word => screen.contains(word))
+    }
+  })
+}

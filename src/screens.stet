@@ -118,7 +118,12 @@ fn appeal(forecast: Forecast, card: Card) -> Text {
 // This is secret, so it's only for the station's own player.
 pub fn own_plan(play: Game, station: Int) -> Text? {
   order = running_order(play.forecast, station, try play.plan_of(station))
-  if play.has_decided(station) { order } else { "{order}\nType `ready`, or `plan` again." }
+  if play.has_decided(station) { return order }
+  [
+    order,
+    "Try it in private with `rehearse`, `guess NAME 15 9 -2 8` and `swap 7 4`.",
+    "Type `ready`, or `plan` again.",
+  ].join("\n")
 }
 
 // A schedule, with a warning on whatever a swell will hit.
