@@ -778,3 +778,19 @@ test "the help, the rules and the reply to a plan tell of rehearsing" with scena
     }
   })
 }
+
+test "rivals who guess, swap and rehearse at once each get what they would alone" with scenarios {
+  with_server(() => {
+    (anns, bobs) = draft_duel()
+    players = ["ann", "bob"]
+    scripts = [(anns, "Rex", bobs), (bobs, "Lulu", anns)].map(((own, rival, theirs)) => {
+      hand = cards_on(own)
+      "plan {order_from(own)}\nguess {rival} {order_from(theirs)}\nswap {hand[0]} {hand[9]}"
+    })
+
+    replies = simulate(only: [], () => tasks.map_index(2, i => send(players[i], scripts[i])))
+    for i, player in players {
+      expect replies[i].contains("Would take: ") and replies[i] == send(player, scripts[i])
+    }
+  })
+}

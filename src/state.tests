@@ -210,11 +210,13 @@ type Probe =
   | make(Move)
   | ask(Question)
   | plan_card_of(Caller, Choice)
+  | trial(Trial)
   | mistype
   | reconnect
   | drop
   | pass_time
 
+type Trial = rehearse | rehearse_full | guess(Caller, Choice) | swap(Choice, Choice)
 type Question = games | hands | report | help | quit
 type Probes = List<(Caller, Probe)> where it.size <= 12
 type Hour = Int where 1 <= it <= 3
@@ -281,12 +283,28 @@ fn World.drop(edit self, caller: Caller) {
   @clients[caller] = @all.connect(edit tx)
 }
 
+// The fourth station is the computer's, and its hand isn't known here.
+fn World.trial_line(self, caller: Caller, trial: Trial) -> Text {
+  match trial {
+    :rehearse => "rehearse"
+    :rehearse_full => "rehearse full"
+    :guess(3, choice) => "guess Neptune -{choice + 1}"
+    :guess(rival, choice) => {
+      "guess Ship{rival} {@hands[rival].last_items(choice).map(number => "{number}").join(" ")}"
+    }
+    :swap(one, other) => {
+      "swap {@hands[caller].get(one) else one} {@hands[caller].get(other) else other}"
+    }
+  }
+}
+
 fn World.attempt(edit self, caller: Caller, probe: Probe) {
   var tx = Tx.for_test()
   match probe {
     :make(move) => @make(caller, move)
     :ask(question) => @send(caller, question.name)
     :plan_card_of(holder, choice) => @send(caller, "plan {@hands[holder].get(choice) else choice}")
+    :trial(trial) => @send(caller, @trial_line(caller, trial))
     :mistype => @send(caller, "pcik 3")
     :reconnect => {
       @drop(caller)
@@ -334,6 +352,7 @@ test "no command's reply depends on a rival's plan, before or after either is re
   moves = [Move.host, :join, :bot, :start, :pick(0), :plan(5), :ready, :look, :leave, :rejoin]
   probes = moves.map(move => Probe.make(move))
     + Question.all.map(question => Probe.ask(question))
+    + [Trial.rehearse, :rehearse_full, :guess(owner, 3), :swap(0, 4)].map(it => Probe.trial(it))
     + [:plan_card_of(owner, 0), :mistype, :reconnect, :drop, :pass_time]
   ready = each(List<Caller>(), [owner], [(owner + 1) % 3], [owner, (owner + 1) % 3])
   opening = ready.flat_map(caller => [(caller, Probe.make(:plan(5))), (caller, Probe.make(:ready))])
@@ -785,4 +804,121 @@ test "a plan of silence has nothing to swap" {
   var world = World.duel(carolines_hand(), filler(20))
   world.send(caroline, "plan -60")
   expect world.ask(caroline, "swap 1 2").starts_with("! Give two different cards")
+}
+
+test "a rehearsal is the same whatever a rival does, and the rival is sent nothing" {
+  var world = World.duel(carolines_hand(), filler(20))
+  world.send(caroline, "plan 1 9")
+  first = world.ask(caroline, "rehearse full")
+  for line in ["plan 20 21", "guess Caroline 2 10", "swap 20 22", "rehearse", "ready"] {
+    expect not world.ask(veronica, line).starts_with("!")
+    world = world.cleared()
+    expect world.ask(caroline, "rehearse full") == first
+    for own in ["guess Veronica 20", "guess Veronica", "swap 1 9", "swap 1 9"] {
+      expect not world.ask(caroline, own).starts_with("!")
+    }
+
+    expect world.seen[veronica] == ""
+  }
+}
+
+type Trials = List<(Player, Trial)> where it.size <= 8
+
+// Plays out the game, with these trials before each `ready`. Returns all else that's sent.
+fn World.played_out(take self, trials: [(Player, Trial)]) -> List<Text> {
+  players = [0, 1, 2].filter(caller => @is_in_first_game(caller))
+  while not @all.rooms.at(1).is_over() {
+    for _ in 0..10 {
+      for caller in players { @make(caller, :pick(0)) }
+    }
+
+    @hands = @seen.map(seen => last_numbers(seen))
+    for caller in players { @make(caller, :plan(5)) }
+    for (caller, trial) in trials {
+      before = copy @seen[caller]
+      @attempt(caller, :trial(trial))
+      @seen[caller] = before
+    }
+
+    for caller in players { @make(caller, :ready) }
+  }
+
+  @seen
+}
+
+test "the computer plays the same three hours, however much its rival rehearses" {
+  var world = World.gathered()
+  for caller in [1, 2] { world.make(caller, :leave) }
+  for move in [Move.bot, :start] { world.make(0, move) }
+  var trials = List<(Player, Trial)>()
+  for choice in 0..10 {
+    trials.append([(0, :guess(3, choice)), (0, :rehearse), (0, :rehearse_full)])
+  }
+
+  plain = world.played_out([])
+  expect plain[0].count("=== On the air") == 3
+  expect world.played_out(trials) == plain
+}
+
+test "whoever guesses and rehearses, all else that's sent in the game is the same" (
+  trials: Trials,
+) {
+  world = World.started()
+  expect world.played_out(trials.filter(it => it.1 is not :swap(_, _))) == world.played_out([])
+}
+
+test "no rival learns of a player's trials, even by rehearsing" (trials: Trials) {
+  var world = World.drafted(1)
+  for caller in 0..3 { world.make(caller, :plan(5)) }
+  for (caller, trial) in trials {
+    var before = world.cleared()
+    world = before
+    world.attempt(caller, :trial(trial))
+    for other in [0, 1, 2, 3].filter(each => each != caller) {
+      expect world.seen[other] == ""
+      for line in ["rehearse", "look"] { expect world.ask(other, line) == before.ask(other, line) }
+    }
+  }
+}
+
+test "if everyone airs what a rehearsal's guesses said, it's just as it was rehearsed" (
+  seed: u64,
+  viewer: Player,
+  trials: Trials,
+) with Random = FakeRandom { seed } {
+  var world = World.gathered()
+  world.make(0, :start)
+  for round in 0..10 {
+    for caller in 0..3 { world.make(caller, :pick(round)) }
+  }
+
+  world.hands = world.seen.map(seen => last_numbers(seen))
+  world.make(viewer, :plan(7))
+  for (_, trial) in trials { world.attempt(viewer, :trial(trial)) }
+  rehearsed = world.ask(viewer, "rehearse full").lines().map(line => "{line}")
+  for line in rehearsed[1..3] {
+    (name, order) = line.trim_prefix("Guess for Ship").cut(':')
+    rival = name.to_int() else panic("no rival was named")
+    for typed in ["plan{order else ""}", "ready"] { world.send(rival, typed) }
+  }
+
+  world.send(viewer, "ready")
+  (account, scores) = world.ask(viewer, "report").cut_text("\nTakings so far:\n")
+  expect account.lines()[2..].join("\n") == rehearsed[3..rehearsed.size - 1].join("\n")
+  takings = (scores else "").lines().map(line => line.words().list().join(" "))
+  expect rehearsed.last() == "Would take: {takings.join(", ")}."
+}
+
+test "a trial while the mate stands in shows rivals just what Enter does" {
+  var world = World.started()
+  for _ in 0..10 {
+    for caller in [0, 2] { world.make(caller, :pick(0)) }
+    world.attempt(0, :pass_time)
+  }
+
+  var entered = world.cleared(), tried = world.cleared()
+  entered.send(1, "")
+  tried.attempt(1, :trial(each(Trial.rehearse, :guess(3, 4), :swap(0, 1))))
+  expect entered.seen[0] == "Ship1 is back at the controls.\n"
+  for other in [0, 2, 3] { expect tried.seen[other] == entered.seen[other] }
 }

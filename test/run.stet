@@ -60,7 +60,8 @@ fn play_game(port: net.Port, opening: Str) {
     // Six cards always fit in the hour.
     for edit player in crew {
       hand = cards_on(player.read_to("Type `plan"))
-      player.send("plan {[9, 0, 8, 1, 7, 2].map(at => hand[at]).join(" ")}\nready")
+      player.send("plan {[9, 0, 8, 1, 7, 2].map(at => hand[at]).join(" ")}")
+      player.send("guess Neptune -60\nswap {hand[9]} {hand[0]}\nrehearse full\nready")
     }
   }
 
@@ -74,6 +75,26 @@ fn play_game(port: net.Port, opening: Str) {
   }
 
   if endings.size != 1 { panic("the players were told different results") }
+}
+
+// The longest plan and guess, and far more rehearsals at once than an outbox could hold.
+fn rehearse_at_length(port: net.Port) {
+  var player = Player { socket: net.connect("127.0.0.1", port) }
+  player.send("host Lulu\nbot\nbot\nbot\nstart")
+  for _ in 0..10 {
+    player.send("pick {cards_on(player.read_to("Type `pick"))[0]}")
+  }
+
+  gaps = " -1".repeat(60)
+  player.send("plan{gaps}\nguess Kraken{gaps}{"\nrehearse full".repeat(1000)}")
+  for _ in 0..1000 {
+    if not player.read_to("Would take: ").contains("Guess for Kraken:{gaps}\n") {
+      panic("a guess was lost")
+    }
+  }
+
+  player.send("guess Kraken{" -1".repeat(166)}")
+  _ = player.read_to("\n! That's 166 minutes")
 }
 
 fn main() {
@@ -97,6 +118,8 @@ fn main() {
   _ = host.read_to("Game {games + 1}: Lulu.")
   caller.send("join {games + 1} Pest ".pad_end(511, 'X'))
   _ = caller.read_to("! That game is private.")
+
+  rehearse_at_length(port)
 
   if exec.stop(server, :term, 10s) is not :exited(0) { panic("the server didn't stop cleanly") }
 }
