@@ -486,7 +486,7 @@ fn Room.end_step(edit self) {
   names = @names()
   edit play = @game else panic("only a game that has started moves on")
   play.advance()
-  news = List.filled_by(names.size, station => screens.news(play, names, station))
+  news = screens.news(play, names)
   for station, text in news { @tell(station, text) }
   @prompt_everyone()
 }

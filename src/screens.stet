@@ -72,11 +72,18 @@ pub fn hands(play: Game, names: [Text]) -> Text {
   lines.join("\n")
 }
 
-// What a station is told of the step that has just ended.
-pub fn news(play: Game, names: [Text], station: Int) -> Text {
-  if play.stage() is not :over and play.draft.rounds_done > 0 { return picks(play, names) }
-  aired = last_hour(play, names, station) else panic("a step has ended")
-  if play.stage() is :over { aired } else { "{aired}\n{briefing(play, names)}" }
+// What each station is told of the step that has just ended.
+pub fn news(play: Game, names: [Text]) -> List<Text> {
+  if play.stage() is not :over and play.draft.rounds_done > 0 {
+    return List.filled(names.size, picks(play, names))
+  }
+
+  aired = play.last_broadcast else panic("a step has ended")
+  account = report.account(aired, names).join("\n")
+  next_hour = if play.stage() is :over { "" } else { "\n{briefing(play, names)}" }
+  List.filled_by(names.size, station => {
+    hour_report(play, names, account, rows(aired, station)) + next_hour
+  })
 }
 
 fn picks(play: Game, names: [Text]) -> Text {
@@ -207,9 +214,13 @@ pub fn guess(rival: Str, order: [Entry]) -> Text {
 // aired.
 pub fn last_hour(play: Game, names: [Text], viewer: Int) -> Text? {
   aired = try play.last_broadcast
+  hour_report(play, names, report.account(aired, names).join("\n"), rows(aired, viewer))
+}
+
+fn hour_report(play: Game, names: [Text], account: Str, own_rows: [Text]) -> Text {
   var lines: List<Text> = ["", "=== On the air: {hour_titles[play.takings.size - 1]} ==="]
-  lines.append(report.account(aired, names))
-  lines.append(rows(aired, viewer))
+  lines.push(account)
+  lines.extend(own_rows)
   lines.push("Takings so far:")
   for station, name in names {
     hourly = play.takings.map(paid => "${paid[station]}").join(" + ")

@@ -119,7 +119,7 @@ test "the scores and the verdict add up the payments that the reports printed" (
   for hour in 1..=3 {
     play.air_hour()
     screen = last_hour(play, crew, 0) else panic("an hour has aired")
-    expect news(play, crew, 0).starts_with(screen)
+    expect news(play, crew)[0].starts_with(screen)
 
     var scores: List<Text> = ["Takings so far:"]
     for station, name in crew {
@@ -150,7 +150,7 @@ test "a station's report has its own rows between the account and the scores" (s
     screen = last_hour(play, crew, station) else panic("an hour has aired")
     middle = report.account(aired, crew) + rows(aired, station)
     expect screen.contains(" ===\n{middle.join("\n")}\nTakings so far:\n")
-    expect news(play, crew, station).starts_with(screen)
+    expect news(play, crew)[station].starts_with(screen)
   }
 }
 
@@ -191,7 +191,7 @@ test "each station is shown its own crate and hand, and who took what" (seed: In
     }
 
     play.advance()
-    for station, line in news(play, fleet, 0).lines() {
+    for station, line in news(play, fleet)[0].lines() {
       card = play.draft.hands[station].last() else panic("a round has been played")
       expect line.starts_with("{fleet[station]} took {card.title} (")
     }
