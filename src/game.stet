@@ -8,6 +8,7 @@ import ./cards { Card, max_stations }
 import ./draft { Draft, has_gained }
 import ./forecast { Forecast }
 import ./mate
+import ./rehearsal
 import ./sales
 import ./schedule { Entry, Fault, Schedule }
 
@@ -167,6 +168,14 @@ pub fn Game.plan(edit self, station: Int, entries: [Entry]) {
 // Exchanges two cards of a station's plan, or puts one from its hand in the place of another.
 pub fn Game.swap(edit self, station: Int, one: Int, other: Int) {
   require 0 <= station < @stations()
+  claim @desks == old @desks
+  claim if fails { @plans == old @plans }
+  claim if succeeds {
+    @plans == (old @plans).with_item_at(station, @plans[station])
+      and old @plans[station] is some(before)
+      and @plans[station] is some(after)
+      and after == schedule.arrange(@draft.hands[station], before.exchanging(one, other))
+  }
 
   @check_turn(station, :planning)
   before = @plans[station] else fail Foul.no_plan
@@ -208,12 +217,7 @@ pub fn Game.rehearse(self, station: Int, guesses: [List<Entry>]) -> Broadcast {
 
   @check_turn(station, :planning)
   own = @plans[station] else fail Foul.no_plan
-  schedules = List.filled_by(@stations(), each => {
-    if each == station { return own }
-    schedule.arrange(@draft.hands[each], guesses[each]) catch _ { panic("a guess has no fault") }
-  })
-
-  broadcast.play(@forecast, schedules)
+  rehearsal.play(@forecast, @draft.hands, station, own, guesses)
 }
 
 // Ends the step. The mate supplies any pick or plan that's missing.

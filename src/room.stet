@@ -8,7 +8,7 @@ import ./cards { max_stations }
 import ./command { Order, Refusal, StationName }
 import ./draft
 import ./game { Foul, Game, min_stations }
-import ./mate
+import ./rehearsal { Guesses }
 import ./schedule { Entry, Fault }
 import ./screens
 
@@ -40,9 +40,9 @@ pub type Room {
   last_parting: MonotonicTime? = none,  // When a player last disconnected or left.
   letters: List<Letter> = [],
 
-  // What players have guessed this hour, by their station and the rival's. These are secret, and
-  // are kept out of the game so that they can't affect it.
-  guesses: Map<(Int, Int), List<Entry>> = Map(),
+  // What each station has guessed this hour. These are secret, and are kept out of the game so that
+  // they can't affect it.
+  guesses: List<Guesses> = rehearsal.no_guesses(),
 }
   claim every pub method {
     if (old self).is_on_time() { @is_on_time() and keeps_deadline(old self, self) }
@@ -357,7 +357,7 @@ fn Room.started(self) -> edit Game fails Refusal {
 }
 
 fn Room.rehearse(edit self, station: Int, is_full: Bool) {
-  guesses = @guesses_of(station)
+  guesses = rehearsal.orders(@guesses[station], @started().draft.hands)
   tried = @started().rehearse(station, guesses)
   @tell(station, screens.rehearsal(tried, @names(), station, guesses, is_full))
 }
@@ -366,25 +366,13 @@ fn Room.guess(edit self, station: Int, name: Str, entries: [Entry]) {
   @started().check_turn(station, :planning)
   rival = @rival_named(station, name)
     else fail Refusal { message: "You have no rival of that name." }
-  _ = schedule.arrange(@started().draft.hands[rival], entries) catch Fault.not_yours(number) {
+  hand = @started().draft.hands[rival]
+  _ = schedule.arrange(hand, entries) catch Fault.not_yours(number) {
     fail Refusal { message: "{@seats[rival].name} doesn't hold card {number}." }
   }
 
-  if entries.is_empty() {
-    @guesses.swap_remove((station, rival))
-  } else {
-    @guesses[(station, rival)] = entries
-  }
-
-  @tell(station, screens.guess(@seats[rival].name, @guesses_of(station)[rival]))
-}
-
-// What a station expects each station to air.
-fn Room.guesses_of(self, station: Int) -> List<List<Entry>> {
-  hands = @started().draft.hands
-  List.filled_by(hands.size, rival => {
-    @guesses.get((station, rival)) else mate.usual_guess(hands[rival])
-  })
+  @guesses[station][rival] = entries
+  @tell(station, screens.guess(@seats[rival].name, rehearsal.order(entries, hand)))
 }
 
 fn Room.finish_turn(edit self, station: Int, now: MonotonicTime) {
@@ -479,10 +467,12 @@ fn Room.warn_latecomer(edit self, station: Int, now: MonotonicTime) {
 }
 
 fn Room.end_step(edit self) {
+  claim @step() > (old self).step() and @deadline is none
+  claim if (old self).has_a_seat_each() { @has_a_seat_each() and not @is_anyone_waiting() }
   claim if (old self).writes_only_aboard() { @writes_only_aboard() }
 
   @deadline = none
-  @guesses.clear()  // They're only made in an hour's last step.
+  @guesses = rehearsal.no_guesses()  // They're only made in an hour's last step.
   names = @names()
   edit play = @game else panic("only a game that has started moves on")
   play.advance()

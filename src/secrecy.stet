@@ -1,8 +1,9 @@
-// Proves that until an hour airs, nothing that a room tells anyone depends on a rival's plan. Each
-// function does the same thing to two rooms, and compares them. Nothing calls this code.
+// Proves that until an hour airs, nothing that a room tells anyone depends on a rival's plan or
+// guesses. Each function compares two rooms. Nothing calls this code.
 part of room
 
-// The rooms are alike but for what's in `owner`'s plan, and what its own player is sent.
+// The rooms are alike but for what's in `owner`'s plan and guesses, and what its own player is
+// sent.
 spec fn are_twins(a: Room, b: Room, owner: Int) -> Bool {
   one = a.game else return false
   other = b.game else return false
@@ -13,8 +14,14 @@ spec fn are_twins(a: Room, b: Room, owner: Int) -> Bool {
     and a.seats == b.seats
     and a.has_a_seat_each()
     and a.deadline == b.deadline
+    and differ_only_at(a.guesses, b.guesses, owner)
     and a.letters.filter(letter => letter.client != seat.client)
       == b.letters.filter(letter => letter.client != seat.client)
+}
+
+spec fn differ_only_at(a: [Guesses], b: [Guesses], owner: Int) -> Bool {
+  other = b.get(owner) else return false
+  owner < a.size and b == a.with_item_at(owner, other)
 }
 
 // A room's letters are taken after every change, so that's how the next one finds it.
@@ -46,6 +53,148 @@ pub fn planning_tells_nothing(
   proof_only(are_twins(a, b, owner))
 }
 
+spec fn is_trial(order: Order) -> Bool { order is :rehearse(_) | :guess(_, _) | :swap(_, _) }
+
+// After a player has guessed, swapped or rehearsed, the room is the twin of what it was before.
+pub fn nobody_learns_of_a_trial(
+  edit here: Room,
+  owner: Int,
+  client: ClientId,
+  order: Order,
+  now: MonotonicTime,
+) -> ProofOnly<Bool> fails nothing {
+  proved require are_idle_twins(here, here, owner) and here.station_of(client) == owner
+  proved require is_trial(order)
+  proved require not here.seats[owner].is_away  // Or else rivals are told that they're back.
+  claim if order is :rehearse(_) { result }
+  claim if order is :guess(_, _) { result }
+  claim if order is :swap(_, _) { result }
+
+  proof {
+    unfold try_order
+    unfold Room.obey
+    unfold Room.carry_out
+  }
+
+  spec before = here
+  _ = try_order(edit here, client, order, now)
+  proof_only(are_twins(before, here, owner))
+}
+
+pub fn rehearsing_tells_nothing(
+  edit a: Room,
+  edit b: Room,
+  owner: Int,
+  client: ClientId,
+  is_full: Bool,
+  now: MonotonicTime,
+) -> ProofOnly<Bool> fails nothing {
+  proved require are_idle_twins(a, b, owner)
+  claim result
+
+  proof {
+    unfold try_order
+    unfold Room.obey
+    unfold Room.carry_out
+    unfold Room.rehearse
+    unfold Game.rehearse
+  }
+
+  station = a.station_of(client)
+  prove b.station_of(client) == station
+  prove station == owner or a.guesses.get(station) == b.guesses.get(station)
+  order = Order.rehearse(is_full)
+  is_same = try_order(edit a, client, order, now) == try_order(edit b, client, order, now)
+  prove a.seats == b.seats and a.deadline == b.deadline
+  prove is_same
+  prove a.game is some(x) and b.game is some(y) and game.differ_only_in_plan(x, y, owner)
+  prove differ_only_at(a.guesses, b.guesses, owner)
+  prove station == owner or a.letters == b.letters
+  prove if station == owner {
+    a.letters.filter(letter => letter.client != client)
+      == b.letters.filter(letter => letter.client != client)
+  }
+
+  proof_only(is_same and are_twins(a, b, owner))
+}
+
+pub fn guessing_tells_nothing(
+  edit a: Room,
+  edit b: Room,
+  owner: Int,
+  client: ClientId,
+  rival: Text,
+  entries: List<Entry>,
+  now: MonotonicTime,
+) -> ProofOnly<Bool> fails nothing {
+  proved require are_idle_twins(a, b, owner)
+  claim result
+
+  proof {
+    unfold try_order
+    unfold Room.obey
+    unfold Room.carry_out
+    unfold Room.guess
+  }
+
+  station = a.station_of(client)
+  prove b.station_of(client) == station
+  prove station == owner or a.guesses.get(station) == b.guesses.get(station)
+  order = Order.guess(rival, entries)
+  is_same = try_order(edit a, client, order, now) == try_order(edit b, client, order, now)
+  prove a.seats == b.seats and a.deadline == b.deadline
+  prove is_same
+  prove a.game is some(x) and b.game is some(y) and game.differ_only_in_plan(x, y, owner)
+  prove differ_only_at(a.guesses, b.guesses, owner)
+  prove station == owner or a.letters == b.letters
+  prove if station == owner {
+    a.letters.filter(letter => letter.client != client)
+      == b.letters.filter(letter => letter.client != client)
+  }
+
+  proof_only(is_same and are_twins(a, b, owner))
+}
+
+// Whether a swap is refused depends on the plan, but only its owner is told.
+pub fn swapping_tells_nothing(
+  edit a: Room,
+  edit b: Room,
+  owner: Int,
+  client: ClientId,
+  one: Int,
+  other: Int,
+  now: MonotonicTime,
+) -> ProofOnly<Bool> fails nothing {
+  proved require are_idle_twins(a, b, owner)
+  claim result
+
+  proof {
+    unfold try_order
+    unfold Room.obey
+    unfold Room.carry_out
+    unfold Game.swap
+    unfold Room.rehearse
+    unfold Game.rehearse
+  }
+
+  station = a.station_of(client)
+  prove b.station_of(client) == station
+  prove station == owner or a.guesses.get(station) == b.guesses.get(station)
+  order = Order.swap(one, other)
+  is_same = try_order(edit a, client, order, now) == try_order(edit b, client, order, now)
+  prove a.seats == b.seats and a.deadline == b.deadline
+  prove is_same or station == owner
+  prove a.game is some(x) and b.game is some(y) and game.differ_only_in_plan(x, y, owner)
+  prove differ_only_at(a.guesses, b.guesses, owner)
+  prove station == owner or a.letters == b.letters
+  prove if station == owner {
+    a.letters.filter(letter => letter.client != client)
+      == b.letters.filter(letter => letter.client != client)
+  }
+
+  proof_only((is_same or station == owner) and are_twins(a, b, owner))
+}
+
 pub fn an_order_tells_nothing(
   edit a: Room,
   edit b: Room,
@@ -54,9 +203,9 @@ pub fn an_order_tells_nothing(
   order: Order,
   now: MonotonicTime,
 ) -> ProofOnly<Bool> fails nothing {
-  proved require are_idle_twins(a, b, owner)
+  proved require are_idle_twins(a, b, owner) and not is_trial(order)
 
-  // Together, these cover every order. As one claim, they'd have too many paths to search.
+  // Together, these cover all the rest. As one claim, they'd have too many paths to search.
   claim if order is :bot { result }
   claim if order is :pick(_) { result }
   claim if order is :plan(_) { result }
@@ -65,6 +214,14 @@ pub fn an_order_tells_nothing(
   claim if order is :hands { result }
   claim if order is :report { result }
   claim if order is not (:bot | :pick(_) | :plan(_) | :ready | :look | :hands | :report) { result }
+
+  proof {
+    unfold try_order
+    unfold Room.obey
+    unfold Room.carry_out
+    unfold screens.last_hour
+    unfold Room.heading
+  }
 
   spec step = a.step()
   prove b.station_of(client) == a.station_of(client)
