@@ -214,6 +214,17 @@ pub fn Game.ready(edit self, station: Int) {
 // from that station's hand, and its own isn't used. This is secret, as the plan is.
 pub fn Game.rehearse(self, station: Int, guesses: [List<Entry>]) -> Broadcast {
   require 0 <= station < @stations() and guesses.size == @stations()
+  claim if succeeds {
+    result.forecast == @forecast and @plans[station] == result.schedules[station]
+  }
+
+  claim if @foul_in(station, :planning) is some(foul) {
+    fails foul
+  } else if @plans[station] is none {
+    fails Foul.no_plan
+  } else {
+    succeeds
+  }
 
   @check_turn(station, :planning)
   own = @plans[station] else fail Foul.no_plan
@@ -306,6 +317,26 @@ fn Game.go_on_air(edit self) {
     @forecast = forecast.draw(edit @rng, stations)
     @draft = Draft(cards.deal(edit @rng, stations))
   }
+}
+
+// If every station airs what was rehearsed, the hour is the very one that was rehearsed, and pays
+// what the rehearsal said. Nothing calls this.
+pub fn a_rehearsal_tells_the_truth(
+  edit play: Game,
+  station: Int,
+  guesses: [List<Entry>],
+) -> ProofOnly<Bool> fails nothing {
+  claim result
+
+  tried = play.rehearse(station, guesses) catch _ { return proof_only(true) }
+  play.advance()
+  aired = play.last_broadcast else return proof_only(false)
+  paid = play.takings.last() else return proof_only(false)
+  if aired.schedules != tried.schedules { return proof_only(true) }
+  proof broadcast.schedules_leave_no_choice(aired, tried)
+  proof_only(
+    aired == tried and every each, dollars in paid { dollars == sales.owed_to(tried, each) },
+  )
 }
 
 // Two games at the planning stage, which are alike but for what's in `owner`'s plan.

@@ -67,6 +67,40 @@ pub proof fn nobody_outlasts_their_patience(
   dull_minutes_are_counted(aired, listener, station, start, end)
 }
 
+// There's no luck in an hour, so a rehearsal of the same schedules comes out the same.
+pub proof fn schedules_leave_no_choice(a: Broadcast, b: Broadcast) {
+  require a.forecast == b.forecast and a.schedules == b.schedules
+  claim a == b
+
+  prove every minute in 0..hour { a.air[minute] == b.air[minute] } by { sounds_agree(a, b, minute) }
+  prove a.air == b.air
+  prove every listener in 0..a.trails.size { a.trails[listener] == b.trails[listener] } by {
+    trails_agree(a.forecast.audience[listener], a.air, a.trails[listener], b.trails[listener], hour)
+  }
+}
+
+proof fn sounds_agree(a: Broadcast, b: Broadcast, minute: Int) {
+  require a.forecast == b.forecast and a.schedules == b.schedules and 0 <= minute < hour
+  claim a.air[minute] == b.air[minute]
+
+  prove every station in 0..a.schedules.size {
+    a.air[minute][station] == b.air[minute][station]
+  } by {
+    prove a.schedules[station].covers(a.schedules[station].index_at(minute), minute)
+  }
+}
+
+proof fn trails_agree(home: Household, air: [List<Sound>], a: [Tuning], b: [Tuning], end: Int) {
+  require is_trail_of(home, air, a) and is_trail_of(home, air, b) and 0 <= end <= air.size
+  decreases end
+  claim every at in 0..end + 1 { a[at] == b[at] }
+
+  if end > 0 {
+    trails_agree(home, air, a, b, end - 1)
+    dial.rules_leave_no_choice(home.listener, a[end - 1], air[end - 1], a[end], b[end])
+  }
+}
+
 spec fn Broadcast.would_enjoy(self, listener: Int, minute: Int, station: Int) -> Bool {
   home = @forecast.audience.get(listener) else return false
   sounds = @air.get(minute) else return false

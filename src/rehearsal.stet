@@ -29,7 +29,14 @@ pub fn play(
   own: Schedule,
   expected: [List<Entry>],
 ) -> Broadcast {
-  claim result.forecast == forecast
+  claim result.forecast == forecast and result.schedules.size == hands.size
+  claim every each, plan in result.schedules {
+    if each == station {
+      plan == own
+    } else {
+      plan == schedule.arrange(hands[each], expected[each])
+    }
+  }
 
   schedules = List.filled_by(hands.size, each => {
     if each == station { return own }

@@ -229,6 +229,10 @@ pub fn Room.obey(edit self, client: ClientId, order: Order, now: MonotonicTime) 
     }
   }
 
+  // Guessing and rehearsing change nothing in the game, and no trial gains time or ends the step.
+  claim if order is :rehearse(_) | :guess(_, _) { identical(@game, old @game) }
+  claim if is_trial(order) { @deadline == old @deadline and @step() == (old self).step() }
+
   station = @station_of(client)
   was_away = @seats[station].is_away
   if was_away { @welcome_back(station) }
@@ -282,6 +286,9 @@ fn Room.carry_out(edit self, station: Int, order: Order, now: MonotonicTime) {
   claim every other in 0..@seats.size {
     if other != station { keeps_choices_of(old self, self, other) }
   }
+
+  claim if order is :rehearse(_) | :guess(_, _) { identical(@game, old @game) }
+  claim if is_trial(order) { @deadline == old @deadline and @step() == (old self).step() }
 
   match order {
     :bot => @add_computer()
