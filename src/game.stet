@@ -175,6 +175,11 @@ pub fn Game.swap(edit self, station: Int, one: Int, other: Int) {
       and old @plans[station] is some(before)
       and @plans[station] is some(after)
       and after == schedule.arrange(@draft.hands[station], before.exchanging(one, other))
+      and schedule.is_swap(before, after, one, other)
+  }
+
+  claim if (old self).foul_in(station, :planning) is some(foul) {
+    fails Foul(found) and found == foul
   }
 
   @check_turn(station, :planning)
@@ -215,7 +220,8 @@ pub fn Game.ready(edit self, station: Int) {
 pub fn Game.rehearse(self, station: Int, guesses: [List<Entry>]) -> Broadcast {
   require 0 <= station < @stations() and guesses.size == @stations()
   claim if succeeds {
-    result.forecast == @forecast and @plans[station] == result.schedules[station]
+    @plans[station] is some(own)
+      and identical(result, rehearsal.play(@forecast, @draft.hands, station, own, guesses))
   }
 
   claim if @foul_in(station, :planning) is some(foul) {

@@ -112,6 +112,25 @@ pub fn Schedule.exchanging(self, one: Int, other: Int) -> List<Entry> {
   })
 }
 
+// Up to the last card, the two have changed places and all else is as it was. Then there's silence.
+pub spec fn is_swap(before: Schedule, after: Schedule, one: Int, other: Int) -> Bool {
+  opaque
+
+  last_card = before.items.find_last_where(item => item is :card(_)) else return false
+  end = last_card + 1
+  after.items.size >= end
+    and (every at in 0..end {
+      is_swapped_item(before.items[at], after.items[at], one, other)
+    })
+    and every at in end..after.items.size { after.items[at] is :silence(_) }
+}
+
+spec fn is_swapped_item(was: Item, now: Item, one: Int, other: Int) -> Bool {
+  :card(card) = was else return now == was
+  number = if card.number == one { other } else if card.number == other { one } else { card.number }
+  now is :card(placed) and placed.number == number
+}
+
 // The minute in which the item at `index` begins.
 pub fn Schedule.start_of(self, index: Int) -> Int {
   require 0 <= index <= @items.size

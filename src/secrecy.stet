@@ -97,7 +97,6 @@ pub fn rehearsing_tells_nothing(
     unfold Room.obey
     unfold Room.carry_out
     unfold Room.rehearse
-    unfold Game.rehearse
   }
 
   station = a.station_of(client)
@@ -174,7 +173,6 @@ pub fn swapping_tells_nothing(
     unfold Room.carry_out
     unfold Game.swap
     unfold Room.rehearse
-    unfold Game.rehearse
   }
 
   station = a.station_of(client)
