@@ -91,10 +91,16 @@ Proved, for calls that don't panic:
 - **Money.** A station's takings for an hour are each advertisement's fee for each listener who heard
   every minute of it, and nothing else. So one that a swell touches pays nothing. Earlier takings
   never change, and the leaders are the stations with the most.
-- **Secrecy.** Until the hour airs, what's in a plan makes no difference to anything that its game
-  sends or refuses to anyone else, whatever they type and whoever rejoins or leaves
-  (src/secrecy.stet). The mate plans from the forecast, the hands and random numbers. Only a whole
-  key finds a station, and no order changes another station's pick or plan before the step ends.
+- **Rehearsals.** One plays the station's own plan against the orders that it's given, with this
+  hour's forecast. If those schedules air, every listener does the same and every station is paid the
+  same. Guessing and rehearsing leave the game as it was, with its plans, money and random numbers.
+  A swap exchanges just its two cards, keeps the gaps before the last card, and has only silence after
+  it. A refused one leaves the plan alone. None of the three moves the clock or ends the step.
+- **Secrecy.** Until the hour airs, what's in a player's plan and guesses makes no difference to
+  anything that the game sends or refuses to anyone else, whatever they type and whoever rejoins or
+  leaves (src/secrecy.stet). Nor does it show that a player who has the controls has guessed, swapped
+  or rehearsed. The mate plans from the forecast, the hands and random numbers. Only a whole key
+  finds a station, and no order changes another station's pick or plan before the step ends.
 - **The clock** runs exactly while a player is waiting for a rival, and starts with one to five
   minutes. Nothing cancels or restarts it until the step ends or everyone who was waiting has left
   for good. If it's checked once it has run out, the step ends.
@@ -108,7 +114,11 @@ Those proofs stop at one game (src/room.stet), and say nothing of how long a rep
 only tested:
 - **What's printed.** Every line of the report, with its counts, reasons, payers and losses, is
   compared with a separate model on random hours. The scores and the verdict are compared with the
-  printed payments, and the briefing and the crates with the game.
+  printed payments, and the briefing and the crates with the game. A player's rows are compared with
+  the model too, and measured against 80 columns.
+- **Guesses and rehearsals:** the usual guess, how a guess is checked and how long it lasts, which
+  swaps are refused, and that a rehearsal doesn't show whether a rival has planned yet. Rivals air
+  the guesses that a rehearsal printed, and its text is compared with the real report's.
 - **The server around the games:** that it parses commands, sends each line to the right connection,
   keeps keys secret, and checks every game's clock each second. For secrecy, the same commands are
   played against two different plans, and all that the other callers are sent is compared.
