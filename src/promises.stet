@@ -73,7 +73,6 @@ pub proof fn schedules_leave_no_choice(a: Broadcast, b: Broadcast) {
   claim a == b
 
   prove every minute in 0..hour { a.air[minute] == b.air[minute] } by { sounds_agree(a, b, minute) }
-  prove a.air == b.air
   prove every listener in 0..a.trails.size { a.trails[listener] == b.trails[listener] } by {
     trails_agree(a.forecast.audience[listener], a.air, a.trails[listener], b.trails[listener], hour)
   }
