@@ -91,11 +91,12 @@ Proved, for calls that don't panic:
 - **Money.** A station's takings for an hour are each advertisement's fee for each listener who heard
   every minute of it, and nothing else. So one that a swell touches pays nothing. Earlier takings
   never change, and the leaders are the stations with the most.
-- **Rehearsals.** One plays the station's own plan against the orders that it's given, with this
-  hour's forecast. If those schedules air, every listener does the same and every station is paid the
-  same. Guessing and rehearsing leave the game as it was, with its plans, money and random numbers.
-  A swap exchanges just its two cards, keeps the gaps before the last card, and has only silence after
-  it. A refused one leaves the plan alone. None of the three moves the clock or ends the step.
+- **Rehearsals.** A rehearsal plays the station's own plan against an order for each rival, with
+  this hour's forecast. If those schedules air, every listener moves and every station is paid as
+  rehearsed. Guessing and rehearsing leave the game as it was, with its plans, money and random
+  numbers. A swap exchanges just its two cards, keeps the gaps before the last card, and has only
+  silence after it. A refused one leaves the plan alone. None of the three moves the clock or ends
+  the step.
 - **Secrecy.** Until the hour airs, what's in a player's plan and guesses makes no difference to
   anything that the game sends or refuses to anyone else, whatever they type and whoever rejoins or
   leaves (src/secrecy.stet). Nor does it show that a player who has the controls has guessed, swapped

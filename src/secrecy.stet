@@ -193,6 +193,7 @@ pub fn swapping_tells_nothing(
   proof_only((is_same or station == owner) and are_twins(a, b, owner))
 }
 
+// The trials have their own proofs, above.
 pub fn an_order_tells_nothing(
   edit a: Room,
   edit b: Room,
