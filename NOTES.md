@@ -2,11 +2,13 @@
 
 ## Open questions
 SPEC.md is a short brief, so these are decisions that its owner may want to change.
-- **Should a guess, a swap or a rehearsal take the controls back from the mate?** It does, as `plan`
-  and every other order does. So rivals are told that the player "is back at the controls", just as
-  for Enter, and the mate no longer plans for them. Rivals aren't told what was typed.
-- **Is `guess Veronica x` malformed, or an order to be checked as a plan is?** Malformed, so a word
-  that's no number is told the form of `guess`. A gap such as -61 gets the same words as in `plan`.
+- **May a player who has stopped reading miss remarks?** Yes, or a rival could get them disconnected
+  by talking, against rule 8. A remark is left out for a player whose unread output it would take past
+  128 KB, and they're told that they've missed some. Everyone else still gets it.
+- **Should there be a limit on how fast a player may talk, or a way to mute one?** There's neither. So
+  a rival can bury my screen in remarks, and on a slow line delay my prompts, while the clock runs on.
+- **Does a `say` line of over 512 bytes close the connection, as other lines do?** No. It's refused as
+  too long a remark, since 170 Chinese characters would otherwise cost a player their connection.
 
 ## Rules that must always hold
 1. A listener hears at most one station at a time.
@@ -16,7 +18,7 @@ SPEC.md is a short brief, so these are decisions that its owner may want to chan
 5. I can air only the cards that I drafted, once each, and nobody else has them.
 6. No rival, human or computer, learns my schedule before it goes on the air.
 7. A slow or vanished rival can't hold up my game for good.
-8. Nobody without my key can get me disconnected, however often they come and go.
+8. Nobody without my key can get me disconnected, however often they come and go, or talk.
 9. If I'm in a game and have just been refused, the mate doesn't play for me again until a clock has
    run out on me, with a warning.
 10. Nobody gets into my private game, or learns its code from the server, unless they have the code or
@@ -26,6 +28,10 @@ SPEC.md is a short brief, so these are decisions that its owner may want to chan
     rehearsals.
 13. Guessing and rehearsing change nothing in the game: no plan, no money, no report, nothing that the
     computer will do, and no card to come.
+14. A remark reaches only players of the game that it was said in, as one line under the name of the
+    station that said it.
+15. Talking changes nothing in the game: no pick, no plan, no money, and nothing that the computer will
+    do.
 
 ## Other rules
 - Anyone may join an open game that hasn't started. `games` lists the newest 20 that have a free
@@ -48,12 +54,21 @@ SPEC.md is a short brief, so these are decisions that its owner may want to chan
 - A pick is final, and so is `ready`. Until then a plan can be replaced.
 - `rehearse`, `guess` and `swap` are allowed exactly when `plan` is, and get its refusals at other
   times. The form is checked first, then the time, and then the rest. Only `guess` needs no plan.
+- A guess, a swap, a rehearsal or a remark takes the controls back from the mate, as every order does.
+  Rivals are told that the player is back, just as for Enter.
+- `guess Veronica x` is malformed, and is told the form. A gap such as -61 gets the same words as in
+  `plan`.
 - A guess is checked for its rival's name, in any case, and then as a plan from that rival's hand. It's
   shown as it was typed, so silence at its end is shown only if it was typed. A refused one leaves the
   earlier guess standing.
 - A swap is checked for a plan, then that both cards are held, then that they differ and one is
   planned, and then for its length. All the gaps after a plan's last card become one silence, which
   fills the hour. A gap can't be swapped, so `swap -2 4` is told the form.
+- A remark's characters are Unicode code points, so a separate accent counts as one. White space of any
+  language is dropped from its ends, and bytes that aren't UTF-8 become U+FFFD.
+- The control characters that a remark can't hold include a tab, Unicode's line and paragraph
+  separators, and those that embed, isolate or override a direction of writing. The plain direction
+  marks of Arabic and Hebrew are allowed.
 - A row of a rehearsal or a report fits in 80 columns. A player gets rows only for their own station,
   even if the mate planned it.
 - A player who rejoins or takes the controls back while a rival is waiting is told how long is left,
@@ -68,7 +83,10 @@ SPEC.md is a short brief, so these are decisions that its owner may want to chan
 - A refused command gets a line that begins with `!`, and changes nothing. But if the mate is standing
   in for that player and the game isn't over, it then counts as Enter, and takes the controls back.
 - A typo doesn't close the connection, since people type these commands. A wrong key does, and so do
-  a line over 512 bytes, 30 minutes of silence, and 128 KB of output that hasn't been read.
+  a line over 512 bytes that isn't a `say`, 30 minutes of silence, and 128 KB of output that hasn't
+  been read, not counting rivals' remarks.
+- A connection that's full and reads nothing is closed after a minute, or after 30 minutes if it has
+  ever been sent a rival's remark.
 - A player is told of 20 comings and goings between one command of theirs and the next, and then
-  just that there are more. The game's own news is never held back.
+  just that there are more. Remarks aren't counted, and the game's own news is never held back.
 - Rejoining closes the station's earlier connection. Keys travel in plain text, like everything else.
