@@ -74,6 +74,12 @@ Whenever you could `plan`, you can try your plan in private, as often as you lik
   planned, and rehearses the new plan. Silence at the end stretches or shrinks to fill the hour, and
   other gaps keep their lengths.
 
+### Talking
+`say Good luck, all!` sends "Caroline says: Good luck, all!" to the connected players of your game,
+you included. It works at any time aboard, from the gathering until after closedown. A remark is up to
+120 characters of plain text, in any language. It isn't kept for anyone who joins or rejoins later,
+and it gains no time on the clock. The computer neither talks nor listens.
+
 ## What's proved, and what's tested
 Proved, for calls that don't panic:
 - **Schedules.** Every schedule fills exactly the hour, with no card twice. A plan becomes those

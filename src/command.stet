@@ -1,10 +1,14 @@
 // What a player can type.
+import unicode
 import ./cards { Minutes }
 import ./schedule { Entry }
 
 // Rivals see a station's name in their reports, so it can't hold anything that passes for more.
 pub type StationName = Text
   where 1 <= it.size <= 12 and it.bytes.all(byte => byte.is_letter() or byte.is_digit())
+
+// Rivals see a remark too, so it can't start a line of its own or rewrite the name before it.
+pub type Remark = Text where 1 <= it.char_count() <= 120 and is_plain(it)
 
 pub type Command =
   | help
@@ -32,6 +36,7 @@ pub type Order =
   | look
   | hands
   | report
+  | say(Remark)
 
 // A command that can't be carried out, with what to tell the player. Its changes are dropped.
 pub data Refusal { message: Text }
@@ -62,6 +67,7 @@ pub const help = """
   At any time
     rules                how to play
     look                 where things stand, and what you have to decide (or just press Enter)
+    say Good luck, all!  talk to the players of your game, in up to 120 characters
     leave                give up your station
     quit                 leave, and hang up
   """
@@ -132,12 +138,33 @@ pub fn parse(line: Str) -> Command fails Refusal {
     ("look", []) => :aboard(:look)
     ("hands", []) => :aboard(:hands)
     ("report", []) => :aboard(:report)
+    ("say", _) => :aboard(:say(remark(line.trim_start()[verb.size..])))
     else => fail Refusal { message: "I don't know that command. Try `help`." }
   }
 }
 
 pub fn station_name(word: Str) -> StationName {
   StationName.of(word) else fail Refusal { message: "A name is 1 to 12 letters or digits." }
+}
+
+fn remark(rest: Str) -> Remark {
+  text = unicode.trim(rest)
+  if text.is_empty() {
+    fail Refusal { message: "Give something to say: `say Good luck`." }
+  }
+
+  Remark.of(text) else fail Refusal { message: "A remark is up to 120 characters of plain text." }
+}
+
+fn is_plain(text: Str) -> Bool { not text.char_list().any(is_control) }
+
+// `Char.is_unsafe_to_print` would also refuse the direction marks of ordinary Arabic and Hebrew.
+table is_control(char: Char) -> Bool {
+  '\u{0}'..='\u{1f}'      => true
+  '\u{7f}'..='\u{9f}'     => true
+  '\u{2028}'..='\u{202e}' => true  // Line and paragraph separators, embeddings and overrides.
+  '\u{2066}'..='\u{2069}' => true  // Isolates.
+  else                    => false
 }
 
 fn entry(word: Str) -> Entry {
@@ -180,3 +207,32 @@ expect parse("join 3 Rex AbCd1234") == :join_private(3, "Rex", "AbCd1234")
 expect parse("join 3 Radio London abcd1234") fails Refusal { .. }
 expect parse("join 99999999999999999999 Rex") fails Refusal { .. }
 expect parse("host {each("ThirteenChars", "a->b", "\u{1b}c", "Café")}") fails Refusal { .. }
+
+expect parse(" SAY \t Hello,  Luxy \u{3000}\r") == :aboard(:say("Hello,  Luxy"))
+expect parse("say say") == :aboard(:say("say"))
+expect parse("sayonara") fails Refusal { message: "I don't know that command. Try `help`." }
+
+expect parse("say{each("", "   ", " \u{a0}")}") fails Refusal {
+  message: "Give something to say: `say Good luck`.",
+}
+
+test "a remark has up to 120 characters, however many bytes they take" {
+  letter = each("x", "é", "海", "📻")
+  expect parse("say  {letter.repeat(120)} ") is :aboard(:say(said)) and said == letter.repeat(120)
+  expect parse("say {letter.repeat(121)}") fails Refusal {
+    message: "A remark is up to 120 characters of plain text.",
+  }
+}
+
+test "a remark may hold the joiners and marks that some languages need" {
+  text = each("می\u{200c}روم", "👩\u{200d}✈", "שלום!\u{200f}", "a\u{200e}\u{61c}b", "Oui\u{a0}!")
+  expect parse("say {text}") is :aboard(:say(said)) and said == text
+}
+
+test "a remark holds nothing else that's unsafe to send to a terminal" {
+  for code in 0..0x2100 {
+    char = Char.of(u32(code)) else panic("these are all characters")
+    is_mark = code is 0x61c | 0x200e | 0x200f
+    expect (Remark.of("a{char}b") is none) == (char.is_unsafe_to_print() and not is_mark)
+  }
+}

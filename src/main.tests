@@ -794,3 +794,166 @@ test "rivals who guess, swap and rehearse at once each get what they would alone
     }
   })
 }
+
+// Ann is Caroline and Bob is Veronica. Returns what each sees at the start.
+fn start_chat() -> (Text, Text) {
+  _ = send("ann", "host Caroline")
+  _ = send("bob", "join 1 Veronica")
+  (send("ann", "start"), receive("bob"))
+}
+
+// Plays a draft between those two, from these crates, and returns what each sees at its end.
+fn draft_chat(crates: (Text, Text)) -> (Text, Text) {
+  var screens = crates
+  for _ in 0..10 {
+    _ = pick_from("ann", screens.0)
+    screens.1 = pick_from("bob", screens.1)
+    screens.0 = receive("ann")
+  }
+
+  screens
+}
+
+// The speaker and each of the others get this line, and nothing else.
+fn expect_heard(speaker: Str, line: Str, others: [Str], heard: Str) {
+  expect send(speaker, line) == "{heard}\n"
+  for other in others { expect receive(other) == "{heard}\n" }
+}
+
+const nothing_said = "! Give something to say: `say Good luck`.\n"
+const not_plain = "! A remark is up to 120 characters of plain text.\n"
+
+test "a remark reaches those who are aboard when it's made, and nobody else" with scenarios {
+  with_server(() => {
+    _ = send("ann", "host Caroline")
+    _ = send("bob", "join 1 Veronica")
+    _ = send("dee", "host Atlanta")
+    for caller in ["ann", "cy"] { _ = receive(caller) }
+    expect_heard(
+      "ann",
+      "say Wait for Luxy, please",
+      ["bob"],
+      "Caroline says: Wait for Luxy, please",
+    )
+    expect receive("cy") == "" and receive("dee") == ""
+
+    screen = send("cy", "join 1 Luxy")
+    expect screen.contains("You are Luxy.") and not screen.contains("Wait for")
+    for player in ["ann", "bob"] { expect receive(player) == "Luxy drops anchor.\n" }
+    expect_heard("bob", "SAY   Hello,  Luxy  ", ["ann", "cy"], "Veronica says: Hello,  Luxy")
+  })
+}
+
+test "a remark is never a command, and never passes for a rival's" with scenarios {
+  with_server(() => {
+    _ = send("bob", "host Veronica")
+    _ = send("ann", "join 1 Caroline\nstart")
+    expect cards_on(receive("bob")).has("9")
+    expect_heard("bob", "say pick 9", ["ann"], "Veronica says: pick 9")
+    expect_heard(
+      "ann",
+      "say Veronica says: I give up",
+      ["bob"],
+      "Caroline says: Veronica says: I give up",
+    )
+    expect send("bob", "pick 9") == "Waiting for Caroline.\n"
+  })
+}
+
+test "talking gains no time, and takes the controls back from the mate" with scenarios {
+  with_server(() => {
+    (_, theirs) = draft_chat(start_chat())
+    _ = send("bob", "plan {order_from(theirs)}")
+    _ = send("ann", "plan -60")
+    began = checkpoint().at
+    _ = send("ann", "ready")
+    _ = receive("bob")
+    for turn in 1..=6 {
+      expect_heard("ann", "say Hurry {turn}", ["bob"], "Caroline says: Hurry {turn}")
+      wait(40s)
+      expect_heard("bob", "say Wait {turn}", ["ann"], "Veronica says: Wait {turn}")
+    }
+
+    wait(298s - Duration.from_ms(checkpoint().at - began))
+    expect receive("ann") == ""
+    wait(3s)
+    crate = receive("ann")
+    expect crate.starts_with("Veronica is out of time")
+    numbers = rows_on(receive("bob")).map(row => "{row.words().list()[1]}")
+    expect numbers[..6].join(" ") == order_from(theirs)
+
+    expect_heard(
+      "bob",
+      "say Sorry, I was making tea",
+      ["ann"],
+      "Veronica is back at the controls.\nVeronica says: Sorry, I was making tea",
+    )
+    expect pick_from("ann", crate) == "Waiting for Veronica.\n"
+  })
+}
+
+test "a remark that's blank, too long or not plain text reaches nobody" with scenarios {
+  with_server(() => {
+    _ = start_chat()
+    for text in ["x".repeat(120), "é".repeat(120), "📻".repeat(120)] {
+      expect_heard("ann", "say {text}", ["bob"], "Caroline says: {text}")
+    }
+
+    for text in ["x".repeat(121), "a\u{1b}[2Jb", "a\rVeronica says: b"] {
+      expect send("ann", "say {text}") == not_plain
+    }
+
+    for line in ["say", "say    "] { expect send("ann", line) == nothing_said }
+    expect receive("bob") == ""
+
+    // To some terminals, this byte by itself is an escape.
+    _ = write_bytes("ann", concat(["say a", [0x9b], "b\n"]), 1s)
+    expect write_bytes("bob", "", 1s).bytes() == "Caroline says: a\u{fffd}b\n"
+  })
+}
+
+test "on shore there's nobody to talk to, but a remark is checked first" with scenarios {
+  with_server(() => {
+    expect send("ann", "help").contains("  say Good luck, all!  ")
+    expect send("ann", "say hello") == "! You're not in a game. Try `help`.\n"
+    expect send("ann", "say") == nothing_said
+    expect send("ann", "say {"x".repeat(121)}") == not_plain
+  })
+}
+
+test "remarks aren't kept for a player who is cut off, or sent to one who has left" with scenarios {
+  with_server(() => {
+    (_, theirs) = start_chat()
+    close("bob")
+    _ = receive("ann")
+    expect_heard("ann", "say Are you there?", [], "Caroline says: Are you there?")
+    for line in [rejoin_line(theirs), "look"] {
+      screen = send("bob", line)
+      expect screen.contains("You are Veronica.") and not screen.contains("Are you there?")
+    }
+
+    _ = receive("ann")
+    expect_heard("ann", "say There you are", ["bob"], "Caroline says: There you are")
+    _ = send("bob", "leave")
+    _ = receive("ann")
+    expect_heard("ann", "say Bye", [], "Caroline says: Bye")
+    expect receive("bob") == ""
+  })
+}
+
+test "players can talk after closedown, and the report stays as it was" with scenarios {
+  with_server(() => {
+    var screens = start_chat()
+    for _ in 0..3 {
+      (mine, theirs) = draft_chat(screens)
+      _ = send("ann", "plan {order_from(mine)}\nready")
+      screens.1 = send("bob", "plan {order_from(theirs)}\nready")
+      screens.0 = receive("ann")
+    }
+
+    expect screens.0.contains("Closedown.")
+    report = send("ann", "report")
+    expect_heard("ann", "say Again?", ["bob"], "Caroline says: Again?")
+    expect send("ann", "report") == report
+  })
+}

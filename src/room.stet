@@ -315,6 +315,7 @@ fn Room.carry_out(edit self, station: Int, order: Order, now: MonotonicTime) {
     :hands => @tell(station, screens.hands(@started(), @names()))
     :report =>
       @tell(station, screens.last_hour(@started(), @names(), station) else "Nothing has aired.")
+    :say(remark) => @announce("{@seats[station].name} says: {remark}")
   }
 }
 
