@@ -80,6 +80,9 @@ you included. It works at any time aboard, from the gathering until after closed
 120 characters of plain text, in any language. It isn't kept for anyone who joins or rejoins later,
 and it gains no time on the clock. The computer neither talks nor listens.
 
+There's no limit on how much a player may say. If you fall 128 KB behind in reading, you miss rivals'
+remarks until you catch up, and are told so. You keep your connection, and still get the game's news.
+
 ## What's proved, and what's tested
 Proved, for calls that don't panic:
 - **Schedules.** Every schedule fills exactly the hour, with no card twice. A plan becomes those

@@ -957,3 +957,35 @@ test "players can talk after closedown, and the report stays as it was" with sce
     expect send("ann", "report") == report
   })
 }
+
+test "a rival's talk doesn't disconnect a player who has stopped reading" with scenarios {
+  with_server(() => {
+    _ = send("ann", "host Caroline")
+    _ = send("bob", "join 1 Veronica")
+    _ = receive("ann")
+    text = "📻".repeat(120)
+    for _ in 0..10 {
+      expect send("bob", "say {text}\n".repeat(99) + "say {text}")
+        == "Veronica says: {text}\n".repeat(100)
+    }
+
+    _ = send("bob", "start")
+    wait(29m)
+    screen = receive("ann")
+    expect screen.count("You're too far behind, and have missed some remarks.\n") == 1
+    expect screen.contains("type: rejoin 1 ") and screen.ends_with("Type `pick NUMBER`.\n")
+    expect_heard("bob", "say Still there?", ["ann"], "Veronica says: Still there?")
+    expect pick_from("ann", screen) == "Waiting for Veronica.\n"
+  })
+}
+
+test "a player who keeps reading gets every remark, without typing anything" with scenarios {
+  with_server(() => {
+    _ = start_chat()
+    text = "📻".repeat(120)
+    for _ in 0..10 {
+      echo = send("bob", "say {text}\n".repeat(99) + "say {text}")
+      expect echo.count("\n") == 100 and receive("ann") == echo
+    }
+  })
+}

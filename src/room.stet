@@ -5,7 +5,7 @@ import clock { random_id }
 import codec
 import sha256
 import ./cards { max_stations }
-import ./command { Order, Refusal, StationName }
+import ./command { Order, Refusal, Remark, StationName }
 import ./draft
 import ./game { Foul, Game, min_stations }
 import ./rehearsal { Guesses }
@@ -21,8 +21,11 @@ const computer_names: List<StationName> = ["Neptune", "Kraken", "Mermaid", "Barn
 
 pub type ClientId = Int
 
-// Traffic is news of someone coming or going. Others can cause any amount of it.
-pub data Letter { client: ClientId, text: Text, is_traffic: Bool = false }
+// Traffic is news of someone coming or going, and talk is a rival's remark. Others can cause any
+// amount of either.
+pub type LetterKind = news | traffic | talk
+
+pub data Letter { client: ClientId, text: Text, kind: LetterKind = :news }
 
 data Seat {
   name: Text,
@@ -315,7 +318,7 @@ fn Room.carry_out(edit self, station: Int, order: Order, now: MonotonicTime) {
     :hands => @tell(station, screens.hands(@started(), @names()))
     :report =>
       @tell(station, screens.last_hour(@started(), @names(), station) else "Nothing has aired.")
-    :say(remark) => @announce("{@seats[station].name} says: {remark}")
+    :say(remark) => @say(station, remark)
   }
 }
 
@@ -381,6 +384,16 @@ fn Room.guess(edit self, station: Int, name: Str, entries: [Entry]) {
 
   @guesses[station][rival] = entries
   @tell(station, screens.guess(@seats[rival].name, rehearsal.order(entries, hand)))
+}
+
+fn Room.say(edit self, station: Int, remark: Remark) {
+  speaker = @seats[station]
+  text = "{speaker.name} says: {remark}"
+  @letters.append(@seats.filter_map(seat => Letter {
+    client: try seat.client,
+    text,
+    kind: if seat.client == speaker.client { :news } else { :talk },
+  }))
 }
 
 fn Room.finish_turn(edit self, station: Int, now: MonotonicTime) {
@@ -558,7 +571,7 @@ fn Room.announce_traffic(edit self, text: Str) {
   @letters.append(@seats.filter_map(seat => Letter {
     client: try seat.client,
     text,
-    is_traffic: true,
+    kind: :traffic,
   }))
 }
 

@@ -17,7 +17,12 @@ const welcome = """
   """
 
 // What a client has yet to be sent. If `is_last` is set, its connection ends after that.
-pub data Outbox { text: Text = "", is_last: Bool = false }
+pub data Outbox {
+  text: Text = "",
+  is_last: Bool = false,
+  talk_size: Int = 0,  // How much of the text is there because rivals talked.
+  has_missed_talk: Bool = false,
+}
 
 type Client {
   outbox: Outbox = Outbox {},
@@ -211,26 +216,51 @@ fn State.change_room<R: Owned, E>(
   outcome
 }
 
-// Traffic is rationed, or anyone could fill a player's screen and outbox by coming and going.
 fn State.deliver(edit self, edit tx: Tx, letter: Letter) {
-  if not letter.is_traffic { return @tell(edit tx, letter.client, letter.text) }
-  @clients.at_to_edit(letter.client).traffic += 1
-  traffic = @clients.at(letter.client).traffic
+  match letter.kind {
+    :news => @tell(edit tx, letter.client, letter.text)
+    :traffic => @tell_of_traffic(edit tx, letter.client, letter.text)
+    :talk => {
+      @clients.at_to_edit(letter.client).outbox.add_talk(letter.text)
+      tx.wake_all(output_signal(letter.client))
+    }
+  }
+}
+
+// Traffic is rationed, or anyone could fill a player's screen and outbox by coming and going.
+fn State.tell_of_traffic(edit self, edit tx: Tx, client: ClientId, text: Str) {
+  @clients.at_to_edit(client).traffic += 1
+  traffic = @clients.at(client).traffic
   if traffic <= max_traffic {
-    @tell(edit tx, letter.client, letter.text)
+    @tell(edit tx, client, text)
   } else if traffic == max_traffic + 1 {
-    @tell(edit tx, letter.client, "Stations keep coming and going. Press Enter to catch up.")
+    @tell(edit tx, client, "Stations keep coming and going. Press Enter to catch up.")
   }
 }
 
 // Queues one or more lines for a client. `text` has no final newline.
 fn State.tell(edit self, edit tx: Tx, client: ClientId, text: Str) {
-  edit outbox = @clients.at_to_edit(client).outbox
-  if outbox.is_last { return }
-  outbox.is_last = outbox.text.size + text.size > max_outbox_size
-  outbox.text.add(if outbox.is_last { "You fell too far behind." } else { text })
-  outbox.text.push('\n')
+  @clients.at_to_edit(client).outbox.add(text)
   tx.wake_all(output_signal(client))
+}
+
+// Talk doesn't count here, or a rival could fill the outbox and let the game's news overflow it.
+fn Outbox.add(edit self, text: Str) {
+  if @is_last { return }
+  @is_last = @text.size - @talk_size + text.size > max_outbox_size
+  @text.add(if @is_last { "You fell too far behind." } else { text })
+  @text.push('\n')
+}
+
+// A remark that doesn't fit is left out, since nobody may get a rival disconnected by talking.
+fn Outbox.add_talk(edit self, text: Str) {
+  fits = @text.size + text.size <= max_outbox_size
+  if @is_last or (@has_missed_talk and not fits) { return }
+  if not fits { @has_missed_talk = true }
+  line = if fits { text } else { "You're too far behind, and have missed some remarks." }
+  @text.add(line)
+  @text.push('\n')
+  @talk_size += line.size + 1
 }
 
 fn State.hang_up(edit self, edit tx: Tx, client: ClientId, last_words: Str) {

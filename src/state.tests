@@ -922,3 +922,16 @@ test "a trial while the mate stands in shows rivals just what Enter does" {
   expect entered.seen[0] == "Ship1 is back at the controls.\n"
   for other in [0, 2, 3] { expect tried.seen[other] == entered.seen[other] }
 }
+
+test "a rival's talk leaves a slow reader just as much room for everything else" {
+  var all = State {}, tx = Tx.for_test()
+  (ann, eve) = (all.connect(edit tx), all.connect(edit tx))
+  _ = all.type_in(ann, "host Lulu")
+  _ = all.type_in(eve, "join 1 Rex")
+  var quiet = copy all
+  for _ in 0..1200 { _ = all.type_in(eve, "say {"x".repeat(120)}") }
+  lines = "rules\n".repeat(each(80, 200)) + "say Sorry"
+  (talk, rest) = all.type_in(ann, lines).cut_text("missed some remarks.\n")
+  expect "Rex drops anchor.\n{rest else ""}" == quiet.type_in(ann, lines)
+  expect max_outbox_size - 100 < talk.size < max_outbox_size + 100
+}

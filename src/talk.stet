@@ -29,6 +29,9 @@ pub fn handle_connection(edit connection: listener.Connection) {
   session = Session { client: shared_state.change(Shared, (all, tx) => all.connect(edit tx)) }
   loop {
     outbox = shared_state.change(Shared, (all, _) => all.take_outbox(session.client))
+
+    // A rival's talk can fill the socket, and then a pause in reading mustn't cost the connection.
+    if outbox.talk_size > 0 { connection.write_timeout = options.idle_timeout }
     connection.send(outbox.text)
     if outbox.is_last { return }
 
