@@ -42,6 +42,7 @@ pub type Order =
 pub data Refusal { message: Text }
 
 pub const join_usage = "Give the game and a one-word name: `join 1 Veronica`."
+pub const remark_limits = "A remark is up to 120 characters of plain text."
 
 pub const help = """
   Finding a game
@@ -153,8 +154,10 @@ fn remark(rest: Str) -> Remark {
     fail Refusal { message: "Give something to say: `say Good luck`." }
   }
 
-  Remark.of(text) else fail Refusal { message: "A remark is up to 120 characters of plain text." }
+  Remark.of(text) else fail Refusal { message: remark_limits }
 }
+
+pub fn is_remark(line: Str) -> Bool { line.words().first()?.equals_no_case_ascii("say") == true }
 
 fn is_plain(text: Str) -> Bool { not text.char_list().any(is_control) }
 

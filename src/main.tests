@@ -989,3 +989,13 @@ test "a player who keeps reading gets every remark, without typing anything" wit
     }
   })
 }
+
+test "a remark that's longer than a line may be is refused, and none of it is run" with scenarios {
+  with_server(() => {
+    _ = start_chat()
+    text = each("x".repeat(509), "海".repeat(170), "{" ".repeat(20_000)}leave")
+    expect send("ann", "Say {text}\nsay Sorry") == "{not_plain}Caroline says: Sorry\n"
+    expect receive("bob") == "Caroline says: Sorry\n"
+    expect send("ann", "say{"x".repeat(600)}") == "That line is too long. Over and out.\n"
+  })
+}

@@ -3,7 +3,7 @@ import net
 import shared_state
 import tasks
 import server/listener
-import ./command
+import ./command { Refusal }
 import ./room { ClientId }
 import ./state { Shared }
 
@@ -40,10 +40,22 @@ pub fn handle_connection(edit connection: listener.Connection) {
       max_line_size,
       state.output_signal(session.client),
       () => shared_state.read(Shared, all => all.has_output(session.client)),
-    ) else continue
+    ) catch :too_long {
+      refuse_long_line(edit connection, session.client)
+      continue
+    }
 
-    run_line(session.client, line.utf8_lossy())
+    if line is some(bytes) { run_line(session.client, bytes.utf8_lossy()) }
   }
+}
+
+// A long remark is refused like any other. Anything else that's so long ends the connection.
+fn refuse_long_line(edit connection: listener.Connection, client: ClientId) {
+  start = connection.buffered().first_items(max_line_size).utf8_lossy()
+  if not command.is_remark(start) { fail listener.EndReason.too_long }
+  connection.skip_line()
+  refusal = Refusal { message: command.remark_limits }
+  shared_state.change(Shared, (all, tx) => all.refuse(edit tx, client, refusal))
 }
 
 fn run_line(client: ClientId, line: Str) {
