@@ -999,3 +999,23 @@ test "a remark that's longer than a line may be is refused, and none of it is ru
     expect send("ann", "say{"x".repeat(600)}") == "That line is too long. Over and out.\n"
   })
 }
+
+test "players who talk at once all get the same remarks, in the same order" with scenarios {
+  with_server(() => {
+    players = ["Tom", "Lulu", "Sal"]
+    for at, name in players {
+      _ = send(name, if at == 0 { "host {name}" } else { "join 1 {name}" })
+    }
+
+    for name in players { _ = receive(name) }
+    replies = simulate(only: [], () => tasks.map_index(3, at => {
+      send(players[at], "say one\nsay two") + receive(players[at])
+    }))
+
+    expect replies.all(reply => reply == replies[0]) and replies[0].count("\n") == 6
+    for name in players {
+      expect replies[0].lines().filter(line => line.starts_with(name)).join(", ")
+        == "{name} says: one, {name} says: two"
+    }
+  })
+}

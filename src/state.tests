@@ -211,6 +211,7 @@ type Probe =
   | ask(Question)
   | plan_card_of(Caller, Choice)
   | trial(Trial)
+  | say
   | mistype
   | reconnect
   | drop
@@ -305,6 +306,7 @@ fn World.attempt(edit self, caller: Caller, probe: Probe) {
     :ask(question) => @send(caller, question.name)
     :plan_card_of(holder, choice) => @send(caller, "plan {@hands[holder].get(choice) else choice}")
     :trial(trial) => @send(caller, @trial_line(caller, trial))
+    :say => @send(caller, "say Ahoy")
     :mistype => @send(caller, "pcik 3")
     :reconnect => {
       @drop(caller)
@@ -353,7 +355,7 @@ test "no command's reply depends on a rival's plan, before or after either is re
   probes = moves.map(move => Probe.make(move))
     + Question.all.map(question => Probe.ask(question))
     + [Trial.rehearse, :rehearse_full, :guess(owner, 3), :swap(0, 4)].map(it => Probe.trial(it))
-    + [:plan_card_of(owner, 0), :mistype, :reconnect, :drop, :pass_time]
+    + [:plan_card_of(owner, 0), :say, :mistype, :reconnect, :drop, :pass_time]
   ready = each(List<Caller>(), [owner], [(owner + 1) % 3], [owner, (owner + 1) % 3])
   opening = ready.flat_map(caller => [(caller, Probe.make(:plan(5))), (caller, Probe.make(:ready))])
   for caller in 0..4 {
@@ -393,7 +395,8 @@ type Other = Int where 1 <= it <= 3
 type Routine = List<(Other, Probe)> where it.size <= 4
 
 // Caller 0 types nothing while the others repeat a routine. The start of a game and the end of a
-// step have a lot to tell, but there are only so many of those. In between, a screenful is plenty.
+// step have a lot to tell, but there are only so many of those. In between, a screenful is plenty,
+// apart from remarks, which aren't rationed.
 fn World.expect_no_flood(take self, routine: [(Other, Probe)]) {
   var lines = 0
   for _ in 0..40 {
@@ -401,7 +404,8 @@ fn World.expect_no_flood(take self, routine: [(Other, Probe)]) {
       @seen[0] = ""
       @attempt(caller, probe)
       has_moved_on = ["Type `pick", "Type `plan", "Closedown"].any(it => @seen[0].contains(it))
-      lines = if has_moved_on { 0 } else { lines + @seen[0].count("\n") }
+      added = @seen[0].count("\n") - @seen[0].count(" says: Ahoy\n")
+      lines = if has_moved_on { 0 } else { lines + added }
       expect lines <= 30
     }
   }
@@ -448,7 +452,7 @@ fn World.with_player_away() -> World {
 }
 
 test "however a player comes back, they're warned before they run out of time" {
-  probe = each(Probe.make(:look), :ask(:hands), :ask(:report), :make(:plan(5)), :reconnect)
+  probe = each(Probe.make(:look), :ask(:hands), :ask(:report), :make(:plan(5)), :say, :reconnect)
   World.with_player_away().expect_fair_warning([(1, probe)])
   World.drafted(1).expect_fair_warning([(0, :make(:plan(5))), (0, :make(:ready)), (1, probe)])
 }
@@ -467,6 +471,8 @@ const bad_lines: List<Text> = [
   "start",
   "pick 99",
   "plan 99",
+  "say",
+  "say a\rb",
 ]
 
 type Lapse = none_yet | missed_pick | missed_pick_and_waited_for | missed_plan | missed_last_plan
@@ -934,4 +940,71 @@ test "a rival's talk leaves a slow reader just as much room for everything else"
   (talk, rest) = all.type_in(ann, lines).cut_text("missed some remarks.\n")
   expect "Rex drops anchor.\n{rest else ""}" == quiet.type_in(ann, lines)
   expect max_outbox_size - 100 < talk.size < max_outbox_size + 100
+}
+
+// What a caller's `look` says of them: their game and station, or none if they're on shore.
+fn World.place_of(self, caller: Caller) -> (Text, Text)? {
+  var world = copy self
+  heading = try world.ask(caller, "look").lines().first_where(line => line.contains(". You are "))
+  ("{heading.cut(':').0}", "{(try heading.cut_text(". You are ").1).trim_suffix(".")}")
+}
+
+fn World.expect_remarks_to_stay_aboard(self) {
+  places = List.filled_by(4, caller => @place_of(caller))
+  for speaker in 0..4 {
+    var after = @cleared()
+    after.send(speaker, "say Ahoy")
+    (game_name, station) = places[speaker] else {
+      expect after.seen.join("") == "! You're not in a game. Try `help`.\n"
+      continue
+    }
+
+    for caller, seen in after.seen {
+      if places[caller]?.0 != game_name {
+        expect seen == ""
+      } else if after.seen[speaker].starts_with("{station} is back at the controls.\n") {
+        expect seen.lines().count(line => line == "{station} says: Ahoy") == 1
+      } else {
+        expect seen == "{station} says: Ahoy\n"
+      }
+    }
+  }
+}
+
+test "whatever has happened, a remark reaches just its own game, under its speaker's name" (
+  probes: Probes,
+) {
+  var world = each(World.gathered(), World.with_player_away(), World.drafted(1))
+  for (caller, probe) in probes { world.attempt(caller, probe) }
+  world.expect_remarks_to_stay_aboard()
+}
+
+test "whatever follows `say`, a rival is sent nothing, or one line under the speaker's name" (
+  text: Text,
+) {
+  var world = World.gathered().cleared()
+  world.send(0, "say {text}")
+  if world.seen[0].starts_with("! ") {
+    expect world.seen[1] == ""
+  } else {
+    expect world.seen[1] == world.seen[0] and world.seen[1].starts_with("Ship0 says: ")
+    expect world.seen[1].count("\n") == 1 and world.seen[1].bytes.count(byte => byte < ' ') == 1
+  }
+}
+
+test "the computer plays the same three hours, however much its rival talks" (seed: u64)
+    with Random = FakeRandom { seed } {
+  var quiet = World.gathered()
+  for caller in [1, 2] { quiet.make(caller, :leave) }
+  for move in [Move.bot, :start] { quiet.make(0, move) }
+  var chatty = copy quiet
+  for _ in 0..3 {
+    for move in List.filled(10, Move.pick(0)) + [:plan(5), :ready] {
+      line = line_for(0, move, quiet.seen[0], 1)
+      expect chatty.ask(0, "say {line}") == "Ship0 says: {line}\n"
+      expect chatty.ask(0, line) == quiet.ask(0, line)
+    }
+  }
+
+  expect quiet.seen[0].count("=== On the air") == 3
 }

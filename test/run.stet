@@ -97,6 +97,26 @@ fn rehearse_at_length(port: net.Port) {
   _ = player.read_to("\n! That's 166 minutes")
 }
 
+// The longest remark, far more often than a rival's socket and outbox could hold.
+fn talk_at_length(port: net.Port) {
+  var crew = gather(port, "host")
+  remark = "📻".repeat(120)
+  for _ in 0..400 {
+    crew[0].send("say {remark}{"\nsay {remark}".repeat(99)}")
+    for _ in 0..100 {
+      for at in 0..2 { _ = crew[at].read_to("Ship0 says: {remark}\n") }
+    }
+  }
+
+  crew[0].send("say {remark.repeat(2000)}")
+  _ = crew[0].read_to("! A remark is up to 120 characters")
+
+  // The third player has read none of it.
+  while not crew[2].read_to("\n").contains("missed some remarks") {}
+  crew[2].send("say Still here")
+  _ = crew[0].read_to("Ship2 says: Still here\n")
+}
+
 fn main() {
   program = Env.get("PROGRAM") else panic("PROGRAM isn't set")
   port = settings.port("PORT") else panic("PORT isn't set")
@@ -120,6 +140,7 @@ fn main() {
   _ = caller.read_to("! That game is private.")
 
   rehearse_at_length(port)
+  talk_at_length(port)
 
   if exec.stop(server, :term, 10s) is not :exited(0) { panic("the server didn't stop cleanly") }
 }
