@@ -1,5 +1,5 @@
 // A game and the people at it: who has which station, and what each of them is told.
-part admission, secrecy, timekeeping
+part admission, remarks, secrecy, timekeeping
 
 import clock { random_id }
 import codec
@@ -236,6 +236,12 @@ pub fn Room.obey(edit self, client: ClientId, order: Order, now: MonotonicTime) 
   claim if order is :rehearse(_) | :guess(_, _) { identical(@game, old @game) }
   claim if is_trial(order) { @deadline == old @deadline and @step() == (old self).step() }
 
+  // A remark always gets through, and does nothing but take the controls back.
+  claim if order is :say(_) { succeeds and only_talked(old self, self, client) }
+  claim if order is :say(remark) and (old @letters).is_empty() {
+    (old self).is_delivery_of(@letters, client, remark)
+  }
+
   station = @station_of(client)
   was_away = @seats[station].is_away
   if was_away { @welcome_back(station) }
@@ -388,13 +394,15 @@ fn Room.guess(edit self, station: Int, name: Str, entries: [Entry]) {
 
 fn Room.say(edit self, station: Int, remark: Remark) {
   speaker = @seats[station]
-  text = "{speaker.name} says: {remark}"
+  text = remark_line(speaker.name, remark)
   @letters.append(@seats.filter_map(seat => Letter {
     client: try seat.client,
     text,
     kind: if seat.client == speaker.client { :news } else { :talk },
   }))
 }
+
+fn remark_line(name: Str, remark: Remark) -> Text { "{name} says: {remark}" }
 
 fn Room.finish_turn(edit self, station: Int, now: MonotonicTime) {
   if not @awaited().is_empty() { @tell(station, @waiting_for()) }

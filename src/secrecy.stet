@@ -212,7 +212,10 @@ pub fn an_order_tells_nothing(
   claim if order is :look { result }
   claim if order is :hands { result }
   claim if order is :report { result }
-  claim if order is not (:bot | :pick(_) | :plan(_) | :ready | :look | :hands | :report) { result }
+  claim if order is :say(_) { result }
+  claim if order is not (:bot | :pick(_) | :plan(_) | :ready | :look | :hands | :report | :say(_)) {
+    result
+  }
 
   proof {
     unfold try_order

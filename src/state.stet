@@ -246,6 +246,8 @@ fn State.tell(edit self, edit tx: Tx, client: ClientId, text: Str) {
 
 // Talk doesn't count here, or a rival could fill the outbox and let the game's news overflow it.
 fn Outbox.add(edit self, text: Str) {
+  claim @is_last == (old @is_last or (old self).news_size() + text.size > max_outbox_size)
+
   if @is_last { return }
   @is_last = @text.size - @talk_size + text.size > max_outbox_size
   @text.add(if @is_last { "You fell too far behind." } else { text })
@@ -254,6 +256,11 @@ fn Outbox.add(edit self, text: Str) {
 
 // A remark that doesn't fit is left out, since nobody may get a rival disconnected by talking.
 fn Outbox.add_talk(edit self, text: Str) {
+  claim @is_last == old @is_last and @news_size() == (old self).news_size()
+  claim if not @is_last and old @text.size + text.size <= max_outbox_size {
+    @text.bytes == old @text.bytes + text.bytes + ['\n']
+  }
+
   fits = @text.size + text.size <= max_outbox_size
   if @is_last or (@has_missed_talk and not fits) { return }
   if not fits { @has_missed_talk = true }
@@ -262,6 +269,8 @@ fn Outbox.add_talk(edit self, text: Str) {
   @text.push('\n')
   @talk_size += line.size + 1
 }
+
+spec fn Outbox.news_size(self) -> Int { @text.size - @talk_size }
 
 fn State.hang_up(edit self, edit tx: Tx, client: ClientId, last_words: Str) {
   @tell(edit tx, client, last_words)
