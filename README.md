@@ -119,9 +119,13 @@ Proved, for calls that don't panic:
 - **Private games.** A join without the whole code gets the same refusal whatever the state of the
   game, and changes nothing. One with the code gets in whenever it would in an open game. The code
   never changes. Only `join` and `rejoin` bring anyone aboard, and news is sent only to those aboard.
+- **Talk.** A game never refuses a well-formed remark. It sends it to each connected player under the
+  speaker's name, and to nobody else. Talking leaves the game, the guesses and the clock as they were,
+  and only gives the speaker the controls. A rival's remark is queued if it fits in a player's unread
+  output, and never counts toward the 128 KB at which they're disconnected.
 
-Those proofs stop at one game (src/room.stet), and say nothing of how long a reply takes. These are
-only tested:
+Those proofs stop at one game (src/room.stet) or one player's queue of output, and say nothing of how
+long a reply takes. These are only tested:
 - **What's printed.** Every line of the report, with its counts, reasons, payers and losses, is
   compared with a separate model on random hours. The scores and the verdict are compared with the
   printed payments, and the briefing and the crates with the game. A player's rows are compared with
@@ -140,6 +144,8 @@ only tested:
   games out, and that `rejoin` takes a key and never a code. Strangers try random commands and near
   misses of the code, and all that they and the players are sent is checked.
 - That others can't flood a player, or get them disconnected, by coming and going.
+- Which remarks are refused, how one is worded, and that it arrives once, in order and as one line.
+  That a flood of them doesn't disconnect a player who stops reading for less than half an hour.
 - That a check that fails on the timer stops only its own game, and the other games' clocks run on.
 - That the mate plans the same hour whatever a rival's plan holds.
 - Players acting at the same time. A script plays 200 games at once on the built server, half of
