@@ -84,10 +84,12 @@ There's no limit on how much a player may say. If you fall 128 KB behind in read
 remarks until you catch up, and are told so. You keep your connection, and still get the game's news.
 
 ## What's proved, and what's tested
-Proved, for calls that don't panic:
+These rules are proved, unless a run-time check fails (see the end). A *step* is one round of picks,
+or the planning of an hour.
 - **Schedules.** Every schedule fills exactly the hour, with no card twice. A plan becomes those
-  cards and gaps in that order, and then silence. It's refused only out of turn, or for a fault that
-  it has. Each station airs its own latest plan, or the mate's if it has none.
+  cards and gaps in that order, and then silence. It's refused only out of turn, or because it
+  repeats a card, has one that you don't hold, or is too long. Each station airs its own latest plan,
+  or the mate's if it has none.
 - **Cards.** The draft loses no card and gives none to two stations. A station gets the card that it
   picked from its crate, and airs only what it drafted, even when the mate plans.
 - **The air.** In each minute a station is faded if a swell was forecast, and otherwise plays the item
@@ -100,52 +102,57 @@ Proved, for calls that don't panic:
 - **Money.** A station's takings for an hour are each advertisement's fee for each listener who heard
   every minute of it, and nothing else. So one that a swell touches pays nothing. Earlier takings
   never change, and the leaders are the stations with the most.
-- **Rehearsals.** A rehearsal plays the station's own plan against an order for each rival, with
-  this hour's forecast. If those schedules air, every listener moves and every station is paid as
-  rehearsed. Guessing and rehearsing leave the game as it was, with its plans, money and random
-  numbers. A swap exchanges just its two cards, keeps the gaps before the last card, and has only
-  silence after it. A refused one leaves the plan alone. None of the three moves the clock or ends
-  the step.
+- **Rehearsals.** A rehearsal plays your plan against a schedule for each rival, with this hour's
+  forecast. If those schedules air, every listener moves and every station is paid as rehearsed.
+  Guessing and rehearsing leave the game as it was, with its plans, money and random numbers. A swap
+  exchanges just its two cards, keeps the gaps before the last card, and leaves only silence after
+  that card. A refused swap leaves the plan alone. No guess, swap or rehearsal moves the clock or
+  ends the step.
 - **Secrecy.** Until the hour airs, what's in a player's plan and guesses makes no difference to
   anything that the game sends or refuses to anyone else, whatever they type and whoever rejoins or
-  leaves (src/secrecy.stet). Nor does it show that a player who has the controls has guessed, swapped
-  or rehearsed. The mate plans from the forecast, the hands and random numbers. Only a whole key
-  finds a station, and no order changes another station's pick or plan before the step ends.
+  leaves (src/secrecy.stet). Rivals aren't told when you guess, swap or rehearse, unless that takes
+  the controls back from the mate. The mate plans from the forecast, the hands and random numbers.
+  Only the whole of a `rejoin` key matches a station, and a rival can't pick or plan for you.
 - **The clock** runs exactly while a player is waiting for a rival, and starts with one to five
   minutes. Nothing cancels or restarts it until the step ends or everyone who was waiting has left
   for good. If it's checked once it has run out, the step ends.
-- **The controls.** Enter always gives a player the controls. Others can't take them away, or end a
-  step in which that player has yet to decide. Only a clock that has run out on the player can.
+- **The controls.** Once the game gets your Enter, you have the controls. Only running out of time
+  can then take them away, or end a step before the game has your decision.
 - **Private games.** A join without the whole code gets the same refusal whatever the state of the
   game, and changes nothing. One with the code gets in whenever it would in an open game. The code
   never changes. Only `join` and `rejoin` bring anyone aboard, and news is sent only to those aboard.
-- **Talk.** A game never refuses a well-formed remark. It sends it to each connected player under the
-  speaker's name, and to nobody else. Talking leaves the game, the guesses and the clock as they were,
-  and only gives the speaker the controls. A rival's remark is queued if it fits in a player's unread
-  output, and never counts toward the 128 KB at which they're disconnected.
+- **Talk.** A game never refuses a well-formed remark. It sends it to each of its connected players,
+  and to nobody else. A remark gives its speaker the controls, and leaves the game, the guesses and
+  the clock as they were. Whatever is queued for you as a rival's talk is kept if it fits, and doesn't
+  count toward the 128 KB of unread output at which you're disconnected.
 
-Those proofs stop at one game (src/room.stet) or one player's queue of output, and say nothing of how
-long a reply takes. These are only tested:
+Those proofs stop at one game (src/room.stet) or one player's queue of output. They say nothing of
+when your line reaches the game, or its reply reaches you. **A rival who floods a slow connection with
+remarks can hold up both, so you can run out of time though you answered promptly** (see REVIEWS.md).
+
+These are only tested:
 - **What's printed.** Every line of the report, with its counts, reasons, payers and losses, is
   compared with a separate model on random hours. The scores and the verdict are compared with the
   printed payments, and the briefing and the crates with the game. A player's rows are compared with
   the model too, and measured against 80 columns.
-- **Guesses and rehearsals:** the usual guess, how a guess is checked and how long it lasts, which
-  swaps are refused, and that a rehearsal doesn't show whether a rival has planned yet. Rivals air
-  the guesses that a rehearsal printed, and its text is compared with the real report's.
+- **Guesses and rehearsals:** that a rehearsal uses your guesses, the usual guess, how a guess is
+  checked and how long it lasts, which swaps are refused, and that a rehearsal doesn't show whether a
+  rival has planned yet. Rivals air the guesses that a rehearsal printed, and its text is compared
+  with the real report's.
 - **The server around the games:** that it parses commands, sends each line to the right connection,
   keeps keys secret, and checks every game's clock each second. For secrecy, the same commands are
   played against two different plans, and all that the other callers are sent is compared.
-- That a valid command gets through to its game, that crates pass the right way, that a game has
-  three hours of ten picks, and that a slow player gets one minute or five as described above, and a
-  warning, before the mate takes over.
+- That the pick, plan or swap that the game acts on is the one that you typed.
+- That crates pass the right way, that a game has three hours of ten picks, and that a slow player
+  gets one minute or five as described above, and a warning, before the mate takes over.
 - That a refused line does what Enter would if the mate is standing in, and otherwise nothing.
 - That a code has eight letters or digits and differs from game to game, that `games` leaves private
   games out, and that `rejoin` takes a key and never a code. Strangers try random commands and near
   misses of the code, and all that they and the players are sent is checked.
 - That others can't flood a player, or get them disconnected, by coming and going.
-- Which remarks are refused, how one is worded, and that it arrives once, in order and as one line.
-  That a flood of them doesn't disconnect a player who stops reading for less than half an hour.
+- Which remarks are refused, and that each arrives once, in order, as one line and under its speaker's
+  name. That a rival's remarks are queued as talk, and that a flood of them doesn't disconnect a player
+  who stops reading for less than half an hour.
 - That a check that fails on the timer stops only its own game, and the other games' clocks run on.
 - That the mate plans the same hour whatever a rival's plan holds.
 - Players acting at the same time. A script plays 200 games at once on the built server, half of
