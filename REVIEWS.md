@@ -1,5 +1,48 @@
 # Reviews
 
+## 2027-01-09, of 938cb56
+No new bug, and six small questions for the owner. The code is as it was at the review below, so that
+review's bug is still open. This one looked at the clock, absent players, the computer's stations,
+swaps and guesses, and a busy server. All was seen on the built server, in real time.
+
+### For the owner to decide
+1. **Should one missed minute be able to cost the whole game?** Veronica was cut off at pick 2, and ran
+   out of time. Nobody waits for a player whom the mate stands in for, so Caroline's script then played
+   all three hours in 0.02 seconds. Veronica rejoined to "Closedown". `report` has only the last hour.
+2. **Should a player be able to see their key again?** It's printed once, at the start, and `look`
+   doesn't repeat it. Someone who loses their window, and so their connection, can't get back in.
+3. **Should `look` say that the clock is running?** A player is warned once. If they then press Enter,
+   they get their crate or hand, with no word of the clock or of the time that's left.
+4. **Should waiting for a friend count as silence?** Caroline typed `private Caroline`, and waited. After
+   30 minutes she was cut off with no warning, and her friend's code got "! There's no such game." A
+   host who was being sent remarks lost her station too. NOTES.md gives that limit.
+5. **Should the computer air the unfinished plan of a player who has left?** Veronica typed `plan -60`
+   and `leave`, without `ready`. Caroline was told that "the computer takes over", and the station then
+   aired an hour of silence. The README allows it: "Each station airs its own latest plan".
+6. **Should a wide space do after `say`?** `say`, U+3000 and `こんにちは`, as a Japanese keyboard types
+   it, gets "! I don't know that command." That space is dropped from the ends of a remark.
+
+There's also a cheaper case of question 5 below: 20 connections that each `host` push every older game
+off `games`, though it can still be joined by its number.
+
+### Tried, with nothing wrong
+- 500 whole games of two to four stations, people and computers, against a model written for this
+  review. They had about 1,700 clocks that ran out, 2,600 dropped connections, 5,300 rejoins, 1,200
+  players who left, 3,300 swaps and 4,100 guesses. Every refusal, notice and prompt went to the right
+  players, in the right order, and each clock ran out within about two seconds of its time. The passing
+  of crates, the usual guess, each rehearsal's takings, the plans that aired and the winners matched.
+- 1,950 connections that rehearsed without a pause. Other players were answered within 0.2 seconds, a
+  rejoin got in, and a pick with 0.3 seconds left counted.
+- 985 games whose planning ran out together. All aired within eight seconds, and picks made in other
+  games meanwhile counted. So did 50 picks sent while the server was frozen past their deadline.
+- 1,500 games in a row on one connection. Memory stayed at 4 MB when the guests quit, and reached 43 MB
+  when they dropped out and their games were kept.
+- Whether rivals' plans could make enough news to disconnect a player who isn't reading. With four long
+  names and a gap after every card, the largest of 300 whole games was 73 KB, of the 128 KB allowed.
+- Guessing at a code, at 200,000 tries a second, which would take months. First lines that look like
+  HTTP or telnet, a line that arrives in two parts with news between them, bad options, a port in use,
+  and a shutdown in mid-game.
+
 ## 2027-01-09, of 46562fa
 One bug, and five questions for the owner. All were seen on the built server, in real time.
 
