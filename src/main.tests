@@ -1,5 +1,6 @@
 // These tests run the real main on a simulated network and clock, so a wait takes no time and a
 // race can be repeated.
+import net
 import tasks
 import server/scenarios { checkpoint, close, send_sigterm, wait, write_bytes }
 
@@ -1017,5 +1018,98 @@ test "players who talk at once all get the same remarks, in the same order" with
       expect replies[0].lines().filter(line => line.starts_with(name)).join(", ")
         == "{name} says: one, {name} says: two"
     }
+  })
+}
+
+// Veronica's connection. Unlike with `send`, she can type without reading.
+type Terminal { socket: net.Conn }
+
+fn Terminal.open() -> Terminal {
+  Terminal { socket: net.connect("127.0.0.1", 8090) catch _ { panic("the server isn't up") } }
+}
+
+fn Terminal.type_in(self, line: Str) { expect Net.write(@socket, "{line}\n") is :sent }
+
+// Returns all that arrives, until there's a pause.
+fn Terminal.catch_up(self) -> Text {
+  var bytes = List<u8>()
+  while tasks.limit_waits(100ms, () => Net.read(@socket, edit bytes, 1 << 20)) is :ok(_) {}
+  bytes.utf8_lossy()
+}
+
+const rivals: List<Text> = ["Caroline", "Luxy", "Atlanta"]
+
+// Veronica and her rivals make this many picks. Returns what she then sees, and what they do.
+fn draft_with_rivals(veronica: Terminal, picks: Int) -> (Text, List<Text>) {
+  veronica.type_in("host Veronica")
+  _ = veronica.catch_up()
+  for rival in rivals { _ = send(rival, "join 1 {rival}") }
+  veronica.type_in("start")
+  var hers = veronica.catch_up(), theirs = rivals.map(rival => receive(rival))
+  for _ in 0..picks {
+    for at, rival in rivals { _ = pick_from(rival, theirs[at]) }
+    veronica.type_in("pick {cards_on(hers)[0]}")
+    hers = veronica.catch_up()
+    theirs = rivals.map(rival => receive(rival))
+  }
+
+  (hers, theirs)
+}
+
+// Each rival makes ten of the longest remarks. Returns all that they're sent.
+fn chatter() -> Text {
+  line = "say {"📻".repeat(120)}"
+  rivals.map(rival => send(rival, "{line}\n".repeat(9) + line)).join("")
+    + rivals.map(rival => send(rival, "hands")).join("")
+}
+
+// The rivals chatter every 31 seconds or so. Veronica reads nothing, but speaks up each minute.
+fn chatter_for_an_hour(veronica: Terminal) {
+  for _ in 0..60 {
+    for _ in 0..2 {
+      expect not chatter().contains("Veronica has lost contact.")
+      wait(31s)
+    }
+
+    veronica.type_in("say still here")
+    for rival in rivals { expect receive(rival) == "Veronica says: still here\n" }
+  }
+}
+
+test "after an hour of talk that she hasn't read, a player's pick counts at once" with scenarios {
+  with_server(() => {
+    veronica = Terminal.open()
+    (hers, theirs) = draft_with_rivals(veronica, 1)
+    chatter_for_an_hour(veronica)
+    for at, rival in rivals { _ = pick_from(rival, theirs[at]) }
+    wait(2s)
+    card = cards_on(hers)[3]
+    veronica.type_in("pick {card}")
+    expect receive("Atlanta").starts_with("Veronica took ")
+    expect cards_on(send("Atlanta", "hands").split_text("Caroline holds").list()[0]).has(card)
+
+    screen = veronica.catch_up()
+    expect screen.count("Veronica says: still here\n") == 60
+    expect screen.count("You're too far behind, and have missed some remarks.\n") == 1
+    expect screen.contains("A rival is waiting. You have 1 minute.\nVeronica took ")
+    expect screen.contains("Pick 3 of 10") and screen.ends_with("Type `pick NUMBER`.\n")
+  })
+}
+
+test "after an hour of talk that she hasn't read, a player's own plan airs" with scenarios {
+  with_server(() => {
+    veronica = Terminal.open()
+    (hers, _) = draft_with_rivals(veronica, 10)
+    chatter_for_an_hour(veronica)
+    for rival in rivals { _ = send(rival, "plan -60\nready") }
+    wait(2s)
+    veronica.type_in("plan {order_from(hers)}\nready")
+    report = receive("Atlanta")
+    expect report.starts_with("\n=== On the air: the breakfast show ===")
+
+    aired = veronica.catch_up().cut_text("Type `ready`, or `plan` again.\n").1 else ""
+    expect rows_on(aired)[..6].map(row => "{row.words().list()[1]}").join(" ") == order_from(hers)
+    expect aired.lines().count(line => line.starts_with(":")) == 60
+    expect aired.contains("=== Hour 2 of 3") and aired.ends_with("Type `pick NUMBER`.\n")
   })
 }
