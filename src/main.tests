@@ -1113,3 +1113,88 @@ test "after an hour of talk that she hasn't read, a player's own plan airs" with
     expect aired.contains("=== Hour 2 of 3") and aired.ends_with("Type `pick NUMBER`.\n")
   })
 }
+
+type Rounds = Int where 0 <= it <= 16
+type Kilobytes = Int where 1 <= it <= 100
+type Typed = enter | hands | rules | typo | long_remark
+
+// What can go on while Veronica falls behind.
+type Lag = rivals_talk(Rounds) | types(Typed) | reads(Kilobytes) | takes_a_break
+type Lags = List<Lag> where it.size <= 6
+
+// A line, and a part of its answer that's in no other.
+fn line_and_answer(typed: Typed) -> (Text, Text) {
+  match typed {
+    :enter => ("", "You are Veronica.")
+    :hands => ("hands", "Atlanta holds ")
+    :rules => ("rules", "THE DIAL.")
+    :typo => ("pcik 3", "! I don't know that command.")
+    :long_remark => ("say {"海".repeat(400)}", not_plain)
+  }
+}
+
+test "however far talk has put a player behind, her lines are run at once, and all are answered" (
+  first: Rounds,
+  lags: Lags,
+) with scenarios {
+  with_server(() => {
+    veronica = Terminal.open()
+    _ = draft_with_rivals(veronica, 0)
+    var bytes = List<u8>()
+    for turn, lag in [Lag.rivals_talk(first)] + lags {
+      match lag {
+        :rivals_talk(rounds) => {
+          for _ in 0..rounds {
+            _ = chatter()
+            wait(31s)
+          }
+        }
+        :types(typed) => veronica.type_in(line_and_answer(typed).0)
+        :reads(size) =>
+          _ = tasks.limit_waits(100ms, () => Net.read(veronica.socket, edit bytes, size << 10))
+        :takes_a_break => wait(2m)
+      }
+
+      // Lines are run in order, so this vouches for any that she typed before it.
+      veronica.type_in("say {turn}")
+      for rival in rivals { expect receive(rival) == "Veronica says: {turn}\n" }
+    }
+
+    screen = bytes.utf8_lossy() + veronica.catch_up()
+    expect screen.count("Veronica says: ") == 1 + lags.size
+    for typed in Typed.all {
+      expect screen.count(line_and_answer(typed).1) == lags.count(lag => lag == :types(typed))
+    }
+  })
+}
+
+test "a player who sends many commands at once gets every answer, however slowly she reads"
+    with scenarios {
+  with_server(() => {
+    veronica = Terminal.open()
+    _ = draft_with_rivals(veronica, 0)
+    for _ in 0..each(0, 16) {
+      _ = chatter()
+      wait(31s)
+    }
+
+    veronica.type_in("{"rules\n".repeat(1000)}quit")
+    var bytes = List<u8>()
+    while Net.read(veronica.socket, edit bytes, 5000) is :ok(_) { wait(1s) }
+    screen = bytes.utf8_lossy()
+    expect screen.count("THE DIAL.") == 1000 and screen.ends_with("Over and out.\n")
+  })
+}
+
+test "a player who fills her connection by herself, and reads nothing, loses it after a minute"
+    with scenarios {
+  with_server(() => {
+    veronica = Terminal.open()
+    _ = draft_with_rivals(veronica, 0)
+    veronica.type_in("{"rules\n".repeat(1000)}say Done")
+    wait(55s)
+    expect receive("Luxy") == ""
+    wait(10s)
+    expect receive("Luxy") == "Veronica has lost contact.\n"
+  })
+}
