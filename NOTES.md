@@ -2,13 +2,12 @@
 
 ## Open questions
 SPEC.md is a short brief, so these are decisions that its owner may want to change.
-- **May a player who has stopped reading miss remarks?** Yes, or a rival could get them disconnected
-  by talking, against rule 8. A remark is left out for a player whose unread output it would take past
-  128 KB, and they're told that they've missed some. Everyone else still gets it.
+- **How many of my own answers may I leave unread?** 128 KB, with the game's news, on top of what the
+  network holds. My next line then waits until I read, or a client could fill the server's memory.
+  Rivals' remarks never count toward that, but they can take up the network's share. It's the one
+  limit on rule 16, and takes some 60 unread presses of Enter to reach.
 - **Should there be a limit on how fast a player may talk, or a way to mute one?** There's neither. So
   a rival can bury my screen in remarks, and on a slow line delay my prompts, while the clock runs on.
-- **Does a `say` line of over 512 bytes close the connection, as other lines do?** No. It's refused as
-  too long a remark, since 170 Chinese characters would otherwise cost a player their connection.
 
 ## Rules that must always hold
 1. A listener hears at most one station at a time.
@@ -32,6 +31,7 @@ SPEC.md is a short brief, so these are decisions that its owner may want to chan
     station that said it.
 15. Talking changes nothing in the game: no pick, no plan, no money, and nothing that the computer will
     do.
+16. No rival's talk can make a line that I sent in time count late, or cost me my connection.
 
 ## Other rules
 - Anyone may join an open game that hasn't started. `games` lists the newest 20 that have a free
@@ -69,6 +69,7 @@ SPEC.md is a short brief, so these are decisions that its owner may want to chan
 - The control characters that a remark can't hold include a tab, Unicode's line and paragraph
   separators, and those that embed, isolate or override a direction of writing. The plain direction
   marks of Arabic and Hebrew are allowed.
+- A `say` line of over 512 bytes is refused as too long a remark, and keeps its connection.
 - A row of a rehearsal or a report fits in 80 columns. A player gets rows only for their own station,
   even if the mate planned it.
 - A player who rejoins or takes the controls back while a rival is waiting is told how long is left,
@@ -83,10 +84,10 @@ SPEC.md is a short brief, so these are decisions that its owner may want to chan
 - A refused command gets a line that begins with `!`, and changes nothing. But if the mate is standing
   in for that player and the game isn't over, it then counts as Enter, and takes the controls back.
 - A typo doesn't close the connection, since people type these commands. A wrong key does, and so do
-  a line over 512 bytes that isn't a `say`, 30 minutes of silence, and 128 KB of output that hasn't
-  been read, not counting rivals' remarks.
-- A connection that's full and reads nothing is closed after a minute, or after 30 minutes if it has
-  ever been sent a rival's remark.
+  a line over 512 bytes that isn't a `say`, 30 minutes of silence, and 128 KB of unread news since the
+  player's last line, not counting rivals' remarks.
+- A connection that's full and reads nothing is closed after a minute, unless it has ever been sent a
+  rival's remark. Then it's closed only if a line has waited 30 minutes for room for its answer.
 - A player is told of 20 comings and goings between one command of theirs and the next, and then
   just that there are more. Remarks aren't counted, and the game's own news is never held back.
 - Rejoining closes the station's earlier connection. Keys travel in plain text, like everything else.

@@ -81,7 +81,8 @@ you included. It works at any time aboard, from the gathering until after closed
 and it gains no time on the clock. The computer neither talks nor listens.
 
 There's no limit on how much a player may say. If you fall 128 KB behind in reading, you miss rivals'
-remarks until you catch up, and are told so. You keep your connection, and still get the game's news.
+remarks until you catch up, and are told so. You keep your connection, what you type counts as soon as
+it arrives, and you still get the game's news.
 
 ## What's proved, and what's tested
 These rules are proved, unless a run-time check fails (see the end). A *step* is one round of picks,
@@ -127,8 +128,7 @@ or the planning of an hour.
   count toward the 128 KB of unread output at which you're disconnected.
 
 Those proofs stop at one game (src/room.stet) or one player's queue of output. They say nothing of
-when your line reaches the game, or its reply reaches you. **A rival who floods a slow connection with
-remarks can hold up both, so you can run out of time though you answered promptly** (see REVIEWS.md).
+when your line reaches the game, or its reply reaches you.
 
 These are only tested:
 - **What's printed.** Every line of the report, with its counts, reasons, payers and losses, is
@@ -151,8 +151,9 @@ These are only tested:
   misses of the code, and all that they and the players are sent is checked.
 - That others can't flood a player, or get them disconnected, by coming and going.
 - Which remarks are refused, and that each arrives once, in order, as one line and under its speaker's
-  name. That a rival's remarks are queued as talk, and that a flood of them doesn't disconnect a player
-  who stops reading for less than half an hour.
+  name, and that a rival's remarks are queued as talk.
+- That however much talk a player hasn't read, their lines are run as they arrive and they keep their
+  connection. That a player who sends many commands at once, and reads, gets every answer.
 - That a check that fails on the timer stops only its own game, and the other games' clocks run on.
 - That the mate plans the same hour whatever a rival's plan holds.
 - Players acting at the same time. A script plays 200 games at once on the built server, half of

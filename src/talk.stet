@@ -1,4 +1,5 @@
-// Handles one connection: it runs each line that arrives, and sends whatever is in its outbox.
+// Handles one connection. One task runs each line that arrives, and another sends whatever is in
+// the outbox, so a line never waits for a socket that rivals' talk has filled.
 import net
 import shared_state
 import tasks
@@ -8,6 +9,7 @@ import ./room { ClientId }
 import ./state { Shared }
 
 const max_line_size = 512
+const max_stall = 30m  // How long a line, or the end of a connection, waits for the client to read.
 
 pub const options: listener.Options = listener.Options {
   max_connections: state.max_clients,
@@ -26,42 +28,111 @@ fn disconnect(client: ClientId) {
 }
 
 pub fn handle_connection(edit connection: listener.Connection) {
-  session = Session { client: shared_state.change(Shared, (all, tx) => all.connect(edit tx)) }
-  loop {
-    outbox = shared_state.change(Shared, (all, _) => all.take_outbox(session.client))
+  client = shared_state.change(Shared, (all, tx) => all.connect(edit tx))
+  session = Session { client }
+  socket = connection.socket
+  (ending, stopped) =
+    tasks.race(() => run_lines(edit connection, client), () => send_output(socket, client))
 
-    // A rival's talk can fill the socket, and then a pause in reading mustn't cost the connection.
-    if outbox.talk_size > 0 { connection.write_timeout = options.idle_timeout }
-    connection.send(outbox.text)
-    if outbox.is_last { return }
-
-    connection.mark_idle()
-    line = connection.read_line_or(
-      max_line_size,
-      state.output_signal(session.client),
-      () => shared_state.read(Shared, all => all.has_output(session.client)),
-    ) catch :too_long {
-      refuse_long_line(edit connection, session.client)
-      continue
-    }
-
-    if line is some(bytes) { run_line(session.client, bytes.utf8_lossy()) }
-  }
+  var sender = stopped else fail listener.EndReason.aborted
+  sender.load(client)
+  drop(session)  // Rivals are told now, however long the last of the output takes.
+  if sender.flush(after_talk: max_stall) is not :sent { fail listener.EndReason.aborted }
+  if ending is some(reason) { fail reason }
 }
+
+// Returns why the lines stopped, or none if the client has been hung up on.
+fn run_lines(edit connection: listener.Connection, client: ClientId) -> listener.EndReason? {
+  while not is_closing(client) {
+    run_next_line(edit connection, client) catch reason { return reason }
+  }
+
+  none
+}
+
+fn run_next_line(edit connection: listener.Connection, client: ClientId) {
+  connection.mark_idle()
+  signal = state.input_signal(client)
+  line = connection.read_line_or(max_line_size, signal, () => is_closing(client)) catch :too_long {
+    return refuse_long_line(edit connection, client)
+  }
+
+  if line is some(bytes) { run_line(client, bytes.utf8_lossy()) }
+}
+
+fn is_closing(client: ClientId) -> Bool { shared_state.read(Shared, all => all.is_closing(client)) }
 
 // A long remark is refused like any other. Anything else that's so long ends the connection.
 fn refuse_long_line(edit connection: listener.Connection, client: ClientId) {
   start = connection.buffered().first_items(max_line_size).utf8_lossy()
   if not command.is_remark(start) { fail listener.EndReason.too_long }
   connection.skip_line()
-  refusal = Refusal { message: command.remark_limits }
-  shared_state.change(Shared, (all, tx) => all.refuse(edit tx, client, refusal))
+  wait_for_room(client)
+  refuse(client, Refusal { message: command.remark_limits })
 }
 
 fn run_line(client: ClientId, line: Str) {
-  shared_state.change(Shared, (all, tx) => all.run(edit tx, client, command.parse(line))) catch e {
-    shared_state.change(Shared, (all, tx) => all.refuse(edit tx, client, e))
+  wait_for_room(client)
+  shared_state.change(Shared, (all, tx) => {
+    all.run(edit tx, client, command.parse(line))
+    all.finish_answer(client)
+  }) catch e {
+    refuse(client, e)
   }
+}
+
+fn refuse(client: ClientId, refusal: Refusal) {
+  shared_state.change(Shared, (all, tx) => {
+    all.refuse(edit tx, client, refusal)
+    all.finish_answer(client)
+  })
+}
+
+// A client that sends commands faster than it reads their answers is slowed down, and loses none.
+fn wait_for_room(client: ClientId) {
+  has_room = state.input_signal(client).wait_until(max_stall, () => {
+    shared_state.read(Shared, all => all.has_room_for_answer(client))
+  })
+
+  if not has_room { fail listener.EndReason.aborted }
+}
+
+// Output that has left a client's outbox, and isn't in its socket yet.
+type Sender { socket: net.ConnId, unsent: List<u8> = [], has_carried_talk: Bool = false }
+
+// Runs until it's canceled, and returns what's left to send. Returns none if a write fails.
+fn send_output(socket: net.ConnId, client: ClientId) -> Sender? {
+  var sender = Sender { socket }
+  signal = state.output_signal(client)
+  while signal.wait_until(forever, () => shared_state.read(Shared, all => all.has_output(client))) {
+    sender.load(client)
+    match sender.flush(after_talk: forever) {
+      :sent => {}
+      :canceled => break
+      :closed | :timed_out | :malformed => return none
+    }
+  }
+
+  sender
+}
+
+fn Sender.load(edit self, client: ClientId) {
+  outbox = shared_state.change(Shared, (all, tx) => {
+    if not all.has_room_for_answer(client) { tx.wake_all(state.input_signal(client)) }
+    all.take_outbox(client)
+  })
+
+  @unsent.extend(outbox.text)
+  if outbox.talk_size > 0 { @has_carried_talk = true }
+}
+
+// Gives up on a client that reads nothing for a minute. But once a rival's talk may be what fills
+// the socket, the client has `after_talk`.
+fn Sender.flush(edit self, after_talk: Duration) -> Net.write {
+  patience = if @has_carried_talk { after_talk } else { options.write_timeout }
+  (outcome, size) = net.write_counted(@socket, @unsent, patience)
+  @unsent = copy @unsent[size..]
+  outcome
 }
 
 // The listener calls this whenever a connection ends, unless handle_connection returned normally.
