@@ -2,7 +2,7 @@
 // race can be repeated.
 import net
 import tasks
-import server/scenarios { checkpoint, close, send_sigterm, wait, write_bytes }
+import server/scenarios { Checkpoint, checkpoint, close, send_sigterm, wait, write_bytes }
 
 fn with_server(scenario: fn()) {
   scenarios.run(main, settings: ["--listen", "127.0.0.1:8090"], scenario)
@@ -1196,5 +1196,76 @@ test "a player who fills her connection by herself, and reads nothing, loses it 
     expect receive("Luxy") == ""
     wait(10s)
     expect receive("Luxy") == "Veronica has lost contact.\n"
+  })
+}
+
+const slow_down = "! Slow down: up to 10 remarks in 30 seconds.\n"
+
+// Waits until this long after the checkpoint.
+fn wait_until(began: Checkpoint, time: Duration) {
+  wait(time - Duration.from_ms(checkpoint().at - began.at))
+}
+
+// This many lines, to send at once.
+fn remarks(count: Int) -> Text { List.filled(count, "say Ahoy").join("\n") }
+
+test "ten of 10,000 remarks are sent, and a rival who isn't reading still gets her card"
+    with scenarios {
+  with_server(() => {
+    veronica = Terminal.open()
+    (hers, theirs) = draft_with_rivals(veronica, 1)
+    text = "x".repeat(120)
+    for batch in 0..10 {
+      answers = send("Caroline", List.filled(1000, "say {text}").join("\n"))
+      sent = if batch == 0 { 10 } else { 0 }
+      expect answers == "Caroline says: {text}\n".repeat(sent) + slow_down.repeat(1000 - sent)
+    }
+
+    for at, rival in rivals { _ = pick_from(rival, theirs[at]) }
+    wait(2s)
+    card = cards_on(hers)[3]
+    veronica.type_in("pick {card}")
+    news = receive("Caroline")
+    expect news.starts_with("Veronica took ") and not news.contains("out of time")
+    expect cards_on(send("Caroline", "hands").split_text("Caroline holds").list()[0]).has(card)
+    expect veronica.catch_up()
+      .starts_with("{"Caroline says: {text}\n".repeat(10)}A rival is waiting. You have 1 minute.\n")
+  })
+}
+
+test "a station makes ten remarks in any 30 seconds, even if it rejoins" with scenarios {
+  with_server(() => {
+    (crate, _) = start_chat()
+    heard = "Caroline says: Ahoy\n"
+    began = checkpoint()
+    expect send("ann", remarks(1)) == heard
+    wait_until(began, 20s)
+    expect send("ann", remarks(9)) == heard.repeat(9) and receive("bob") == heard.repeat(10)
+
+    wait_until(began, 29s)
+    expect send("ann", remarks(1)) == slow_down
+    expect_heard("bob", "say Hush", ["ann"], "Veronica says: Hush")
+    expect send("ann", "say\nsay {"x".repeat(121)}") == nothing_said + not_plain
+
+    wait_until(began, 31s)
+    expect send("ann", remarks(2)) == heard + slow_down
+    close("ann")
+    wait_until(began, 35s)
+    expect send("ann", "{rejoin_line(crate)}\n{remarks(1)}").ends_with(slow_down)
+    wait_until(began, 51s)
+    expect send("ann", remarks(10)) == heard.repeat(9) + slow_down
+  })
+}
+
+test "a station that joins starts with the remarks of one that has left" with scenarios {
+  with_server(() => {
+    _ = send("ann", "host Caroline")
+    began = checkpoint()
+    expect send("eve", "join 1 Pest\n{remarks(10)}").count("Pest says: Ahoy\n") == 10
+    if each(true, false) { _ = send("eve", "leave") } else { close("eve") }
+    expect send("cy", "join 1 Luxy\n{remarks(1)}").ends_with(slow_down)
+    expect send("ann", remarks(10)).count("Caroline says: Ahoy\n") == 10
+    wait_until(began, 31s)
+    expect send("cy", remarks(1)).ends_with("Luxy says: Ahoy\n")
   })
 }
