@@ -396,9 +396,9 @@ type Routine = List<(Other, Probe)> where it.size <= 4
 
 // Caller 0 types nothing while the others repeat a routine. The start of a game and the end of a
 // step have a lot to tell, but there are only so many of those. In between, a screenful is plenty,
-// apart from remarks, which aren't rationed.
+// and 30 remarks, since all this takes less than 30 seconds.
 fn World.expect_no_flood(take self, routine: [(Other, Probe)]) {
-  var lines = 0
+  var lines = 0, remarks = 0
   for _ in 0..40 {
     for (caller, probe) in routine {
       @seen[0] = ""
@@ -406,7 +406,8 @@ fn World.expect_no_flood(take self, routine: [(Other, Probe)]) {
       has_moved_on = ["Type `pick", "Type `plan", "Closedown"].any(it => @seen[0].contains(it))
       added = @seen[0].count("\n") - @seen[0].count(" says: Ahoy\n")
       lines = if has_moved_on { 0 } else { lines + added }
-      expect lines <= 30
+      remarks += @seen[0].count(" says: Ahoy\n")
+      expect lines <= 30 and remarks <= 30
     }
   }
 }
@@ -415,7 +416,7 @@ test "no two things that a rival or a stranger keeps doing will flood a player" 
   world = World.at(each(Phase.all))
   probes = [Move.join, :bot, :pick(0), :plan(5), :ready, :look, :leave, :rejoin].map(
     move => Probe.make(move)
-  ) + [:ask(:quit), :mistype, :reconnect, :drop, :pass_time]
+  ) + [:ask(:quit), :say, :mistype, :reconnect, :drop, :pass_time]
   caller = each(1, 3)
   for at, first in probes {
     for second in probes[at..] { world.expect_no_flood([(caller, first), (caller, second)]) }
@@ -1007,4 +1008,109 @@ test "the computer plays the same three hours, however much its rival talks" (se
   }
 
   expect quiet.seen[0].count("=== On the air") == 3
+}
+
+type Burst = Int where 1 <= it <= 12
+type Pause = Int where 1 <= it <= 31  // In seconds.
+
+// A caller on shore tries to join before anything else. `swaps_ships` leaves and joins again.
+type Antic = talks(Burst) | swaps_ships | leaves | drops | rejoins | starts | waits(Pause)
+type Antics = List<(Other, Antic)> where it.size <= 30
+
+// A plain model of the pace of talk, which forgets nothing. Stations are numbered as they join.
+type Logbook {
+  stations: List<Int?> = [0, 1, 2, none],      // Each caller's, while it's in the game.
+  counted: List<List<Int>> = [[0], [1], [2]],  // For each station, whose remarks count against it.
+  gone: List<Int> = [],
+  remarks: List<(Int, Int)> = [],  // The station and the second of each that was sent.
+}
+
+fn Logbook.allows(self, station: Int, second: Int) -> Bool {
+  @remarks.count(((speaker, at)) => @counted[station].has(speaker) and second - at < 30) < 10
+}
+
+// Catches up with whether a caller's station is still in the game, or they have a new one.
+fn Logbook.follow(edit self, caller: Caller, world: World) {
+  is_seated = world.all.rooms.at(1).listing().contains("Ship{caller}")
+  if is_seated and @stations[caller] is none {
+    @stations[caller] = @counted.size
+    @counted.push(@gone + [@counted.size])
+  } else if not is_seated and @stations[caller] is some(station) {
+    @gone.push(station)
+    @stations[caller] = none
+  }
+}
+
+// Returns the second at which caller 0 was sent each remark, having checked each against the model.
+fn remarks_sent_during(antics: [(Other, Antic)]) -> List<Int> {
+  sim.set_max_delay(0ms)
+  var world = World.gathered(), log = Logbook {}, second = 0, sent = List<Int>()
+  for (caller, antic) in antics {
+    if antic is :swaps_ships {
+      world.make(caller, :leave)
+      log.follow(caller, world)
+    }
+
+    if not world.is_in_first_game(caller) { world.make(caller, :join) }
+    log.follow(caller, world)
+    match antic {
+      :talks(burst) => {
+        for _ in 0..burst {
+          before = world.seen[0].size
+          answer = world.ask(caller, "say Ahoy")
+          for _ in 0..world.seen[0][before..].count(" says: ") { sent.push(second) }
+          if not world.is_in_first_game(caller) { continue }
+          station = log.stations[caller] else panic("the model has lost a station")
+          if log.allows(station, second) {
+            expect answer == "Ship{caller} says: Ahoy\n" and world.seen[0][before..] == answer
+            log.remarks.push((station, second))
+          } else {
+            expect answer == "! Slow down: up to 10 remarks in 30 seconds.\n"
+            expect world.seen[0].size == before
+          }
+        }
+      }
+      :swaps_ships => {}
+      :leaves => world.make(caller, :leave)
+      :drops => world.attempt(caller, :drop)
+      :rejoins => world.attempt(caller, :reconnect)
+      :starts => world.make(caller, :start)
+      :waits(pause) => {
+        _ = tasks.sleep(Duration.from_seconds(pause))
+        second += pause
+      }
+    }
+
+    log.follow(caller, world)
+  }
+
+  sent
+}
+
+test "however rivals come and go, each talks at the pace allowed, and I get at most 30 in 30 seconds" (
+  antics: Antics,
+) {
+  sent = remarks_sent_during(antics)
+  for first in sent { expect sent.count(each => first <= each < first + 30) <= 30 }
+}
+
+test "three rivals can make 30 remarks between them, and no newcomer adds to those" {
+  round: List<(Other, Antic)> = [(1, :talks(12)), (2, :talks(12)), (3, :talks(12))]
+  swaps: List<(Other, Antic)> = [(1, :swaps_ships), (2, :swaps_ships), (3, :swaps_ships)]
+  antics = round + swaps + [(1, :waits(29))] + round + [(1, :waits(1))] + round
+  expect remarks_sent_during(antics) == List.filled(30, 0) + List.filled(30, 30)
+}
+
+test "each newcomer starts with the remarks of all who have left, and counts each just once" {
+  antics: List<(Other, Antic)> = [
+    (1, :talks(3)),
+    (2, :talks(4)),
+    (2, :leaves),
+    (1, :swaps_ships),
+    (1, :swaps_ships),
+    (2, :talks(12)),
+    (3, :talks(12)),
+    (1, :talks(12)),
+  ]
+  expect remarks_sent_during(antics).size == 3 + 4 + 3 * 3
 }
