@@ -6,8 +6,6 @@ SPEC.md is a short brief, so these are decisions that its owner may want to chan
   network holds. My next line then waits until I read, or a client could fill the server's memory.
   Rivals' remarks never count toward that, but they can take up the network's share. It's the one
   limit on rule 16, and takes some 60 unread presses of Enter to reach.
-- **Should there be a limit on how fast a player may talk, or a way to mute one?** There's neither. So
-  a rival can bury my screen in remarks, and on a slow line delay my prompts, while the clock runs on.
 
 ## Rules that must always hold
 1. A listener hears at most one station at a time.
@@ -32,6 +30,7 @@ SPEC.md is a short brief, so these are decisions that its owner may want to chan
 15. Talking changes nothing in the game: no pick, no plan, no money, and nothing that the computer will
     do.
 16. No rival's talk can make a line that I sent in time count late, or cost me my connection.
+17. However rivals come and go, at most 30 of their remarks are sent my way in any 30 seconds.
 
 ## Other rules
 - Anyone may join an open game that hasn't started. `games` lists the newest 20 that have a free
@@ -70,6 +69,8 @@ SPEC.md is a short brief, so these are decisions that its owner may want to chan
   separators, and those that embed, isolate or override a direction of writing. The plain direction
   marks of Arabic and Hebrew are allowed.
 - A `say` line of over 512 bytes is refused as too long a remark, and keeps its connection.
+- A remark is refused as too fast only if it has no other fault. It stops counting once it's 30 seconds
+  old. Every station that joins before then starts with it, once, if its speaker has left.
 - A row of a rehearsal or a report fits in 80 columns. A player gets rows only for their own station,
   even if the mate planned it.
 - A player who rejoins or takes the controls back while a rival is waiting is told how long is left,

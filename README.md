@@ -80,9 +80,12 @@ you included. It works at any time aboard, from the gathering until after closed
 120 characters of plain text, in any language. It isn't kept for anyone who joins or rejoins later,
 and it gains no time on the clock. The computer neither talks nor listens.
 
-There's no limit on how much a player may say. If you fall 128 KB behind in reading, you miss rivals'
-remarks until you catch up, and are told so. You keep your connection, what you type counts as soon as
-it arrives, and you still get the game's news.
+A station may make up to 10 remarks in any 30 seconds. One more is refused, reaches nobody and isn't
+counted. Rejoining doesn't clear the count, and a station that joins starts with the remarks of any
+that have left that game.
+
+If you fall 128 KB behind in reading, you miss rivals' remarks until you catch up, and are told so. You
+keep your connection, what you type counts as soon as it arrives, and you still get the game's news.
 
 ## What's proved, and what's tested
 These rules are proved, unless a run-time check fails (see the end). A *step* is one round of picks,
@@ -122,10 +125,12 @@ or the planning of an hour.
 - **Private games.** A join without the whole code gets the same refusal whatever the state of the
   game, and changes nothing. One with the code gets in whenever it would in an open game. The code
   never changes. Only `join` and `rejoin` bring anyone aboard, and news is sent only to those aboard.
-- **Talk.** A game never refuses a well-formed remark. It sends it to each of its connected players,
-  and to nobody else. A remark gives its speaker the controls, and leaves the game, the guesses and
-  the clock as they were. Whatever is queued for you as a rival's talk is kept if it fits, and doesn't
-  count toward the 128 KB of unread output at which you're disconnected.
+- **Talk.** A game refuses a well-formed remark just when ten of those on its station's record were
+  made in the last 30 seconds, and rejoining leaves that record alone. It sends any other to each of
+  its connected players, and to nobody else. A remark gives its speaker the controls, and leaves the
+  game, the guesses and the clock as they were. Whatever is queued for you as a rival's talk is kept if
+  it fits, and doesn't count toward the 128 KB of unread output at which your lines wait or you're
+  disconnected.
 
 Those proofs stop at one game (src/room.stet) or one player's queue of output. They say nothing of
 when your line reaches the game, or its reply reaches you.
@@ -150,6 +155,8 @@ These are only tested:
   games out, and that `rejoin` takes a key and never a code. Strangers try random commands and near
   misses of the code, and all that they and the players are sent is checked.
 - That others can't flood a player, or get them disconnected, by coming and going.
+- That the right remarks are on a station's record, and that however rivals come and go, a player is
+  sent at most 30 of theirs in any 30 seconds.
 - Which remarks are refused, and that each arrives once, in order, as one line and under its speaker's
   name, and that a rival's remarks are queued as talk.
 - That however much talk a player hasn't read, their lines are run as they arrive and they keep their

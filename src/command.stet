@@ -69,6 +69,7 @@ pub const help = """
     rules                how to play
     look                 where things stand, and what you have to decide (or just press Enter)
     say Good luck, all!  talk to the players of your game, in up to 120 characters
+                         (up to 10 remarks in 30 seconds)
     leave                give up your station
     quit                 leave, and hang up
   """

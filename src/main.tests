@@ -916,6 +916,7 @@ test "a remark that's blank, too long or not plain text reaches nobody" with sce
 test "on shore there's nobody to talk to, but a remark is checked first" with scenarios {
   with_server(() => {
     expect send("ann", "help").contains("  say Good luck, all!  ")
+    expect send("ann", "help").contains("up to 10 remarks in 30 seconds")
     expect send("ann", "say hello") == "! You're not in a game. Try `help`.\n"
     expect send("ann", "say") == nothing_said
     expect send("ann", "say {"x".repeat(121)}") == not_plain
@@ -964,14 +965,16 @@ test "a rival's talk doesn't disconnect a player who has stopped reading" with s
     _ = send("ann", "host Caroline")
     _ = send("bob", "join 1 Veronica")
     _ = receive("ann")
+    began = checkpoint()
     text = "📻".repeat(120)
-    for _ in 0..10 {
-      expect send("bob", "say {text}\n".repeat(99) + "say {text}")
-        == "Veronica says: {text}\n".repeat(100)
+    for _ in 0..45 {
+      expect send("bob", "say {text}\n".repeat(9) + "say {text}")
+        == "Veronica says: {text}\n".repeat(10)
+      wait(30s)
     }
 
     _ = send("bob", "start")
-    wait(29m)
+    wait_until(began, 29m)
     screen = receive("ann")
     expect screen.count("You're too far behind, and have missed some remarks.\n") == 1
     expect screen.contains("type: rejoin 1 ") and screen.ends_with("Type `pick NUMBER`.\n")
@@ -984,9 +987,10 @@ test "a player who keeps reading gets every remark, without typing anything" wit
   with_server(() => {
     _ = start_chat()
     text = "📻".repeat(120)
-    for _ in 0..10 {
-      echo = send("bob", "say {text}\n".repeat(99) + "say {text}")
-      expect echo.count("\n") == 100 and receive("ann") == echo
+    for _ in 0..45 {
+      echo = send("bob", "say {text}\n".repeat(9) + "say {text}")
+      expect echo == "Veronica says: {text}\n".repeat(10) and receive("ann") == echo
+      wait(30s)
     }
   })
 }

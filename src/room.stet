@@ -8,6 +8,7 @@ import ./cards { max_stations }
 import ./command { Order, Refusal, Remark, StationName }
 import ./draft
 import ./game { Foul, Game, min_stations }
+import ./pace { Pace }
 import ./rehearsal { Guesses }
 import ./schedule { Entry, Fault }
 import ./screens
@@ -21,8 +22,8 @@ const computer_names: List<StationName> = ["Neptune", "Kraken", "Mermaid", "Barn
 
 pub type ClientId = Int
 
-// Traffic is news of someone coming or going, and talk is a rival's remark. Others can cause any
-// amount of either.
+// Traffic is news of someone coming or going, and talk is a rival's remark. Others can keep
+// causing either.
 pub type LetterKind = news | traffic | talk
 
 pub data Letter { client: ClientId, text: Text, kind: LetterKind = :news }
@@ -32,6 +33,7 @@ data Seat {
   key: Text? = none,  // What its player rejoins with. Without one, the computer runs the station.
   client: ClientId? = none,  // Its player's connection, while they have one.
   is_away: Bool = false,  // Its player ran out of time, and isn't waited for until they're back.
+  pace: Pace = Pace {},
 }
 
 pub type Room {
@@ -42,6 +44,10 @@ pub type Room {
   deadline: MonotonicTime? = none,      // The clock runs only while a player is kept waiting.
   last_parting: MonotonicTime? = none,  // When a player last disconnected or left.
   letters: List<Letter> = [],
+
+  // When the stations that have left made their latest remarks. A newcomer starts with these, or
+  // anyone could talk without limit by coming and going.
+  remarks_left_behind: List<MonotonicTime> = [],
 
   // What each station has guessed this hour. These are secret, and are kept out of the game so that
   // they can't affect it.
@@ -66,6 +72,11 @@ pub type Room {
   // Only the clock hands a player's turn to the mate. The other two claim it of everyone else.
   claim every pub method except [check_clock, obey, leave] {
     every station in 0..(old @seats).size { keeps_waiting_for(old self, self, station) }
+  }
+
+  // Rejoining, or anything else but a remark, leaves a station's count of remarks alone.
+  claim every pub method except [obey, leave, disconnect] {
+    every station, seat in old @seats { @seats.get(station)?.pace == seat.pace }
   }
 
   // A code lasts as long as its game.
@@ -139,11 +150,16 @@ pub fn Room.join(edit self, client: ClientId, name: StationName, code: Text?) {
     succeeds == ((old self).has_free_station() and not (old self).has_name(name))
   }
 
+  claim if succeeds {
+    @seats.last()?.pace == Pace { inherited: old @remarks_left_behind }
+  }
+
   if not @admits(code) {
     fail Refusal { message: "That game is private. Check its code." }
   }
 
-  @add_seat(Seat { name, key: codec.hex(Random.bytes(16)), client })
+  key = codec.hex(Random.bytes(16))
+  @add_seat(Seat { name, key, client, pace: Pace { inherited: @remarks_left_behind } })
   @look(@station_of(client))
 }
 
@@ -165,6 +181,7 @@ pub fn Room.leave(edit self, client: ClientId, now: MonotonicTime) {
   station = @station_of(client)
   if @game is none {
     seat = @seats.remove(station)
+    @remarks_left_behind = pace.recent(@remarks_left_behind + seat.pace.own, now)
     return @announce_traffic("{seat.name} has sailed away.")
   }
 
@@ -236,9 +253,11 @@ pub fn Room.obey(edit self, client: ClientId, order: Order, now: MonotonicTime) 
   claim if order is :rehearse(_) | :guess(_, _) { identical(@game, old @game) }
   claim if is_trial(order) { @deadline == old @deadline and @step() == (old self).step() }
 
-  // A remark always gets through, and does nothing but take the controls back.
-  claim if order is :say(_) { succeeds and only_talked(old self, self, client) }
-  claim if order is :say(remark) and (old @letters).is_empty() {
+  // A remark gets through unless it's too fast. It's counted, and otherwise does nothing but take
+  // the controls back.
+  claim if order is :say(_) { succeeds == ((old self).remarks_counted(client, now) < 10) }
+  claim if order is :say(_) and succeeds { only_talked(old self, self, client, now) }
+  claim if order is :say(remark) and succeeds and (old @letters).is_empty() {
     (old self).is_delivery_of(@letters, client, remark)
   }
 
@@ -324,7 +343,7 @@ fn Room.carry_out(edit self, station: Int, order: Order, now: MonotonicTime) {
     :hands => @tell(station, screens.hands(@started(), @names()))
     :report =>
       @tell(station, screens.last_hour(@started(), @names(), station) else "Nothing has aired.")
-    :say(remark) => @say(station, remark)
+    :say(remark) => @say(station, remark, now)
   }
 }
 
@@ -392,7 +411,12 @@ fn Room.guess(edit self, station: Int, name: Str, entries: [Entry]) {
   @tell(station, screens.guess(@seats[rival].name, rehearsal.order(entries, hand)))
 }
 
-fn Room.say(edit self, station: Int, remark: Remark) {
+fn Room.say(edit self, station: Int, remark: Remark, now: MonotonicTime) {
+  if not @seats[station].pace.allows_remark(now) {
+    fail Refusal { message: "Slow down: up to 10 remarks in 30 seconds." }
+  }
+
+  @seats[station].pace = @seats[station].pace.after_remark(now)
   speaker = @seats[station]
   text = remark_line(speaker.name, remark)
   @letters.append(@seats.filter_map(seat => Letter {

@@ -936,7 +936,11 @@ test "a rival's talk leaves a slow reader just as much room for everything else"
   _ = all.type_in(ann, "host Lulu")
   _ = all.type_in(eve, "join 1 Rex")
   var quiet = copy all
-  for _ in 0..1200 { _ = all.type_in(eve, "say {"x".repeat(120)}") }
+  for _ in 0..1200 {
+    _ = all.type_in(eve, "say {"x".repeat(120)}")
+    _ = tasks.sleep(3s)
+  }
+
   lines = "rules\n".repeat(each(80, 200)) + "say Sorry"
   (talk, rest) = all.type_in(ann, lines).cut_text("missed some remarks.\n")
   expect "Rex drops anchor.\n{rest else ""}" == quiet.type_in(ann, lines)
@@ -977,6 +981,7 @@ test "whatever has happened, a remark reaches just its own game, under its speak
 ) {
   var world = each(World.gathered(), World.with_player_away(), World.drafted(1))
   for (caller, probe) in probes { world.attempt(caller, probe) }
+  _ = tasks.sleep(30s)  // So that no remark is too fast.
   world.expect_remarks_to_stay_aboard()
 }
 
@@ -1004,6 +1009,7 @@ test "the computer plays the same three hours, however much its rival talks" (se
       line = line_for(0, move, quiet.seen[0], 1)
       expect chatty.ask(0, "say {line}") == "Ship0 says: {line}\n"
       expect chatty.ask(0, line) == quiet.ask(0, line)
+      _ = tasks.sleep(3s)
     }
   }
 

@@ -7,6 +7,7 @@ import tasks
 
 const games = 200
 const players = 3
+const slow_down = "! Slow down: up to 10 remarks in 30 seconds.\n"
 
 type Player { socket: net.Conn, unread: Text = "" }
 
@@ -97,14 +98,15 @@ fn rehearse_at_length(port: net.Port) {
   _ = player.read_to("\n! That's 166 minutes")
 }
 
-// The longest remark, far more often than a rival's socket and outbox could hold.
+// The longest remark, far more often than is allowed.
 fn talk_at_length(port: net.Port) {
   var crew = gather(port, "host")
   remark = "📻".repeat(120)
-  for _ in 0..400 {
+  for batch in 0..100 {
     crew[0].send("say {remark}{"\nsay {remark}".repeat(99)}")
-    for _ in 0..100 {
-      for at in 0..2 { _ = crew[at].read_to("Ship0 says: {remark}\n") }
+    for at in 0..100 {
+      is_sent = batch == 0 and at < 10
+      _ = crew[0].read_to(if is_sent { "Ship0 says: {remark}\n" } else { slow_down })
     }
   }
 
@@ -112,9 +114,11 @@ fn talk_at_length(port: net.Port) {
   _ = crew[0].read_to("! A remark is up to 120 characters")
 
   // The third player has read none of it.
-  while not crew[2].read_to("\n").contains("missed some remarks") {}
   crew[2].send("say Still here")
   _ = crew[0].read_to("Ship2 says: Still here\n")
+  if crew[2].read_to("Ship2 says: Still here\n").count("Ship0 says: {remark}\n") != 10 {
+    panic("a rival wasn't sent just ten remarks")
+  }
 }
 
 fn main() {
