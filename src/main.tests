@@ -1273,3 +1273,17 @@ test "a station that joins starts with the remarks of one that has left" with sc
     expect send("cy", remarks(1)).ends_with("Luxy says: Ahoy\n")
   })
 }
+
+test "asking for the help, the rules or the games takes the controls back" with scenarios {
+  with_server(() => {
+    line = each("help", "rules", "games")
+    _ = receive("cy")
+    usual = send("cy", line)
+    (third, _) = miss_second_pick()
+    expect send("bob", line) == "Rex is back at the controls.\n{usual}"
+    expect receive("ann") == "Rex is back at the controls.\n"
+    expect send("bob", line) == usual and receive("ann") == ""
+    expect pick_from("ann", third) == "Waiting for Rex.\n"
+    expect receive("bob") == "A rival is waiting. You have 1 minute.\n"
+  })
+}
