@@ -218,7 +218,7 @@ type Probe =
   | pass_time
 
 type Trial = rehearse | rehearse_full | guess(Caller, Choice) | swap(Choice, Choice)
-type Question = games | hands | report | help | quit
+type Question = games | hands | report | help | rules | quit
 type Probes = List<(Caller, Probe)> where it.size <= 12
 type Hour = Int where 1 <= it <= 3
 type Player = Int where 0 <= it <= 2
@@ -453,7 +453,8 @@ fn World.with_player_away() -> World {
 }
 
 test "however a player comes back, they're warned before they run out of time" {
-  probe = each(Probe.make(:look), :ask(:hands), :ask(:report), :make(:plan(5)), :say, :reconnect)
+  questions = [Question.hands, :report, :help, :rules, :games].map(question => Probe.ask(question))
+  probe = each(questions + [:make(:look), :make(:plan(5)), :say, :reconnect])
   World.with_player_away().expect_fair_warning([(1, probe)])
   World.drafted(1).expect_fair_warning([(0, :make(:plan(5))), (0, :make(:ready)), (1, probe)])
 }
@@ -540,6 +541,20 @@ test "whatever has happened, a refusal relieves the mate as Enter does, or else 
   var world = World.after(each(Lapse.all))
   for (caller, probe) in probes { world.attempt(caller, probe) }
   for caller in 0..4 { world.expect_refusals_to_be_enter(caller) }
+}
+
+// `request` is any command that there is, or that's added later.
+test "whatever a player asks, the mate then no longer stands in for them" (request: Command) {
+  var world = World.after(each(Lapse.all)), tx = Tx.for_test()
+  var draft = copy world.all
+  draft.run(edit tx, world.clients[1], request) catch refusal {
+    draft = world.all
+    draft.refuse(edit tx, world.clients[1], refusal)
+  }
+
+  world.all = draft
+  world.deliver()
+  expect not world.ask(1, "").contains("is back at the controls.")
 }
 
 type Rival = Int where it == 0 or it == 2
