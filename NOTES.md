@@ -53,8 +53,8 @@ SPEC.md is a short brief, so these are decisions that its owner may want to chan
 - A pick is final, and so is `ready`. Until then a plan can be replaced.
 - `rehearse`, `guess` and `swap` are allowed exactly when `plan` is, and get its refusals at other
   times. The form is checked first, then the time, and then the rest. Only `guess` needs no plan.
-- A guess, a swap, a rehearsal or a remark takes the controls back from the mate, as every order does.
-  Rivals are told that the player is back, just as for Enter.
+- Every command takes the controls back from the mate, even `help`, `rules` and `games`. Rivals are told
+  that the player is back, just as for Enter.
 - `guess Veronica x` is malformed, and is told the form. A gap such as -61 gets the same words as in
   `plan`.
 - A guess is checked for its rival's name, in any case, and then as a plan from that rival's hand. It's

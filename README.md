@@ -57,8 +57,8 @@ many listeners heard its first minute and its last, and what an advertisement ea
     :07-:09   9  advert  Zip Scooters             7 -> 4   4 x $6 = $24
 
 Once a rival is waiting, you have a minute to pick, or five for a plan or an hour's first pick.
-After that the ship's mate plays for you until you press Enter. A line that's refused, such as a late
-pick or a typo, gives you the controls back too. If you're cut off, connect again and type the
+After that the ship's mate plays for you until you press Enter. Any other line gives you the
+controls back too, even `help`, a late pick or a typo. If you're cut off, connect again and type the
 `rejoin` line that you were given at the start.
 
 ### Rehearsing
@@ -150,7 +150,8 @@ These are only tested:
 - That the pick, plan or swap that the game acts on is the one that you typed.
 - That crates pass the right way, that a game has three hours of ten picks, and that a slow player
   gets one minute or five as described above, and a warning, before the mate takes over.
-- That a refused line does what Enter would if the mate is standing in, and otherwise nothing.
+- That a refused line does what Enter would if the mate is standing in, and otherwise nothing. That
+  every other command takes the controls back too.
 - That a code has eight letters or digits and differs from game to game, that `games` leaves private
   games out, and that `rejoin` takes a key and never a code. Strangers try random commands and near
   misses of the code, and all that they and the players are sent is checked.

@@ -37,6 +37,7 @@ pub type Order =
   | hands
   | report
   | say(Remark)
+  | show(page: Text)  // The answer to a command that needs no game, such as `help`.
 
 // A command that can't be carried out, with what to tell the player. Its changes are dropped.
 pub data Refusal { message: Text }

@@ -344,6 +344,7 @@ fn Room.carry_out(edit self, station: Int, order: Order, now: MonotonicTime) {
     :report =>
       @tell(station, screens.last_hour(@started(), @names(), station) else "Nothing has aired.")
     :say(remark) => @say(station, remark, now)
+    :show(page) => @tell(station, page)
   }
 }
 

@@ -74,13 +74,13 @@ pub fn State.run(edit self, edit tx: Tx, client: ClientId, request: Command) {
   if @is_closing(client) { return }
   @clients.at_to_edit(client).traffic = 0
   match request {
-    :help => @tell(edit tx, client, command.help)
-    :rules => @tell(edit tx, client, command.rules)
+    :help => @show(edit tx, client, command.help)
+    :rules => @show(edit tx, client, command.rules)
     :quit => {
       if @clients.at(client).room is not none { @leave(edit tx, client) }
       @hang_up(edit tx, client, "Over and out.")
     }
-    :games => @tell(edit tx, client, @open_games())
+    :games => @show(edit tx, client, @open_games())
     :host(name) => @host(edit tx, client, name)
     :private(name) => @host(edit tx, client, name, room.draw_code())
     :join(number, name) => @join(edit tx, client, number, name)
@@ -93,6 +93,12 @@ pub fn State.run(edit self, edit tx: Tx, client: ClientId, request: Command) {
     :aboard(order) =>
       @change_room(edit tx, @room_of(client), here => here.obey(client, order, Clock.monotonic()))
   }
+}
+
+// Aboard, this goes through the room as an order, so that it takes the controls back from the mate.
+fn State.show(edit self, edit tx: Tx, client: ClientId, page: Str) {
+  number = @clients.at(client).room else return @tell(edit tx, client, page)
+  @change_room(edit tx, number, here => here.obey(client, :show(page), Clock.monotonic()))
 }
 
 // Answers a line that was refused, once that line's own changes have been dropped. The line still
