@@ -1287,3 +1287,39 @@ test "asking for the help, the rules or the games takes the controls back" with 
     expect receive("bob") == "A rival is waiting. You have 1 minute.\n"
   })
 }
+
+test "Enter ends with the time that's left to pick, and adds none" with scenarios {
+  with_server(() => {
+    (first, theirs) = start_chat()
+    _ = pick_from("ann", first)
+    _ = pick_from("bob", theirs)
+    second = receive("ann")
+    unhurried = send("bob", "look")
+    expect not unhurried.contains("A rival is waiting.")
+
+    began = checkpoint()
+    _ = pick_from("ann", second)
+    _ = receive("bob")
+    wait_until(began, 20.5s)
+    expect send("bob", "") == "{unhurried}A rival is waiting. You have 39 seconds.\n"
+    expect not send("ann", "look").contains("A rival is waiting.")
+    wait_until(began, 58s)
+    expect receive("ann") == ""
+    wait_until(began, 61s)
+    expect receive("ann").starts_with("Veronica is out of time")
+  })
+}
+
+test "`look` ends with the time that's left to plan, once, and so does a rejoin" with scenarios {
+  with_server(() => {
+    crates = start_chat()
+    _ = draft_chat(crates)
+    unhurried = send("bob", "look")
+    _ = send("ann", "plan -60\nready")
+    _ = receive("bob")
+    wait(90s)
+    hurried = "{unhurried}A rival is waiting. You have 3 minutes.\n"
+    expect send("bob", "look") == hurried
+    expect send("bob-again", rejoin_line(crates.1)).ends_with(hurried)
+  })
+}
