@@ -249,6 +249,12 @@ pub fn Room.obey(edit self, client: ClientId, order: Order, now: MonotonicTime) 
     }
   }
 
+  // Enter gains no time, and if the clock is running on a player, it ends by saying what's left.
+  claim if order is :look { @deadline == old @deadline }
+  claim if order is :look and @deadline is some(due) and @is_awaited(@station_of(client)) {
+    @letters.last() == Letter { client, text: screens.clock_warning(due - now) }
+  }
+
   // Guessing and rehearsing change nothing in the game, and no trial gains time or ends the step.
   claim if order is :rehearse(_) | :guess(_, _) { identical(@game, old @game) }
   claim if is_trial(order) { @deadline == old @deadline and @step() == (old self).step() }

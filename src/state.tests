@@ -557,6 +557,22 @@ test "whatever a player asks, the mate then no longer stands in for them" (reque
   expect not world.ask(1, "").contains("is back at the controls.")
 }
 
+test "whatever has happened, Enter ends with one warning if my time can run out, and else has none" (
+  probes: Probes,
+) {
+  var world = each(World.started(), World.with_player_away(), World.drafted(1))
+  for (caller, probe) in probes { world.attempt(caller, probe) }
+  for caller in 0..4 {
+    var after = copy world
+    answer = after.ask(caller, "")
+    after = after.cleared()
+    after.attempt(0, :pass_time)
+    has_run_out = after.seen[caller].contains("Press Enter to take the controls again.")
+    expect answer.count("A rival is waiting.") == if has_run_out { 1 } else { 0 }
+    expect answer.lines().last()?.starts_with("A rival is waiting. You have ") == has_run_out
+  }
+}
+
 type Rival = Int where it == 0 or it == 2
 type Hurries = List<(Rival, Probe)> where it.size <= 8
 
