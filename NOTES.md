@@ -73,8 +73,8 @@ SPEC.md is a short brief, so these are decisions that its owner may want to chan
   old. Every station that joins before then starts with it, once, if its speaker has left.
 - A row of a rehearsal or a report fits in 80 columns. A player gets rows only for their own station,
   even if the mate planned it.
-- A player who rejoins or takes the controls back while a rival is waiting is told how long is left,
-  rounded down. They get no extra time.
+- A player who presses Enter, rejoins or takes the controls back while the clock is running on them is
+  told how long is left, once, at the end, and rounded down. They get no extra time.
 - A player who runs out of time airs the last plan that they made. The mate plans only if there's none.
 - Stations that tie for the most money share the win.
 - `leave` and `quit` hand a station to the computer for good. A dropped connection keeps its station

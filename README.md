@@ -57,9 +57,9 @@ many listeners heard its first minute and its last, and what an advertisement ea
     :07-:09   9  advert  Zip Scooters             7 -> 4   4 x $6 = $24
 
 Once a rival is waiting, you have a minute to pick, or five for a plan or an hour's first pick.
-After that the ship's mate plays for you until you press Enter. Any other line gives you the
-controls back too, even `help`, a late pick or a typo. If you're cut off, connect again and type the
-`rejoin` line that you were given at the start.
+Enter and `look` say how much is left. After that the ship's mate plays for you until you press Enter.
+Any other line gives you the controls back too, even `help`, a late pick or a typo. If you're cut off,
+connect again and type the `rejoin` line that you were given at the start.
 
 ### Rehearsing
 Whenever you could `plan`, you can try your plan in private, as often as you like. The clock runs on.
@@ -119,7 +119,8 @@ or the planning of an hour.
   Only the whole of a `rejoin` key matches a station, and a rival can't pick or plan for you.
 - **The clock** runs exactly while a player is waiting for a rival, and starts with one to five
   minutes. Nothing cancels or restarts it until the step ends or everyone who was waiting has left
-  for good. If it's checked once it has run out, the step ends.
+  for good. If it's checked once it has run out, the step ends. While it's running on you, the answer
+  to Enter ends with a warning, and gains you no time.
 - **The controls.** Once the game gets your Enter, you have the controls. Only running out of time
   can then take them away, or end a step before the game has your decision.
 - **Private games.** A join without the whole code gets the same refusal whatever the state of the
@@ -149,7 +150,8 @@ These are only tested:
   played against two different plans, and all that the other callers are sent is compared.
 - That the pick, plan or swap that the game acts on is the one that you typed.
 - That crates pass the right way, that a game has three hours of ten picks, and that a slow player
-  gets one minute or five as described above, and a warning, before the mate takes over.
+  gets one minute or five as described above, and a warning, before the mate takes over. That the
+  answer to Enter has that warning just once, with the right time.
 - That a refused line does what Enter would if the mate is standing in, and otherwise nothing. That
   every other command takes the controls back too.
 - That a code has eight letters or digits and differs from game to game, that `games` leaves private

@@ -145,7 +145,8 @@ test "a rival is told nothing of a plan until it airs" with scenarios {
     expect send("ann", "plan -7 {mine[0]}").contains(":00-:06      silence  7 min")
     expect send("ann", "ready") == "Waiting for Rex.\n"
     expect receive("bob") == "A rival is waiting. You have 5 minutes.\n"
-    expect send("bob", "look\nhands\nreport") == before
+    warning = "A rival is waiting. You have 4 minutes.\n"
+    expect send("bob", "look\nhands\nreport") == before.replace("Lulu holds", "{warning}Lulu holds")
 
     expect send("bob", "plan {mine[0]}") == "! You don't hold card {mine[0]}.\n"
     expect send("bob", "plan -60 -1") == "! That's 61 minutes, which is 1 too many.\n"

@@ -221,7 +221,7 @@ pub fn Room.rejoin(edit self, client: ClientId, station: Int, now: MonotonicTime
   displaced = replace(edit @seats[station].client, client)
   @welcome_back(station)
   @look(station)
-  @warn_latecomer(station, now)
+  @warn_of_clock(station, now)
   displaced
 }
 
@@ -278,7 +278,7 @@ pub fn Room.obey(edit self, client: ClientId, order: Order, now: MonotonicTime) 
     }
   }
 
-  if was_away { @warn_latecomer(station, now) }
+  if was_away or order is :look { @warn_of_clock(station, now) }
 }
 
 pub fn Room.is_due(self, now: MonotonicTime) -> Bool {
@@ -520,8 +520,8 @@ fn Room.clock_notices(self) -> List<Letter> {
   letters_to(@seats, @awaited(), screens.clock_warning(@time_allowed()))
 }
 
-// A player who comes back after the clock has started has missed its notice.
-fn Room.warn_latecomer(edit self, station: Int, now: MonotonicTime) {
+// For a player who has missed the clock's notice, or whose `look` has pushed it off the screen.
+fn Room.warn_of_clock(edit self, station: Int, now: MonotonicTime) {
   due = @deadline else return
   if not @has_decided(station) { @tell(station, screens.clock_warning(due - now)) }
 }
