@@ -1324,3 +1324,46 @@ test "`look` ends with the time that's left to plan, once, and so does a rejoin"
     expect send("bob-again", rejoin_line(crates.1)).ends_with(hurried)
   })
 }
+
+const quiet_warning =
+  "You've been quiet for 25 minutes. Press Enter within 5 minutes to stay connected.\n"
+
+const too_quiet = "You've been quiet for too long. Over and out.\n"
+
+// The player is sent nothing until just before this time, and then this.
+fn expect_sent_at(player: Str, began: Checkpoint, time: Duration, text: Str) {
+  wait_until(began, time - 3s)
+  expect receive(player) == ""
+  wait_until(began, time + 1s)
+  expect receive(player) == text
+}
+
+test "a host who waits for a friend is warned, and Enter keeps her game" with scenarios {
+  with_server(() => {
+    began = checkpoint()
+    code = code_on(send("ann", "private Caroline"))
+    expect_sent_at("ann", began, 25m, quiet_warning)
+    wait_until(began, 29m)
+    expect send("ann", "").starts_with("Game 1: Caroline.")
+    wait_until(began, 40m)
+    expect send("bob", "join 1 Veronica {code}").contains("You are Veronica.")
+    expect receive("ann") == "Veronica drops anchor.\n"
+    for minute in 41..=59 {
+      wait_until(began, 1m * minute - 30s)
+      expect_heard("bob", "say Hello?", ["ann"], "Veronica says: Hello?")
+      if minute == 54 { expect_sent_at("ann", began, 54m, quiet_warning) }
+    }
+
+    expect_sent_at("ann", began, 59m, too_quiet)
+    expect receive("bob") == "Caroline has sailed away.\n"
+  })
+}
+
+test "a caller who types nothing is warned at 25 minutes, and cut off at 30" with scenarios {
+  with_server(() => {
+    began = checkpoint()
+    _ = receive("ann")
+    expect_sent_at("ann", began, 25m, quiet_warning)
+    expect_sent_at("ann", began, 30m, too_quiet)
+  })
+}
