@@ -1367,3 +1367,68 @@ test "a caller who types nothing is warned at 25 minutes, and cut off at 30" wit
     expect_sent_at("ann", began, 30m, too_quiet)
   })
 }
+
+type Lull = Int where 1 <= it <= 20  // In minutes.
+
+// What Ann can do before a lull. Only the first two finish a line.
+type Stir = presses_enter | ends_a_long_remark | types_a_letter | starts_a_long_remark | nothing
+type Stirs = List<(Stir, Lull)> where it.size <= 6
+
+test "whatever is typed or sent, the warning comes 25 minutes after my last line, and the end at 30" (
+  stirs: Stirs,
+) with scenarios {
+  with_server(() => {
+    _ = send("ann", "host Caroline")
+    _ = send("bob", "join 1 Veronica")
+    var quiet_for = 0
+    for (stir, lull) in stirs {
+      // Each part ends with a space, so that a long line always begins with the word `say`.
+      typed = match stir {
+        :presses_enter => "\n"
+        :ends_a_long_remark => "say {"x".repeat(600)}\n"
+        :types_a_letter => "say x "
+        :starts_a_long_remark => "say {"x".repeat(600)} "
+        :nothing => ""
+      }
+
+      _ = write_bytes("ann", typed, 1s)
+      if typed.ends_with("\n") { quiet_for = 0 }
+      expect not send("bob", "say Hello?").contains("quiet")
+      wait(1m * lull + 1s)
+
+      var expected = "Veronica says: Hello?\n"
+      if quiet_for < 25 <= quiet_for + lull { expected.add(quiet_warning) }
+      quiet_for += lull
+      if quiet_for >= 30 { expected.add(too_quiet) }
+      reply = write_bytes("ann", "", 1s)
+      expect reply.bytes() == expected and reply.is_closed() == (quiet_for >= 30)
+      if reply.is_closed() { break }
+    }
+  })
+}
+
+test "a server that was frozen still gives five minutes' warning" with scenarios {
+  with_server(() => {
+    _ = receive("ann")
+    began = checkpoint()
+    scenarios.main_host().pause(40m)
+    wait_until(began, 40m + 1s)
+    expect receive("ann") == quiet_warning
+    expect_sent_at("ann", began, 45m, too_quiet)
+  })
+}
+
+test "a full server doesn't cut off a quiet caller to make room" with scenarios {
+  with_server(() => {
+    _ = receive("ann")
+    others = List.filled_by(1999, _ => {
+      other = Terminal.open()
+      other.type_in("games")
+      other
+    })
+
+    wait(1m)
+    expect receive("bob") == "The server is full. Try again later.\n"
+    expect receive("ann") == "" and others.size == 1999
+  })
+}
