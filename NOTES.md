@@ -6,6 +6,8 @@ SPEC.md is a short brief, so these are decisions that its owner may want to chan
   network holds. My next line then waits until I read, or a client could fill the server's memory.
   Rivals' remarks never count toward that, but they can take up the network's share. It's the one
   limit on rule 16, and takes some 60 unread presses of Enter to reach.
+- **May a full server drop a caller who has never typed anything, to let in another?** No, since that
+  would break rule 18. So 2,000 silent connections keep everyone else out for 30 minutes.
 
 ## Rules that must always hold
 1. A listener hears at most one station at a time.
@@ -31,6 +33,7 @@ SPEC.md is a short brief, so these are decisions that its owner may want to chan
     do.
 16. No rival's talk can make a line that I sent in time count late, or cost me my connection.
 17. However rivals come and go, at most 30 of their remarks are sent my way in any 30 seconds.
+18. I'm never cut off for being quiet without five minutes' warning.
 
 ## Other rules
 - Anyone may join an open game that hasn't started. `games` lists the newest 20 that have a free
@@ -85,10 +88,11 @@ SPEC.md is a short brief, so these are decisions that its owner may want to chan
 - A refused command gets a line that begins with `!`, and changes nothing. But if the mate is standing
   in for that player and the game isn't over, it then counts as Enter, and takes the controls back.
 - A typo doesn't close the connection, since people type these commands. A wrong key does, and so do
-  a line over 512 bytes that isn't a `say`, 30 minutes of silence, and 128 KB of unread news since the
-  player's last line, not counting rivals' remarks.
+  a line over 512 bytes that isn't a `say`, 30 minutes without a whole line, and 128 KB of unread news
+  since the player's last line, not counting rivals' remarks.
 - A connection that's full and reads nothing is closed after a minute, unless it has ever been sent a
-  rival's remark. Then it's closed only if a line has waited 30 minutes for room for its answer.
+  rival's remark. Then it has 30 minutes to make room for a waiting line's answer, or to read the last
+  of its output once it has quit or been cut off.
 - A player is told of 20 comings and goings between one command of theirs and the next, and then
   just that there are more. Remarks aren't counted, and the game's own news is never held back.
 - Rejoining closes the station's earlier connection. Keys travel in plain text, like everything else.

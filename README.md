@@ -22,6 +22,9 @@ either kind of game, anyone aboard can add a `bot` or `start`.
 `help` lists the commands, and `rules` explains the game. Games are kept in memory, so they end when
 the server stops.
 
+After 25 minutes without a line from you, you're warned, and five minutes later you're cut off. Any
+line starts the 30 minutes afresh, so press Enter now and then while you wait for a friend.
+
 There's no limit for one address. So one caller can fill the server or slow it for everyone, and by
 filling it can displace a game that nobody is connected to. That game's players then can't `rejoin`.
 
@@ -164,6 +167,8 @@ These are only tested:
   name, and that a rival's remarks are queued as talk.
 - That however much talk a player hasn't read, their lines are run as they arrive and they keep their
   connection. That a player who sends many commands at once, and reads, gets every answer.
+- That a quiet caller is warned after 25 minutes and cut off five later, whatever they're sent, and
+  never sooner, even by a server that's full or was frozen.
 - That a check that fails on the timer stops only its own game, and the other games' clocks run on.
 - That the mate plans the same hour whatever a rival's plan holds.
 - Players acting at the same time. A script plays 200 games at once on the built server, half of

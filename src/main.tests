@@ -289,7 +289,7 @@ test "a player who is silent for half an hour is disconnected, and can rejoin" w
   with_server(() => {
     line = rejoin_line(send("ann", "host Lulu\nbot\nstart"))
     wait(29m)
-    expect receive("ann") == ""
+    expect receive("ann") == quiet_warning
     wait(2m)
     expect receive("ann") == "You've been quiet for too long. Over and out.\n"
     expect send("ann-again", line).contains("Pick 1 of 10")
@@ -978,7 +978,8 @@ test "a rival's talk doesn't disconnect a player who has stopped reading" with s
     wait_until(began, 29m)
     screen = receive("ann")
     expect screen.count("You're too far behind, and have missed some remarks.\n") == 1
-    expect screen.contains("type: rejoin 1 ") and screen.ends_with("Type `pick NUMBER`.\n")
+    expect screen.contains("type: rejoin 1 ")
+      and screen.ends_with("Type `pick NUMBER`.\n{quiet_warning}")
     expect_heard("bob", "say Still there?", ["ann"], "Veronica says: Still there?")
     expect pick_from("ann", screen) == "Waiting for Veronica.\n"
   })
@@ -1430,5 +1431,18 @@ test "a full server doesn't cut off a quiet caller to make room" with scenarios 
     wait(1m)
     expect receive("bob") == "The server is full. Try again later.\n"
     expect receive("ann") == "" and others.size == 1999
+  })
+}
+
+test "an Enter that was sent in time counts, though the server was frozen" with scenarios {
+  with_server(() => {
+    _ = send("ann", "host Caroline")
+    wait(26m)
+    expect receive("ann") == quiet_warning
+    scenarios.main_host().pause(10m)
+    expect send("ann", "") == ""
+    wait(10m)
+    reply = write_bytes("ann", "", 1s)
+    expect reply.bytes().starts_with("Game 1: Caroline.") and not reply.is_closed()
   })
 }

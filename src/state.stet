@@ -250,7 +250,7 @@ fn State.tell_of_traffic(edit self, edit tx: Tx, client: ClientId, text: Str) {
 }
 
 // Queues one or more lines for a client. `text` has no final newline.
-fn State.tell(edit self, edit tx: Tx, client: ClientId, text: Str) {
+pub fn State.tell(edit self, edit tx: Tx, client: ClientId, text: Str) {
   @clients.at_to_edit(client).outbox.add(text)
   tx.wake_all(output_signal(client))
   if @is_closing(client) { tx.wake_all(input_signal(client)) }

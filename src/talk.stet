@@ -10,10 +10,17 @@ import ./state { Shared }
 
 const max_line_size = 512
 const max_stall = 30m  // How long a line, or the end of a connection, waits for the client to read.
+const max_turn = 25us  // A burst of lines is run for this long before others get a turn.
+const quiet_time = 25m
+const notice_time = 5m
+
+const quiet_warning =
+  "You've been quiet for 25 minutes. Press Enter within 5 minutes to stay connected."
 
 pub const options: listener.Options = listener.Options {
   max_connections: state.max_clients,
-  idle_timeout: 30m,
+  idle_timeout: forever,    // `next_line` times a quiet client, so as to warn it.
+  evict_when_full: :never,  // That would cut one off with no warning.
   shutdown_timeout: 4s,
   files_per_connection: 0,
   memory_per_connection: 256 << 10,
@@ -43,36 +50,81 @@ pub fn handle_connection(edit connection: listener.Connection) {
 
 // Returns why the lines stopped, or none if the client has been hung up on.
 fn run_lines(edit connection: listener.Connection, client: ClientId) -> listener.EndReason? {
+  var turn_began = Clock.monotonic()
   while not is_closing(client) {
-    run_next_line(edit connection, client) catch reason { return reason }
+    line = (next_line(edit connection, client) catch reason { return reason }) else break
+    wait_for_room(client) catch reason { return reason }
+    if is_too_long(line) {
+      refuse(client, Refusal { message: command.remark_limits })
+    } else {
+      run_line(client, line.utf8_lossy())
+    }
+
+    if Clock.monotonic() - turn_began >= max_turn {
+      _ = tasks.sleep(0s)
+      turn_began = Clock.monotonic()
+    }
   }
 
   none
 }
 
-fn run_next_line(edit connection: listener.Connection, client: ClientId) {
-  connection.mark_idle()
-  signal = state.input_signal(client)
-  line = connection.read_line_or(max_line_size, signal, () => is_closing(client)) catch :too_long {
-    return refuse_long_line(edit connection, client)
-  }
-
-  if line is some(bytes) { run_line(client, bytes.utf8_lossy()) }
-}
-
 fn is_closing(client: ClientId) -> Bool { shared_state.read(Shared, all => all.is_closing(client)) }
 
-// A long remark is refused like any other. Anything else that's so long ends the connection.
-fn refuse_long_line(edit connection: listener.Connection, client: ClientId) {
-  start = connection.buffered().first_items(max_line_size).utf8_lossy()
-  if not command.is_remark(start) { fail listener.EndReason.too_long }
-  connection.skip_line()
-  wait_for_room(client)
-  refuse(client, Refusal { message: command.remark_limits })
+// Returns none if the client is hung up on first.
+fn next_line(edit connection: listener.Connection, client: ClientId) -> List<u8>? {
+  connection.mark_idle()
+  var line = List<u8>()
+  var outcome = read_rest(edit connection, edit line, client, quiet_time)
+  if outcome is :timed_out {
+    shared_state.change(Shared, (all, tx) => all.tell(edit tx, client, quiet_warning))
+    outcome = read_rest(edit connection, edit line, client, notice_time)
+  }
+
+  match outcome {
+    :input => line
+    :condition_met => none
+    :timed_out => fail listener.EndReason.idle
+  }
 }
 
+// Adds to `line` until it's whole, the client is hung up on, or the time is up. The listener's own
+// timeouts won't do, since they count from the last byte and can't be resumed.
+fn read_rest(
+  edit connection: listener.Connection,
+  edit line: List<u8>,
+  client: ClientId,
+  time: Duration,
+) -> listener.InputWaitResult {
+  deadline = Clock.monotonic() + time
+  loop {
+    end = connection.buffered().find_or_end('\n')
+    is_whole = end < connection.buffered_size()
+    line.extend(connection.buffered()[..end])
+    line.truncate(max_line_size + 2)  // That's too long, even if it ends with a CR.
+    connection.skip(if is_whole { end + 1 } else { end })
+
+    // A long remark is refused like any other. Anything else that's so long ends the connection.
+    if is_too_long(line) and not command.is_remark(line[..max_line_size].utf8_lossy()) {
+      fail listener.EndReason.too_long
+    }
+
+    if is_whole { return :input }
+    left = deadline - Clock.monotonic()
+    if left <= 0s { return :timed_out }
+    outcome =
+      connection.wait_for_more_input_or(state.input_signal(client), left, () => is_closing(client))
+    if outcome is :timed_out and Net.peek(connection.socket) is :has_input {
+      connection.fill_buffer()  // It arrived while the server was held up.
+    } else if outcome is not :input {
+      return outcome
+    }
+  }
+}
+
+fn is_too_long(line: [u8]) -> Bool { (line.strip_suffix("\r") else line).size > max_line_size }
+
 fn run_line(client: ClientId, line: Str) {
-  wait_for_room(client)
   shared_state.change(Shared, (all, tx) => {
     all.run(edit tx, client, command.parse(line))
     all.finish_answer(client)
