@@ -12,7 +12,14 @@ pub fn recent(times: [MonotonicTime], now: MonotonicTime) -> List<MonotonicTime>
   times.filter(made => now - made < window)
 }
 
+// How many remarks of the last 30 seconds count against the station.
+pub spec fn Pace.count_at(self, now: MonotonicTime) -> Int {
+  @own.count(made => now - made < 30s) + @inherited.count(made => now - made < 30s)
+}
+
 pub fn Pace.allows_remark(self, now: MonotonicTime) -> Bool {
+  claim result == (@count_at(now) < 10)
+
   recent(@own, now).size + recent(@inherited, now).size < max_remarks
 }
 

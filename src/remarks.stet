@@ -1,12 +1,6 @@
 // The terms of Room's claims about `say`.
 part of room
 
-// How many remarks of the last 30 seconds count against a player.
-spec fn Room.remarks_counted(self, speaker: ClientId, now: MonotonicTime) -> Int {
-  counted = @seats[@station_of(speaker)].pace
-  counted.own.count(made => now - made < 30s) + counted.inherited.count(made => now - made < 30s)
-}
-
 // The game, the guesses and the clock are as they were, and so are the seats, but that the speaker
 // has the controls, and has made one more remark.
 spec fn only_talked(before: Room, after: Room, speaker: ClientId, now: MonotonicTime) -> Bool {

@@ -74,9 +74,11 @@ pub type Room {
     every station in 0..(old @seats).size { keeps_waiting_for(old self, self, station) }
   }
 
-  // Rejoining, or anything else but a remark, leaves a station's count of remarks alone.
-  claim every pub method except [obey, leave, disconnect] {
-    every station, seat in old @seats { @seats.get(station)?.pace == seat.pace }
+  // Losing contact and rejoining leave a station's count of remarks alone.
+  claim every pub method except [obey, leave] {
+    every station, seat in old @seats {
+      if old @game is not none { @seats.get(station)?.pace == seat.pace }
+    }
   }
 
   // A code lasts as long as its game.
@@ -261,7 +263,10 @@ pub fn Room.obey(edit self, client: ClientId, order: Order, now: MonotonicTime) 
 
   // A remark gets through unless it's too fast. It's counted, and otherwise does nothing but take
   // the controls back.
-  claim if order is :say(_) { succeeds == ((old self).remarks_counted(client, now) < 10) }
+  claim if order is :say(_) {
+    succeeds == ((old @seats)[(old self).station_of(client)].pace.count_at(now) < 10)
+  }
+
   claim if order is :say(_) and succeeds { only_talked(old self, self, client, now) }
   claim if order is :say(remark) and succeeds and (old @letters).is_empty() {
     (old self).is_delivery_of(@letters, client, remark)

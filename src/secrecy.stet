@@ -213,7 +213,16 @@ pub fn an_order_tells_nothing(
   claim if order is :hands { result }
   claim if order is :report { result }
   claim if order is :say(_) { result }
-  claim if order is not (:bot | :pick(_) | :plan(_) | :ready | :look | :hands | :report | :say(_)) {
+  claim if order is :show(_) { result }
+  claim if order is not (:bot
+      | :pick(_)
+      | :plan(_)
+      | :ready
+      | :look
+      | :hands
+      | :report
+      | :say(_)
+      | :show(_)) {
     result
   }
 
@@ -268,6 +277,8 @@ pub fn rejoining_tells_nothing(
   claim result
 
   is_same = a.rejoin(client, station, now) == b.rejoin(client, station, now)
+  prove a.seats == b.seats and a.deadline == b.deadline
+  prove is_same
   proof_only(is_same and are_twins(a, b, owner))
 }
 

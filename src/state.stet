@@ -21,7 +21,7 @@ const welcome = """
 pub data Outbox {
   text: Text = "",
   is_last: Bool = false,
-  talk_size: Int = 0,       // How much of the text is there because rivals talked.
+  talk_size: Size = 0,      // How much of the text is there because rivals talked.
   answered_size: Size = 0,  // How much of the rest was there once the latest line was answered.
   has_missed_talk: Bool = false,
 }
