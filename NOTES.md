@@ -3,9 +3,9 @@
 ## Open questions
 SPEC.md is a short brief, so these are decisions that its owner may want to change.
 - **How many of my own answers may I leave unread?** 128 KB, with the game's news, on top of what the
-  network holds. My next line then waits until I read, or a client could fill the server's memory.
-  Rivals' remarks never count toward that, but they can take up the network's share. It's the one
-  limit on rule 16, and takes some 60 unread presses of Enter to reach.
+  network holds. My next line then waits until I read, since otherwise a client could fill the server's
+  memory. Rivals' remarks never count toward that, but they can take up the network's share. It's the
+  one limit on rule 16, and takes some 60 unread presses of Enter to reach.
 - **May a full server drop a caller who has never typed anything, to let in another?** No, since that
   would break rule 18. So 2,000 silent connections keep everyone else out for 30 minutes.
 

@@ -88,7 +88,8 @@ counted. Rejoining doesn't clear the count, and a station that joins starts with
 that have left that game.
 
 If you fall 128 KB behind in reading, you miss rivals' remarks until you catch up, and are told so. You
-keep your connection, what you type counts as soon as it arrives, and you still get the game's news.
+keep your connection, what you type counts as soon as it arrives, and you still get the game's news. Only
+if you've left 128 KB of your own answers and news unread does your next line wait for you to read.
 
 ## What's proved, and what's tested
 These rules are proved, unless a run-time check fails (see the end). A *step* is one round of picks,
@@ -166,7 +167,8 @@ These are only tested:
 - Which remarks are refused, and that each arrives once, in order, as one line and under its speaker's
   name, and that a rival's remarks are queued as talk.
 - That however much talk a player hasn't read, their lines are run as they arrive and they keep their
-  connection. That a player who sends many commands at once, and reads, gets every answer.
+  connection, up to that 128 KB. That a player who sends many commands at once, and reads, gets every
+  answer.
 - That a quiet caller is warned after 25 minutes and cut off five later, whatever they're sent, and
   never sooner, even by a server that's full or was frozen.
 - That a check that fails on the timer stops only its own game, and the other games' clocks run on.

@@ -1192,6 +1192,23 @@ test "a player who sends many commands at once gets every answer, however slowly
   })
 }
 
+test "behind a full load of talk, a player can leave nearly 128 KB of her own answers unread"
+    with scenarios {
+  with_server(() => {
+    veronica = Terminal.open()
+    _ = draft_with_rivals(veronica, 0)
+    for _ in 0..16 {
+      _ = chatter()
+      wait(31s)
+    }
+
+    count = (127 << 10) / send("Luxy", "rules").size
+    veronica.type_in("{"rules\n".repeat(count)}say Done")
+    expect receive("Luxy") == "Veronica says: Done\n"
+    expect veronica.catch_up().count("THE DIAL.") == count
+  })
+}
+
 test "a player who fills her connection by herself, and reads nothing, loses it after a minute"
     with scenarios {
   with_server(() => {
