@@ -36,10 +36,10 @@ fn without_rows(screen: Str) -> Text {
   screen.lines().filter(line => not line.starts_with("  :")).join("\n")
 }
 
-// Ann is Lulu and Bob is Rex. Returns what each sees at the start.
+// Ann is Caroline and Bob is Veronica. Returns what each sees at the start.
 fn start_duel() -> (Text, Text) {
-  _ = send("ann", "host Lulu")
-  _ = send("bob", "join 1 Rex")
+  _ = send("ann", "host Caroline")
+  _ = send("bob", "join 1 Veronica")
   (send("ann", "start"), receive("bob"))
 }
 
@@ -49,7 +49,7 @@ fn draft_duel() -> (Text, Text) { draft_from(start_duel()) }
 fn draft_from(crates: (Text, Text)) -> (Text, Text) {
   var screens = crates
   for _ in 0..10 {
-    expect pick_from("ann", screens.0) == "Waiting for Rex.\n"
+    expect pick_from("ann", screens.0) == "Waiting for Veronica.\n"
     screens.1 = pick_from("bob", screens.1)
     screens.0 = receive("ann")
   }
@@ -143,10 +143,11 @@ test "a rival is told nothing of a plan until it airs" with scenarios {
     mine = cards_on(draft_duel().0)
     before = send("bob", "look\nhands\nreport")
     expect send("ann", "plan -7 {mine[0]}").contains(":00-:06      silence  7 min")
-    expect send("ann", "ready") == "Waiting for Rex.\n"
+    expect send("ann", "ready") == "Waiting for Veronica.\n"
     expect receive("bob") == "A rival is waiting. You have 5 minutes.\n"
     warning = "A rival is waiting. You have 4 minutes.\n"
-    expect send("bob", "look\nhands\nreport") == before.replace("Lulu holds", "{warning}Lulu holds")
+    expect send("bob", "look\nhands\nreport")
+      == before.replace("Caroline holds", "{warning}Caroline holds")
 
     expect send("bob", "plan {mine[0]}") == "! You don't hold card {mine[0]}.\n"
     expect send("bob", "plan -60 -1") == "! That's 61 minutes, which is 1 too many.\n"
@@ -174,7 +175,9 @@ test "the computer takes over from a player who leaves" with scenarios {
     _ = pick_from("ann", start_duel().0)
     _ = send("bob", "leave")
     screen = receive("ann")
-    expect screen.starts_with("Rex has sailed away, and the computer takes over.\nLulu took ")
+    expect screen.starts_with(
+      "Veronica has sailed away, and the computer takes over.\nCaroline took "
+    )
     expect pick_from("ann", screen).contains("Pick 3 of 10")
   })
 }
@@ -191,13 +194,15 @@ test "the mate stands in for a slow player, until they come back" with scenarios
 
     wait(6s)
     third = receive("ann")
-    expect third.starts_with("Rex is out of time, so the ship's mate stands in.\nLulu took ")
+    expect third.starts_with(
+      "Veronica is out of time, so the ship's mate stands in.\nCaroline took "
+    )
     fourth = pick_from("ann", third)
     expect fourth.contains("Pick 4 of 10")
 
     expect receive("bob").contains("Press Enter")
     expect send("bob", "").contains("Pick 4 of 10")
-    expect pick_from("ann", fourth) == "Rex is back at the controls.\nWaiting for Rex.\n"
+    expect pick_from("ann", fourth) == "Veronica is back at the controls.\nWaiting for Veronica.\n"
   })
 }
 
@@ -217,7 +222,7 @@ test "the clock runs only while a rival is waiting" with scenarios {
   with_server(() => {
     (first, _) = start_duel()
     wait(6m)
-    expect pick_from("ann", first) == "Waiting for Rex.\n"
+    expect pick_from("ann", first) == "Waiting for Veronica.\n"
     _ = send("ann", "leave")
     expect receive("bob").ends_with("the computer takes over.\n")
     wait(6m)
@@ -229,15 +234,15 @@ test "a player who is cut off gets their station back with its key" with scenari
   with_server(() => {
     (first, theirs) = start_duel()
     close("bob")
-    expect receive("ann") == "Rex has lost contact.\n"
-    expect pick_from("ann", first) == "Waiting for Rex.\n"
+    expect receive("ann") == "Veronica has lost contact.\n"
+    expect pick_from("ann", first) == "Waiting for Veronica.\n"
 
     guess = write_bytes("eve", "rejoin 1 {"0".repeat(32)}\n", 1s)
     expect guess.bytes().ends_with("No game has that number and key. Over and out.\n")
     expect guess.is_closed()
 
     screen = send("bob", rejoin_line(theirs))
-    expect screen.contains("You are Rex.") and cards_on(screen) == cards_on(theirs)
+    expect screen.contains("You are Veronica.") and cards_on(screen) == cards_on(theirs)
     expect pick_from("bob", screen).contains("Pick 2 of 10")
   })
 }
@@ -462,7 +467,7 @@ fn miss_second_pick() -> (Text, Text) {
   missed = pick_from("bob", theirs)
   _ = pick_from("ann", receive("ann"))
   wait(61s)
-  expect receive("bob").contains("Rex is out of time")
+  expect receive("bob").contains("Veronica is out of time")
   (receive("ann"), missed)
 }
 
@@ -472,15 +477,15 @@ test "a pick that comes too late takes the controls back, so the next one is wai
     (third, missed) = miss_second_pick()
     screen = pick_from("bob", missed)
     refusal = "! Card {cards_on(missed)[0]} isn't in your crate.\n"
-    expect screen == "{refusal}Rex is back at the controls.\n{send("bob", "")}"
+    expect screen == "{refusal}Veronica is back at the controls.\n{send("bob", "")}"
     expect screen.contains("Pick 3 of 10") and not screen.contains("A rival is waiting.")
-    expect receive("ann") == "Rex is back at the controls.\n"
+    expect receive("ann") == "Veronica is back at the controls.\n"
 
-    expect pick_from("ann", third) == "Waiting for Rex.\n"
+    expect pick_from("ann", third) == "Waiting for Veronica.\n"
     expect receive("bob") == "A rival is waiting. You have 1 minute.\n"
     card = cards_on(screen)[5]
     expect send("bob", "pick {card}").contains("Pick 4 of 10")
-    expect cards_on(send("bob", "hands").split_text("Rex holds").list()[1]).has(card)
+    expect cards_on(send("bob", "hands").split_text("Veronica holds").list()[1]).has(card)
   })
 }
 
@@ -492,12 +497,12 @@ test "a `ready` that comes too late takes the controls back, and the hour stands
     crate = receive("ann")
     report = send("ann", "report")
     expect without_rows(receive("bob")).contains(without_rows(report))
-      and report.contains("$ Rex earns")
+      and report.contains("$ Veronica earns")
 
     screen = send("bob", "ready")
     expect screen.starts_with("! The draft isn't over yet.\n")
     expect screen.contains("=== Hour 2 of 3") and screen.contains("Pick 1 of 10")
-    expect pick_from("ann", crate) == "Rex is back at the controls.\nWaiting for Rex.\n"
+    expect pick_from("ann", crate) == "Veronica is back at the controls.\nWaiting for Veronica.\n"
     expect send("ann", "report") == report
   })
 }
@@ -506,9 +511,9 @@ test "a typo takes the controls back, and a second one changes nothing" with sce
   with_server(() => {
     _ = miss_second_pick()
     refusal = "! I don't know that command. Try `help`.\n"
-    expect send("bob", "pcik 3").starts_with("{refusal}Rex is back at the controls.\n")
+    expect send("bob", "pcik 3").starts_with("{refusal}Veronica is back at the controls.\n")
     expect send("bob", "pcik 3") == refusal
-    expect receive("ann") == "Rex is back at the controls.\n"
+    expect receive("ann") == "Veronica is back at the controls.\n"
   })
 }
 
@@ -535,9 +540,10 @@ test "a late pick that races a rival's next one takes the controls back just onc
       send(players[i], lines[i]) + receive(players[i])
     }))
 
-    expect replies.all(reply => reply.count("Rex is back at the controls.") == 1)
-    expect replies[0].contains("Waiting for Rex.") != replies[0].contains("Pick 4 of 10")
-    expect replies[0].contains("Waiting for Rex.") == replies[1].contains("A rival is waiting.")
+    expect replies.all(reply => reply.count("Veronica is back at the controls.") == 1)
+    expect replies[0].contains("Waiting for Veronica.") != replies[0].contains("Pick 4 of 10")
+    expect replies[0].contains("Waiting for Veronica.")
+      == replies[1].contains("A rival is waiting.")
   })
 }
 
@@ -671,9 +677,9 @@ test "rehearsing, guessing and swapping are allowed just when a plan is" with sc
 
     _ = draft_from(crates)
     for line in ["rehearse", "swap 1 2"] { expect send("ann", line) == "! Make a `plan` first.\n" }
-    expect send("ann", "guess Rex -5") == "Guess for Rex: -5\n"
+    expect send("ann", "guess Veronica -5") == "Guess for Veronica: -5\n"
     _ = send("ann", "plan -60")
-    expect send("ann", "rehearse").starts_with("=== Rehearsal ===\nGuess for Rex: -5\n")
+    expect send("ann", "rehearse").starts_with("=== Rehearsal ===\nGuess for Veronica: -5\n")
     expect receive("bob") == ""
 
     _ = send("ann", "ready")
@@ -715,7 +721,7 @@ test "an hour airs as it was rehearsed, if the guess was right" with scenarios {
     (mine, theirs) = draft_from((receive("ann"), bobs))
     old_report = send("ann", "report")
 
-    _ = send("ann", "plan {order_from(mine)}\nguess Rex {order_from(theirs)}")
+    _ = send("ann", "plan {order_from(mine)}\nguess Veronica {order_from(theirs)}")
     rehearsed = send("ann", "rehearse full")
     expect send("ann", "report") == old_report
 
@@ -726,7 +732,7 @@ test "an hour airs as it was rehearsed, if the guess was right" with scenarios {
     expect real.starts_with(send("ann", "report"))
 
     scores = real.lines().filter(line => line.contains(" + $")).map(line => line.words().list())
-    expect rehearsed.ends_with("Would take: Lulu {scores[0][3]}, Rex {scores[1][3]}.\n")
+    expect rehearsed.ends_with("Would take: Caroline {scores[0][3]}, Veronica {scores[1][3]}.\n")
     numbers = rows_on(receive("bob")).map(row => "{row.words().list()[1]}")
     expect numbers[..6].join(" ") == order_from(theirs)
   })
@@ -736,7 +742,7 @@ test "a guess outlasts a rejoin but not the hour, and swapping gains no time" wi
   with_server(() => {
     crates = start_duel()
     (mine, _) = draft_from(crates)
-    _ = send("ann", "plan {order_from(mine)}\nguess Rex -7")
+    _ = send("ann", "plan {order_from(mine)}\nguess Veronica -7")
     before = send("ann", "rehearse")
     close("ann")
     _ = send("ann", rejoin_line(crates.0))
@@ -756,7 +762,7 @@ test "a guess outlasts a rejoin but not the hour, and swapping gains no time" wi
     expect receive("bob") == ""
     wait(3s)
     bobs = receive("bob")
-    expect bobs.starts_with("Lulu is out of time")
+    expect bobs.starts_with("Caroline is out of time")
     aired = rows_on(receive("ann"))
     expect aired.map(row => row[..46]) == rows_on(latest).map(row => row[..46])
     expect aired.map(row => row[..46]) != rows_on(before).map(row => row[..46])
@@ -766,7 +772,7 @@ test "a guess outlasts a rejoin but not the hour, and swapping gains no time" wi
     (_, theirs) = draft_from((anns, bobs))
     guess = send("ann", "plan -60\nrehearse").lines().first_where(line => line.starts_with("Guess"))
       else panic("there's no guess")
-    expect "{guess}\n" == send("ann", "guess Rex")
+    expect "{guess}\n" == send("ann", "guess Veronica")
     expect guess.words().list()[3..].all(number => cards_on(theirs).has("{number}"))
   })
 }
@@ -785,7 +791,7 @@ test "rivals who guess, swap and rehearse at once each get what they would alone
   with_server(() => {
     (anns, bobs) = draft_duel()
     players = ["ann", "bob"]
-    scripts = [(anns, "Rex", bobs), (bobs, "Lulu", anns)].map(((own, rival, theirs)) => {
+    scripts = [(anns, "Veronica", bobs), (bobs, "Caroline", anns)].map(((own, rival, theirs)) => {
       hand = cards_on(own)
       "plan {order_from(own)}\nguess {rival} {order_from(theirs)}\nswap {hand[0]} {hand[9]}"
     })
@@ -795,25 +801,6 @@ test "rivals who guess, swap and rehearse at once each get what they would alone
       expect replies[i].contains("Would take: ") and replies[i] == send(player, scripts[i])
     }
   })
-}
-
-// Ann is Caroline and Bob is Veronica. Returns what each sees at the start.
-fn start_chat() -> (Text, Text) {
-  _ = send("ann", "host Caroline")
-  _ = send("bob", "join 1 Veronica")
-  (send("ann", "start"), receive("bob"))
-}
-
-// Plays a draft between those two, from these crates, and returns what each sees at its end.
-fn draft_chat(crates: (Text, Text)) -> (Text, Text) {
-  var screens = crates
-  for _ in 0..10 {
-    _ = pick_from("ann", screens.0)
-    screens.1 = pick_from("bob", screens.1)
-    screens.0 = receive("ann")
-  }
-
-  screens
 }
 
 // The speaker and each of the others get this line, and nothing else.
@@ -864,7 +851,7 @@ test "a remark is never a command, and never passes for a rival's" with scenario
 
 test "talking gains no time, and takes the controls back from the mate" with scenarios {
   with_server(() => {
-    (_, theirs) = draft_chat(start_chat())
+    (_, theirs) = draft_duel()
     _ = send("bob", "plan {order_from(theirs)}")
     _ = send("ann", "plan -60")
     began = checkpoint().at
@@ -896,7 +883,7 @@ test "talking gains no time, and takes the controls back from the mate" with sce
 
 test "a remark that's blank, too long or not plain text reaches nobody" with scenarios {
   with_server(() => {
-    _ = start_chat()
+    _ = start_duel()
     for text in ["x".repeat(120), "é".repeat(120), "📻".repeat(120)] {
       expect_heard("ann", "say {text}", ["bob"], "Caroline says: {text}")
     }
@@ -926,7 +913,7 @@ test "on shore there's nobody to talk to, but a remark is checked first" with sc
 
 test "remarks aren't kept for a player who is cut off, or sent to one who has left" with scenarios {
   with_server(() => {
-    (_, theirs) = start_chat()
+    (_, theirs) = start_duel()
     close("bob")
     _ = receive("ann")
     expect_heard("ann", "say Are you there?", [], "Caroline says: Are you there?")
@@ -946,9 +933,9 @@ test "remarks aren't kept for a player who is cut off, or sent to one who has le
 
 test "players can talk after closedown, and the report stays as it was" with scenarios {
   with_server(() => {
-    var screens = start_chat()
+    var screens = start_duel()
     for _ in 0..3 {
-      (mine, theirs) = draft_chat(screens)
+      (mine, theirs) = draft_from(screens)
       _ = send("ann", "plan {order_from(mine)}\nready")
       screens.1 = send("bob", "plan {order_from(theirs)}\nready")
       screens.0 = receive("ann")
@@ -987,7 +974,7 @@ test "a rival's talk doesn't disconnect a player who has stopped reading" with s
 
 test "a player who keeps reading gets every remark, without typing anything" with scenarios {
   with_server(() => {
-    _ = start_chat()
+    _ = start_duel()
     text = "📻".repeat(120)
     for _ in 0..45 {
       echo = send("bob", "say {text}\n".repeat(9) + "say {text}")
@@ -999,7 +986,7 @@ test "a player who keeps reading gets every remark, without typing anything" wit
 
 test "a remark that's longer than a line may be is refused, and none of it is run" with scenarios {
   with_server(() => {
-    _ = start_chat()
+    _ = start_duel()
     text = each("x".repeat(509), "海".repeat(170), "{" ".repeat(20_000)}leave")
     expect send("ann", "Say {text}\nsay Sorry") == "{not_plain}Caroline says: Sorry\n"
     expect receive("bob") == "Caroline says: Sorry\n"
@@ -1258,7 +1245,7 @@ test "ten of 10,000 remarks are sent, and a rival who isn't reading still gets h
 
 test "a station makes ten remarks in any 30 seconds, even if it rejoins" with scenarios {
   with_server(() => {
-    (crate, _) = start_chat()
+    (crate, _) = start_duel()
     heard = "Caroline says: Ahoy\n"
     began = checkpoint()
     expect send("ann", remarks(1)) == heard
@@ -1299,17 +1286,17 @@ test "asking for the help, the rules or the games takes the controls back" with 
     _ = receive("cy")
     usual = send("cy", line)
     (third, _) = miss_second_pick()
-    expect send("bob", line) == "Rex is back at the controls.\n{usual}"
-    expect receive("ann") == "Rex is back at the controls.\n"
+    expect send("bob", line) == "Veronica is back at the controls.\n{usual}"
+    expect receive("ann") == "Veronica is back at the controls.\n"
     expect send("bob", line) == usual and receive("ann") == ""
-    expect pick_from("ann", third) == "Waiting for Rex.\n"
+    expect pick_from("ann", third) == "Waiting for Veronica.\n"
     expect receive("bob") == "A rival is waiting. You have 1 minute.\n"
   })
 }
 
 test "Enter ends with the time that's left to pick, and adds none" with scenarios {
   with_server(() => {
-    (first, theirs) = start_chat()
+    (first, theirs) = start_duel()
     _ = pick_from("ann", first)
     _ = pick_from("bob", theirs)
     second = receive("ann")
@@ -1331,8 +1318,8 @@ test "Enter ends with the time that's left to pick, and adds none" with scenario
 
 test "`look` ends with the time that's left to plan, once, and so does a rejoin" with scenarios {
   with_server(() => {
-    crates = start_chat()
-    _ = draft_chat(crates)
+    crates = start_duel()
+    _ = draft_from(crates)
     unhurried = send("bob", "look")
     _ = send("ann", "plan -60\nready")
     _ = receive("bob")
