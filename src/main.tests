@@ -4,6 +4,11 @@ import net
 import tasks
 import server/scenarios { Checkpoint, checkpoint, close, send_sigterm, wait, write_bytes }
 
+const quiet_warning =
+  "You've been quiet for 25 minutes. Press Enter within 5 minutes to stay connected.\n"
+
+const too_quiet = "You've been quiet for too long. Over and out.\n"
+
 fn with_server(scenario: fn()) {
   scenarios.run(main, settings: ["--listen", "127.0.0.1:8090"], scenario)
 }
@@ -12,6 +17,14 @@ fn with_server(scenario: fn()) {
 fn send(player: Str, line: Str) -> Text { write_bytes(player, "{line}\n", 1s).bytes().utf8_lossy() }
 
 fn receive(player: Str) -> Text { write_bytes(player, "", 1s).bytes().utf8_lossy() }
+
+// Waits until this long after the checkpoint.
+fn wait_until(began: Checkpoint, time: Duration) {
+  wait(time - Duration.from_ms(checkpoint().at - began.at))
+}
+
+// This many of one line, to send at once.
+fn burst(count: Int, line: Str) -> Text { "{line}\n".repeat(count - 1) + line }
 
 // The numbers of the cards in the last list on a screen.
 fn cards_on(screen: Str) -> List<Text> {
@@ -34,6 +47,13 @@ fn rows_on(screen: Str) -> List<Text> {
 
 fn without_rows(screen: Str) -> Text {
   screen.lines().filter(line => not line.starts_with("  :")).join("\n")
+}
+
+// The first opens game 1 and the rest join it, each on a connection that has their station's name.
+fn gather(names: [Str]) {
+  for at, name in names {
+    _ = send(name, if at == 0 { "host {name}" } else { "join 1 {name}" })
+  }
 }
 
 // Ann is Caroline and Bob is Veronica. Returns what each sees at the start.
@@ -296,7 +316,7 @@ test "a player who is silent for half an hour is disconnected, and can rejoin" w
     wait(29m)
     expect receive("ann") == quiet_warning
     wait(2m)
-    expect receive("ann") == "You've been quiet for too long. Over and out.\n"
+    expect receive("ann") == too_quiet
     expect send("ann-again", line).contains("Pick 1 of 10")
   })
 }
@@ -326,7 +346,7 @@ fn expect_round_to_end_on_time(stallings: [Stalling]) {
   cys_crate = pick_from("cy", screens[2])
   anns_crate = receive("ann")
 
-  began = checkpoint().at
+  began = checkpoint()
   expect pick_from("ann", anns_crate) == "Waiting for Rex, Sal.\n"
   var seen = ""
   for turn, stalling in stallings {
@@ -349,7 +369,7 @@ fn expect_round_to_end_on_time(stallings: [Stalling]) {
     }
   }
 
-  wait(58s - Duration.from_ms(checkpoint().at - began))
+  wait_until(began, 58s)
   seen.add(receive(players[0]))
   expect not seen.contains("Pick 3 of 10")
   wait(3s)
@@ -370,10 +390,7 @@ test "whatever slow rivals do, a round ends a minute after its first pick" (stal
 test "four players who plan at once each air their own plan, under their own name" with scenarios {
   with_server(() => {
     names = ["Tom", "Lulu", "Sal", "Rex"]  // Not in the order of the alphabet.
-    for at, name in names {
-      _ = send(name, if at == 0 { "host {name}" } else { "join 1 {name}" })
-    }
-
+    gather(names)
     var screen = send("Tom", "start")
     var hands = List<List<Text>>()
     for round in 0..=10 {
@@ -447,15 +464,21 @@ test "a player who rejoins while a rival is waiting is told how long they have" 
   })
 }
 
+// Bob runs out of time in a game of three, and is still away 50 seconds into the next round's
+// clock.
+fn miss_most_of_a_round() {
+  _ = send("ann", "host Lulu")
+  _ = send("bob", "join 1 Rex")
+  _ = send("cy", "join 1 Sal\nstart\npick 29")
+  _ = send("ann", "pick 1")
+  wait(301s)
+  _ = pick_from("ann", receive("ann"))
+  wait(50s)
+}
+
 test "a player who takes the controls back in mid-round is told how long they have" with scenarios {
   with_server(() => {
-    _ = send("ann", "host Lulu")
-    _ = send("bob", "join 1 Rex")
-    _ = send("cy", "join 1 Sal\nstart\npick 29")
-    _ = send("ann", "pick 1")
-    wait(301s)
-    _ = pick_from("ann", receive("ann"))
-    wait(50s)
+    miss_most_of_a_round()
     expect send("bob", "").ends_with("A rival is waiting. You have 9 seconds.\n")
   })
 }
@@ -519,13 +542,7 @@ test "a typo takes the controls back, and a second one changes nothing" with sce
 
 test "a refusal in mid-round warns of the time that's left, and adds none" with scenarios {
   with_server(() => {
-    _ = send("ann", "host Lulu")
-    _ = send("bob", "join 1 Rex")
-    _ = send("cy", "join 1 Sal\nstart\npick 29")
-    _ = send("ann", "pick 1")
-    wait(301s)
-    _ = pick_from("ann", receive("ann"))
-    wait(50s)
+    miss_most_of_a_round()
     expect send("bob", "pick 99").ends_with("A rival is waiting. You have 9 seconds.\n")
     wait(10s)
     expect receive("bob").contains("Rex is out of time")
@@ -748,7 +765,7 @@ test "a guess outlasts a rejoin but not the hour, and swapping gains no time" wi
     _ = send("ann", rejoin_line(crates.0))
     expect send("ann", "rehearse") == before
 
-    began = checkpoint().at
+    began = checkpoint()
     _ = send("bob", "plan -60\nready")
     hand = cards_on(mine)
     var latest = ""
@@ -758,7 +775,7 @@ test "a guess outlasts a rejoin but not the hour, and swapping gains no time" wi
       expect latest.ends_with(send("ann", "rehearse"))
     }
 
-    wait(298s - Duration.from_ms(checkpoint().at - began))
+    wait_until(began, 298s)
     expect receive("bob") == ""
     wait(3s)
     bobs = receive("bob")
@@ -854,7 +871,7 @@ test "talking gains no time, and takes the controls back from the mate" with sce
     (_, theirs) = draft_duel()
     _ = send("bob", "plan {order_from(theirs)}")
     _ = send("ann", "plan -60")
-    began = checkpoint().at
+    began = checkpoint()
     _ = send("ann", "ready")
     _ = receive("bob")
     for turn in 1..=6 {
@@ -863,7 +880,7 @@ test "talking gains no time, and takes the controls back from the mate" with sce
       expect_heard("bob", "say Wait {turn}", ["ann"], "Veronica says: Wait {turn}")
     }
 
-    wait(298s - Duration.from_ms(checkpoint().at - began))
+    wait_until(began, 298s)
     expect receive("ann") == ""
     wait(3s)
     crate = receive("ann")
@@ -956,8 +973,7 @@ test "a rival's talk doesn't disconnect a player who has stopped reading" with s
     began = checkpoint()
     text = "📻".repeat(120)
     for _ in 0..45 {
-      expect send("bob", "say {text}\n".repeat(9) + "say {text}")
-        == "Veronica says: {text}\n".repeat(10)
+      expect send("bob", burst(10, "say {text}")) == "Veronica says: {text}\n".repeat(10)
       wait(30s)
     }
 
@@ -977,7 +993,7 @@ test "a player who keeps reading gets every remark, without typing anything" wit
     _ = start_duel()
     text = "📻".repeat(120)
     for _ in 0..45 {
-      echo = send("bob", "say {text}\n".repeat(9) + "say {text}")
+      echo = send("bob", burst(10, "say {text}"))
       expect echo == "Veronica says: {text}\n".repeat(10) and receive("ann") == echo
       wait(30s)
     }
@@ -997,10 +1013,7 @@ test "a remark that's longer than a line may be is refused, and none of it is ru
 test "players who talk at once all get the same remarks, in the same order" with scenarios {
   with_server(() => {
     players = ["Tom", "Lulu", "Sal"]
-    for at, name in players {
-      _ = send(name, if at == 0 { "host {name}" } else { "join 1 {name}" })
-    }
-
+    gather(players)
     for name in players { _ = receive(name) }
     replies = simulate(only: [], () => tasks.map_index(3, at => {
       send(players[at], "say one\nsay two") + receive(players[at])
@@ -1049,21 +1062,23 @@ fn draft_with_rivals(veronica: Terminal, picks: Int) -> (Text, List<Text>) {
   (hers, theirs)
 }
 
-// Each rival makes ten of the longest remarks. Returns all that they're sent.
-fn chatter() -> Text {
-  line = "say {"📻".repeat(120)}"
-  rivals.map(rival => send(rival, "{line}\n".repeat(9) + line)).join("")
-    + rivals.map(rival => send(rival, "hands")).join("")
+// Every 31 seconds or so, each rival makes ten of the longest remarks. Returns all that they're
+// sent.
+fn chatter(rounds: Int) -> Text {
+  var sent = ""
+  for _ in 0..rounds {
+    for rival in rivals { sent.add(send(rival, burst(10, "say {"📻".repeat(120)}"))) }
+    for rival in rivals { sent.add(send(rival, "hands")) }
+    wait(31s)
+  }
+
+  sent
 }
 
-// The rivals chatter every 31 seconds or so. Veronica reads nothing, but speaks up each minute.
+// Veronica reads nothing, but speaks up each minute.
 fn chatter_for_an_hour(veronica: Terminal) {
   for _ in 0..60 {
-    for _ in 0..2 {
-      expect not chatter().contains("Veronica has lost contact.")
-      wait(31s)
-    }
-
+    expect not chatter(2).contains("Veronica has lost contact.")
     veronica.type_in("say still here")
     for rival in rivals { expect receive(rival) == "Veronica says: still here\n" }
   }
@@ -1136,12 +1151,7 @@ test "however far talk has put a player behind, her lines are run at once, and a
     var bytes = List<u8>()
     for turn, lag in [Lag.rivals_talk(first)] + lags {
       match lag {
-        :rivals_talk(rounds) => {
-          for _ in 0..rounds {
-            _ = chatter()
-            wait(31s)
-          }
-        }
+        :rivals_talk(rounds) => _ = chatter(rounds)
         :types(typed) => veronica.type_in(line_and_answer(typed).0)
         :reads(size) =>
           _ = tasks.limit_waits(100ms, () => Net.read(veronica.socket, edit bytes, size << 10))
@@ -1166,11 +1176,7 @@ test "a player who sends many commands at once gets every answer, however slowly
   with_server(() => {
     veronica = Terminal.open()
     _ = draft_with_rivals(veronica, 0)
-    for _ in 0..each(0, 16) {
-      _ = chatter()
-      wait(31s)
-    }
-
+    _ = chatter(each(0, 16))
     veronica.type_in("{"rules\n".repeat(1000)}quit")
     var bytes = List<u8>()
     while Net.read(veronica.socket, edit bytes, 5000) is :ok(_) { wait(1s) }
@@ -1184,11 +1190,7 @@ test "behind a full load of talk, a player can leave nearly 128 KB of her own an
   with_server(() => {
     veronica = Terminal.open()
     _ = draft_with_rivals(veronica, 0)
-    for _ in 0..16 {
-      _ = chatter()
-      wait(31s)
-    }
-
+    _ = chatter(16)
     count = (127 << 10) / send("Luxy", "rules").size
     veronica.type_in("{"rules\n".repeat(count)}say Done")
     expect receive("Luxy") == "Veronica says: Done\n"
@@ -1211,14 +1213,6 @@ test "a player who fills her connection by herself, and reads nothing, loses it 
 
 const slow_down = "! Slow down: up to 10 remarks in 30 seconds.\n"
 
-// Waits until this long after the checkpoint.
-fn wait_until(began: Checkpoint, time: Duration) {
-  wait(time - Duration.from_ms(checkpoint().at - began.at))
-}
-
-// This many lines, to send at once.
-fn remarks(count: Int) -> Text { List.filled(count, "say Ahoy").join("\n") }
-
 test "ten of 10,000 remarks are sent, and a rival who isn't reading still gets her card"
     with scenarios {
   with_server(() => {
@@ -1226,7 +1220,7 @@ test "ten of 10,000 remarks are sent, and a rival who isn't reading still gets h
     (hers, theirs) = draft_with_rivals(veronica, 1)
     text = "x".repeat(120)
     for batch in 0..10 {
-      answers = send("Caroline", List.filled(1000, "say {text}").join("\n"))
+      answers = send("Caroline", burst(1000, "say {text}"))
       sent = if batch == 0 { 10 } else { 0 }
       expect answers == "Caroline says: {text}\n".repeat(sent) + slow_down.repeat(1000 - sent)
     }
@@ -1248,22 +1242,23 @@ test "a station makes ten remarks in any 30 seconds, even if it rejoins" with sc
     (crate, _) = start_duel()
     heard = "Caroline says: Ahoy\n"
     began = checkpoint()
-    expect send("ann", remarks(1)) == heard
+    expect send("ann", "say Ahoy") == heard
     wait_until(began, 20s)
-    expect send("ann", remarks(9)) == heard.repeat(9) and receive("bob") == heard.repeat(10)
+    expect send("ann", burst(9, "say Ahoy")) == heard.repeat(9)
+      and receive("bob") == heard.repeat(10)
 
     wait_until(began, 29s)
-    expect send("ann", remarks(1)) == slow_down
+    expect send("ann", "say Ahoy") == slow_down
     expect_heard("bob", "say Hush", ["ann"], "Veronica says: Hush")
     expect send("ann", "say\nsay {"x".repeat(121)}") == nothing_said + not_plain
 
     wait_until(began, 31s)
-    expect send("ann", remarks(2)) == heard + slow_down
+    expect send("ann", burst(2, "say Ahoy")) == heard + slow_down
     close("ann")
     wait_until(began, 35s)
-    expect send("ann", "{rejoin_line(crate)}\n{remarks(1)}").ends_with(slow_down)
+    expect send("ann", "{rejoin_line(crate)}\nsay Ahoy").ends_with(slow_down)
     wait_until(began, 51s)
-    expect send("ann", remarks(10)) == heard.repeat(9) + slow_down
+    expect send("ann", burst(10, "say Ahoy")) == heard.repeat(9) + slow_down
   })
 }
 
@@ -1271,12 +1266,12 @@ test "a station that joins starts with the remarks of one that has left" with sc
   with_server(() => {
     _ = send("ann", "host Caroline")
     began = checkpoint()
-    expect send("eve", "join 1 Pest\n{remarks(10)}").count("Pest says: Ahoy\n") == 10
+    expect send("eve", "join 1 Pest\n{burst(10, "say Ahoy")}").count("Pest says: Ahoy\n") == 10
     if each(true, false) { _ = send("eve", "leave") } else { close("eve") }
-    expect send("cy", "join 1 Luxy\n{remarks(1)}").ends_with(slow_down)
-    expect send("ann", remarks(10)).count("Caroline says: Ahoy\n") == 10
+    expect send("cy", "join 1 Luxy\nsay Ahoy").ends_with(slow_down)
+    expect send("ann", burst(10, "say Ahoy")).count("Caroline says: Ahoy\n") == 10
     wait_until(began, 31s)
-    expect send("cy", remarks(1)).ends_with("Luxy says: Ahoy\n")
+    expect send("cy", "say Ahoy").ends_with("Luxy says: Ahoy\n")
   })
 }
 
@@ -1329,11 +1324,6 @@ test "`look` ends with the time that's left to plan, once, and so does a rejoin"
     expect send("bob-again", rejoin_line(crates.1)).ends_with(hurried)
   })
 }
-
-const quiet_warning =
-  "You've been quiet for 25 minutes. Press Enter within 5 minutes to stay connected.\n"
-
-const too_quiet = "You've been quiet for too long. Over and out.\n"
 
 // The player is sent nothing until just before this time, and then this.
 fn expect_sent_at(player: Str, began: Checkpoint, time: Duration, text: Str) {
