@@ -3,6 +3,7 @@
 import net
 import tasks
 import server/scenarios { Checkpoint, checkpoint, close, send_sigterm, wait, write_bytes }
+import ./reading { cards_on, code_on, hand_on, order_on, rejoin_line, rows_on, without_rows }
 
 const quiet_warning =
   "You've been quiet for 25 minutes. Press Enter within 5 minutes to stay connected.\n"
@@ -26,28 +27,7 @@ fn wait_until(began: Checkpoint, time: Duration) {
 // This many of one line, to send at once.
 fn burst(count: Int, line: Str) -> Text { "{line}\n".repeat(count - 1) + line }
 
-// The numbers of the cards in the last list on a screen.
-fn cards_on(screen: Str) -> List<Text> {
-  last_list = screen.split_text("\n\n").last() else panic("an empty screen")
-  rows = last_list.lines().filter(line => line.starts_with("  "))
-  rows.map(row => "{row.words().first() else panic("a blank row")}")
-}
-
 fn pick_from(player: Str, screen: Str) -> Text { send(player, "pick {cards_on(screen)[0]}") }
-
-fn rejoin_line(screen: Str) -> Text {
-  (_, rest) = screen.cut_text("connect again and type: ")
-  (rest else panic("no key was given")).lines()[0]
-}
-
-// Only a player's own rows begin with a time, after two spaces.
-fn rows_on(screen: Str) -> List<Text> {
-  screen.lines().filter(line => line.starts_with("  :")).map(line => "{line}")
-}
-
-fn without_rows(screen: Str) -> Text {
-  screen.lines().filter(line => not line.starts_with("  :")).join("\n")
-}
 
 // The first opens game 1 and the rest join it, each on a connection that has their station's name.
 fn gather(names: [Str]) {
@@ -508,7 +488,7 @@ test "a pick that comes too late takes the controls back, so the next one is wai
     expect receive("bob") == "A rival is waiting. You have 1 minute.\n"
     card = cards_on(screen)[5]
     expect send("bob", "pick {card}").contains("Pick 4 of 10")
-    expect cards_on(send("bob", "hands").split_text("Veronica holds").list()[1]).has(card)
+    expect hand_on(send("bob", "hands"), "Veronica").has(card)
   })
 }
 
@@ -565,12 +545,6 @@ test "a late pick that races a rival's next one takes the controls back just onc
 }
 
 const keep_out = "! That game is private. Check its code.\n"
-
-// The code in the line that a private game's players are shown.
-fn code_on(screen: Str) -> Text {
-  (_, rest) = screen.cut_text(" NAME ")
-  (rest else panic("no code was given")).cut('`').0
-}
 
 test "a stranger can't start a private game before the host's friend arrives" with scenarios {
   with_server(() => {
@@ -750,8 +724,7 @@ test "an hour airs as it was rehearsed, if the guess was right" with scenarios {
 
     scores = real.lines().filter(line => line.contains(" + $")).map(line => line.words().list())
     expect rehearsed.ends_with("Would take: Caroline {scores[0][3]}, Veronica {scores[1][3]}.\n")
-    numbers = rows_on(receive("bob")).map(row => "{row.words().list()[1]}")
-    expect numbers[..6].join(" ") == order_from(theirs)
+    expect order_on(receive("bob")) == "{order_from(theirs)} silence"
   })
 }
 
@@ -885,8 +858,7 @@ test "talking gains no time, and takes the controls back from the mate" with sce
     wait(3s)
     crate = receive("ann")
     expect crate.starts_with("Veronica is out of time")
-    numbers = rows_on(receive("bob")).map(row => "{row.words().list()[1]}")
-    expect numbers[..6].join(" ") == order_from(theirs)
+    expect order_on(receive("bob")) == "{order_from(theirs)} silence"
 
     expect_heard(
       "bob",
@@ -1094,7 +1066,7 @@ test "after an hour of talk that she hasn't read, a player's pick counts at once
     card = cards_on(hers)[3]
     veronica.type_in("pick {card}")
     expect receive("Atlanta").starts_with("Veronica took ")
-    expect cards_on(send("Atlanta", "hands").split_text("Caroline holds").list()[0]).has(card)
+    expect hand_on(send("Atlanta", "hands"), "Veronica").has(card)
 
     screen = veronica.catch_up()
     expect screen.count("Veronica says: still here\n") == 60
@@ -1116,7 +1088,7 @@ test "after an hour of talk that she hasn't read, a player's own plan airs" with
     expect report.starts_with("\n=== On the air: the breakfast show ===")
 
     aired = veronica.catch_up().cut_text("Type `ready`, or `plan` again.\n").1 else ""
-    expect rows_on(aired)[..6].map(row => "{row.words().list()[1]}").join(" ") == order_from(hers)
+    expect order_on(aired) == "{order_from(hers)} silence"
     expect aired.lines().count(line => line.starts_with(":")) == 60
     expect aired.contains("=== Hour 2 of 3") and aired.ends_with("Type `pick NUMBER`.\n")
   })
@@ -1231,7 +1203,7 @@ test "ten of 10,000 remarks are sent, and a rival who isn't reading still gets h
     veronica.type_in("pick {card}")
     news = receive("Caroline")
     expect news.starts_with("Veronica took ") and not news.contains("out of time")
-    expect cards_on(send("Caroline", "hands").split_text("Caroline holds").list()[0]).has(card)
+    expect hand_on(send("Caroline", "hands"), "Veronica").has(card)
     expect veronica.catch_up()
       .starts_with("{"Caroline says: {text}\n".repeat(10)}A rival is waiting. You have 1 minute.\n")
   })

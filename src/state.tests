@@ -3,6 +3,7 @@ import sim
 import ./cards { Card }
 import ./forecast { Forecast }
 import ./game
+import ./reading { cards_on, code_on, last_after, order_on, rejoin_line }
 import ./samples { advert, fan, record }
 
 // Types each line for a client, and returns all that it has been sent.
@@ -35,7 +36,7 @@ test "a rival who keeps rejoining doesn't get a slow reader disconnected" {
   var all = State {}, tx = Tx.for_test()
   (ann, eve) = (all.connect(edit tx), all.connect(edit tx))
   _ = all.type_in(ann, "host Lulu")
-  line = line_for(1, :rejoin, all.type_in(eve, "join 1 Interference\nstart"), 1)
+  line = rejoin_line(all.type_in(eve, "join 1 Interference\nstart"))
   all.disconnect(edit tx, eve)
   for _ in 0..2000 {
     again = all.connect(edit tx)
@@ -110,7 +111,7 @@ test "a check that fails on the timer stops its own game, and the other clocks r
     expect screen.starts_with("Rex is out of time") and screen.contains("Pick 2 of 10")
 
     _ = type_live(slow, "look")
-    expect type_live(quick, "pick {last_numbers(screen)[0]}").ends_with("Waiting for Rex.\n")
+    expect type_live(quick, "pick {cards_on(screen)[0]}").ends_with("Waiting for Rex.\n")
     _ = tasks.sleep(62s)
     later = type_live(quick, "")
     expect later.starts_with("Rex is out of time") and later.contains("Pick 3 of 10")
@@ -123,26 +124,20 @@ type Choice = Int where 0 <= it <= 9
 type Move = host | join | bot | start | pick(Choice) | plan(Choice) | ready | look | leave | rejoin
 type Step = make(Caller, Move) | drop(Caller) | pass_time | play_on(Caller, Choice)
 
-// The numbers of the cards in the last list that a caller has seen.
-fn last_numbers(seen: Str) -> List<Int> {
-  rows = (seen.split_text("\n\n").last() else "").lines().filter(line => line.starts_with("  "))
-  rows.filter_map(row => (try row.words().first()).to_int())
-}
-
 // The line for a move, which is often a valid one.
 fn line_for(caller: Caller, move: Move, seen: Str, latest_room: Int) -> Text {
-  numbers = last_numbers(seen)
+  numbers = cards_on(seen)
   match move {
     :host => "host Ship{caller}"
     :join => "join {latest_room} Ship{caller}"
     :bot => "bot"
     :start => "start"
-    :pick(choice) => "pick {numbers.get(choice % 4) else choice}"
-    :plan(choice) => "plan -1 {numbers.first_items(choice).map(number => "{number}").join(" ")}"
+    :pick(choice) => "pick {numbers.get(choice % 4) else "{choice}"}"
+    :plan(choice) => "plan -1 {numbers.first_items(choice).join(" ")}"
     :ready => "ready"
     :look => "look"
     :leave => "leave"
-    :rejoin => seen.lines().filter_map(line => line.cut_text("type: ").1).last() else "rejoin 1 x"
+    :rejoin => last_after(seen, "type: ") else "rejoin 1 x"
   }
 }
 
@@ -229,7 +224,7 @@ type World {
   all: State = State {},
   clients: List<ClientId> = [],
   seen: List<Text> = ["", "", "", ""],
-  hands: List<List<Int>> = [[], [], [], []],
+  hands: List<List<Text>> = [[], [], [], []],
 }
 
 // Three players are in a game that hasn't started.
@@ -257,7 +252,7 @@ fn World.drafted(hour: Hour) -> World {
     }
   }
 
-  world.hands = world.seen.map(seen => last_numbers(seen))
+  world.hands = world.seen.map(cards_on)
   world
 }
 
@@ -291,10 +286,10 @@ fn World.trial_line(self, caller: Caller, trial: Trial) -> Text {
     :rehearse_full => "rehearse full"
     :guess(3, choice) => "guess Neptune -{choice + 1}"
     :guess(rival, choice) => {
-      "guess Ship{rival} {@hands[rival].last_items(choice).map(number => "{number}").join(" ")}"
+      "guess Ship{rival} {@hands[rival].last_items(choice).join(" ")}"
     }
     :swap(one, other) => {
-      "swap {@hands[caller].get(one) else one} {@hands[caller].get(other) else other}"
+      "swap {@hands[caller].get(one) else "{one}"} {@hands[caller].get(other) else "{other}"}"
     }
   }
 }
@@ -304,7 +299,8 @@ fn World.attempt(edit self, caller: Caller, probe: Probe) {
   match probe {
     :make(move) => @make(caller, move)
     :ask(question) => @send(caller, question.name)
-    :plan_card_of(holder, choice) => @send(caller, "plan {@hands[holder].get(choice) else choice}")
+    :plan_card_of(holder, choice) =>
+      @send(caller, "plan {@hands[holder].get(choice) else "{choice}"}")
     :trial(trial) => @send(caller, @trial_line(caller, trial))
     :say => @send(caller, "say Ahoy")
     :mistype => @send(caller, "pcik 3")
@@ -323,7 +319,7 @@ fn World.attempt(edit self, caller: Caller, probe: Probe) {
 
 // Returns what the others are sent until the hour airs, if `owner` plans these cards of their hand.
 fn World.leaks(take self, owner: Player, choices: [Int], probes: [(Caller, Probe)]) -> List<Text> {
-  numbers = choices.map(at => "{@hands[owner][at]}")
+  numbers = choices.map(at => @hands[owner][at])
   secret = "plan -{choices.size} {numbers.join(" ")}"
   @send(owner, secret)
   expect @seen[owner].ends_with("Type `ready`, or `plan` again.\n")
@@ -375,7 +371,7 @@ test "a player who rejoins is shown their own plan" {
   var world = World.drafted(1)
   owner = each(0..3)
   for caller in 0..3 { world.send(caller, "plan -{20 + caller}") }
-  world.seen[owner] = line_for(owner, :rejoin, world.seen[owner], 1)
+  world.seen[owner] = rejoin_line(world.seen[owner])
   world.drop(owner)
   world.send(owner, world.seen[owner])
   expect world.seen[owner].contains("  :00-:{19 + owner}      silence {20 + owner} min")
@@ -592,17 +588,12 @@ test "however rivals hurry, a player who was refused is waited for until time ru
   world.expect_fair_warning([])
 }
 
-// The code in the latest line for friends that a caller has seen.
-fn last_code(seen: Str) -> Text? {
-  "{(try seen.lines().filter_map(line => line.cut_text(" NAME ").1).last()).cut('`').0}"
-}
-
 // Callers 0 and 1 are in a private game, and have given these commands since. Returns its code too.
 fn World.among_friends(lines: [Str]) -> (World, Text) {
   var world = World {}, tx = Tx.for_test()
   for _ in 0..4 { world.clients.push(world.all.connect(edit tx)) }
   world.send(0, "private Ship0")
-  code = last_code(world.seen[0]) else panic("no code was given")
+  code = code_on(world.seen[0])
   world.send(1, "join 1 Ship1 {code}")
   expect world.seen[1].contains("You are Ship1.")
   for line in lines { world.send(1, line) }
@@ -624,7 +615,7 @@ fn wrong_code(guess: Guess, code: Str, seen: Str) -> Text {
       "{code[..at]}{if code[at] == 'x' { "y" } else { "x" }}{code[at + 1..]}"
     }
     :longer => "{code}0"
-    :own_code => last_code(seen) else "00000000"
+    :own_code => (last_after(seen, " NAME ") else "00000000").cut('`').0
   }
 }
 
@@ -798,12 +789,6 @@ test "a guess is for one rival, person or computer, and is its maker's alone" {
   expect world.ask(1, "rehearse") == theirs
 }
 
-// The card numbers and silences in the rows on a screen, as in "3 2 silence 1 silence".
-fn order_on(screen: Str) -> Text {
-  rows = screen.lines().filter(line => line.starts_with("  :"))
-  rows.map(row => row.words().list()[1]).join(" ")
-}
-
 test "a swap exchanges two cards or brings one in, and the last one that fitted airs" {
   var world = World.duel(carolines_hand(), filler(20))
   world.send(caroline, "plan 1 2 -40 3 -5")
@@ -870,7 +855,7 @@ fn World.played_out(take self, trials: [(Player, Trial)]) -> List<Text> {
       for caller in players { @make(caller, :pick(0)) }
     }
 
-    @hands = @seen.map(seen => last_numbers(seen))
+    @hands = @seen.map(cards_on)
     for caller in players { @make(caller, :plan(5)) }
     for (caller, trial) in trials {
       before = copy @seen[caller]
@@ -930,7 +915,7 @@ test "if everyone airs what a rehearsal's guesses said, it's just as it was rehe
     for caller in 0..3 { world.make(caller, :pick(round)) }
   }
 
-  world.hands = world.seen.map(seen => last_numbers(seen))
+  world.hands = world.seen.map(cards_on)
   world.make(viewer, :plan(7))
   for (_, trial) in trials { world.attempt(viewer, :trial(trial)) }
   rehearsed = world.ask(viewer, "rehearse full").lines().map(line => "{line}")
