@@ -6,123 +6,81 @@ import ./game
 import ./reading { cards_on, code_on, last_after, order_on, rejoin_line }
 import ./samples { advert, fan, record }
 
-// Types each line for a client, and returns all that it has been sent.
-fn State.type_in(edit self, client: ClientId, lines: Str) -> Text {
+// A server's state, and what its four callers have read.
+type World {
+  all: State,
+  clients: List<ClientId> = [],
+  seen: List<Text> = ["", "", "", ""],
+  hands: List<List<Text>> = [[], [], [], []],
+}
+
+fn World.new(take all: State = State {}) -> World {
+  var world = World { all }, tx = Tx.for_test()
+  for _ in 0..4 { world.clients.push(world.all.connect(edit tx)) }
+  world
+}
+
+// Like the server, this drops the changes of a command that's refused. Nobody reads anything.
+fn World.type_in(edit self, caller: Caller, line: Str) {
+  var draft = @all, tx = Tx.for_test()
+  draft.run(edit tx, @clients[caller], command.parse(line)) catch refusal {
+    return @all.refuse(edit tx, @clients[caller], refusal)
+  }
+
+  @all = draft
+}
+
+// Returns what a caller hasn't read yet. One who has been hung up on then connects again.
+fn World.read(edit self, caller: Caller) -> Text {
+  outbox = @all.take_outbox(@clients[caller])
+  @seen[caller].add(outbox.text)
+  if outbox.is_last { @drop(caller) }
+  outbox.text
+}
+
+fn World.deliver(edit self) {
+  for caller in 0..4 { _ = @read(caller) }
+}
+
+// Types a line, and then everyone reads.
+fn World.send(edit self, caller: Caller, line: Str) {
+  @type_in(caller, line)
+  @deliver()
+}
+
+// Sends a line, and returns just what its sender is then sent.
+fn World.ask(edit self, caller: Caller, line: Str) -> Text {
+  before = @seen[caller].size
+  @send(caller, line)
+  @seen[caller][before..]
+}
+
+// The caller's connection ends, and they open another.
+fn World.drop(edit self, caller: Caller) {
   var tx = Tx.for_test()
-  for line in lines.lines() { @run(edit tx, client, command.parse(line)) }
-  @take_outbox(client).text
+  @all.disconnect(edit tx, @clients[caller])
+  @clients[caller] = @all.connect(edit tx)
 }
 
-test "a full server closes the deserted game with the least play in it" {
-  var all = State { max_rooms: 3 }, tx = Tx.for_test()
-  _ = all.type_in(all.connect(edit tx), "host Present")
-  for lines in ["pick 1", "look", "look", "look"] {
-    client = all.connect(edit tx)
-    _ = all.type_in(client, "host Gone\nbot\nstart\n{lines}")
-    all.disconnect(edit tx, client)
-  }
-
-  expect all.rooms.keys().sorted() == [1, 2, 5]
+// Returns the world with blank screens, so that they show only what happens next.
+fn World.cleared(take self) -> World {
+  @seen = List.filled(4, "")
+  self
 }
 
-test "a client that doesn't read is disconnected, and its outbox stops growing" {
-  var all = State {}, tx = Tx.for_test()
-  client = all.connect(edit tx)
-  text = all.type_in(client, "rules\n".repeat(200))
-  expect text.ends_with("You fell too far behind.\n") and text.size < max_outbox_size + 100
-}
+fn World.first_room(self) -> read Room { @all.rooms.at(1) }
 
-test "a rival who keeps rejoining doesn't get a slow reader disconnected" {
-  var all = State {}, tx = Tx.for_test()
-  (ann, eve) = (all.connect(edit tx), all.connect(edit tx))
-  _ = all.type_in(ann, "host Lulu")
-  line = rejoin_line(all.type_in(eve, "join 1 Interference\nstart"))
-  all.disconnect(edit tx, eve)
-  for _ in 0..2000 {
-    again = all.connect(edit tx)
-    _ = all.type_in(again, line)
-    all.disconnect(edit tx, again)
-  }
+// How far the first game has got, or none if it has closed.
+fn World.step(self) -> Int? { @all.rooms.get(1)?.steps_at_stake() }
 
-  expect not all.take_outbox(ann).is_last
-}
-
-test "a player is told of twenty comings and goings, and of more once they press Enter" {
-  var all = State {}, tx = Tx.for_test()
-  (ann, eve) = (all.connect(edit tx), all.connect(edit tx))
-  _ = all.type_in(ann, "host Lulu")
-  for _ in 0..2 {
-    _ = all.type_in(eve, "join 1 Rex\nleave\n".repeat(15))
-    expect all.take_outbox(ann).text
-      == "Rex drops anchor.\nRex has sailed away.\n".repeat(10)
-        + "Stations keep coming and going. Press Enter to catch up.\n"
-    expect all.type_in(ann, "\n").starts_with("Game 1: Lulu. You are Lulu.")
-  }
-
-  // The game's own news gets through regardless.
-  _ = all.type_in(eve, "join 1 Rex\nleave\n".repeat(15) + "join 1 Rex\nstart\npick 15\nleave")
-  text = all.take_outbox(ann).text
-  expect text.contains("type: rejoin 1 ") and text.contains("Pick 1 of 10")
-  expect text.contains("A rival is waiting.") and text.contains("the computer takes over")
-}
-
-test "scrapping a game sends its players ashore, and leaves other games alone" {
-  var all = State {}, tx = Tx.for_test()
-  (ann, bob) = (all.connect(edit tx), all.connect(edit tx))
-  for client in [ann, bob] { _ = all.type_in(client, "host Lulu\nbot\nstart") }
-  all.scrap(edit tx, 1)
-  expect all.type_in(ann, "host Again")
-    .starts_with("Your game was stopped by a fault in the server.\nGame 3: Again.")
-  expect all.type_in(bob, "look").starts_with("Game 2: Lulu, Neptune.")
-}
-
-// Like `type_in`, on the state that `keep_time` watches.
-fn type_live(client: ClientId, lines: Str) -> Text {
-  shared_state.change(Shared, (all, _) => all.type_in(client, lines))
-}
-
-test "a check that fails on the timer stops its own game, and the other clocks run on"
-    with Shared = new() {
-  // In each game, the first player has picked, and the second is on the clock.
-  var games = List<(ClientId, ClientId)>()
-  for number in 1..=2 {
-    (quick, slow) =
-      shared_state.change(Shared, (all, tx) => { (all.connect(edit tx), all.connect(edit tx)) })
-
-    _ = type_live(quick, "host Lulu")
-    _ = type_live(slow, "join {number} Rex\nstart")
-    _ = type_live(quick, "pick 1")
-    expect type_live(slow, "") == "A rival is waiting. You have 5 minutes.\n"
-    games.push((quick, slow))
-  }
-
-  damaged = each(0, 1)
-  shared_state.change(Shared, (all, _) => room.damage(edit all.rooms.at_to_edit(damaged + 1)))
-  sim.allow_panics(1)
-  tasks.cancel_when(() => {
-    _ = tasks.sleep(302s)
-    for client in [games[damaged].0, games[damaged].1] {
-      expect type_live(client, "") == "Your game was stopped by a fault in the server.\n"
-      expect type_live(client, "host Again").contains("You are Again.")
-    }
-
-    (quick, slow) = games[1 - damaged]
-    screen = type_live(quick, "")
-    expect screen.starts_with("Rex is out of time") and screen.contains("Pick 2 of 10")
-
-    _ = type_live(slow, "look")
-    expect type_live(quick, "pick {cards_on(screen)[0]}").ends_with("Waiting for Rex.\n")
-    _ = tasks.sleep(62s)
-    later = type_live(quick, "")
-    expect later.starts_with("Rex is out of time") and later.contains("Pick 3 of 10")
-  }, keep_time)
+fn World.is_in_first_game(self, caller: Caller) -> Bool {
+  @all.clients.at(@clients[caller]).room == 1
 }
 
 type Caller = Int where 0 <= it <= 3
 type Choice = Int where 0 <= it <= 9
 
 type Move = host | join | bot | start | pick(Choice) | plan(Choice) | ready | look | leave | rejoin
-type Step = make(Caller, Move) | drop(Caller) | pass_time | play_on(Caller, Choice)
 
 // The line for a move, which is often a valid one.
 fn line_for(caller: Caller, move: Move, seen: Str, latest_room: Int) -> Text {
@@ -141,66 +99,11 @@ fn line_for(caller: Caller, move: Move, seen: Str, latest_room: Int) -> Text {
   }
 }
 
-// Like the server, this drops the changes of a command that's refused.
-fn State.try_line(edit self, client: ClientId, line: Str) {
-  var draft = self, tx = Tx.for_test()
-  draft.run(edit tx, client, command.parse(line)) catch e { return @refuse(edit tx, client, e) }
-
-  self = draft
+fn World.make(edit self, caller: Caller, move: Move) {
+  @send(caller, line_for(caller, move, @seen[caller], @all.last_room))
 }
 
-test "whatever four callers do, nothing panics, and no key reaches a rival" (steps: List<Step>) {
-  var all = State {}
-  var tx = Tx.for_test()
-  var clients = List<ClientId>()
-  var seen = List<Text>.filled(4, "")
-  for _ in 0..4 { clients.push(all.connect(edit tx)) }
-  opening: List<Step> = [:make(0, :host), :make(1, :join), :make(2, :join), :make(0, :start)]
-  var todo = List<Step>()
-  for step in opening + steps {
-    :play_on(caller, choice) = step else {
-      todo.push(step)
-      continue
-    }
-
-    // A long run of play, so that games reach their later hours and their end.
-    for _ in 0..2 * choice {
-      for move in [Move.pick(choice), :plan(choice), :ready] { todo.push(:make(caller, move)) }
-      todo.push(:pass_time)
-    }
-  }
-
-  for step in todo {
-    match step {
-      :make(caller, move) => {
-        all.try_line(clients[caller], line_for(caller, move, seen[caller], all.last_room))
-      }
-      :drop(caller) => all.clients.at_to_edit(clients[caller]).outbox.is_last = true
-      :pass_time => {
-        for number in all.rooms.keys() { all.check_clock(edit tx, number, Clock.monotonic() + 6m) }
-      }
-      :play_on(_, _) => panic("these have been expanded")
-    }
-
-    for caller in 0..4 {
-      outbox = all.take_outbox(clients[caller])
-      seen[caller].add(outbox.text)
-      if outbox.is_last {
-        all.disconnect(edit tx, clients[caller])
-        clients[caller] = all.connect(edit tx)
-      }
-    }
-
-    for client in clients {
-      if all.clients.at(client).room is some(number) { expect all.rooms.has(number) }
-    }
-  }
-
-  keys = seen.flat_map(text => text.lines().filter(line => line.contains("type: rejoin")))
-  expect Set.of(keys.map(line => "{line}")).size == keys.size
-}
-
-// What can be tried while a plan is secret.
+// Anything that a caller can try, or that can happen to them.
 type Probe =
   | make(Move)
   | ask(Question)
@@ -217,67 +120,6 @@ type Question = games | hands | report | help | rules | quit
 type Probes = List<(Caller, Probe)> where it.size <= 12
 type Hour = Int where 1 <= it <= 3
 type Player = Int where 0 <= it <= 2
-
-// A server, and all that its callers have been sent. Three have stations, and the fourth is on
-// shore.
-type World {
-  all: State = State {},
-  clients: List<ClientId> = [],
-  seen: List<Text> = ["", "", "", ""],
-  hands: List<List<Text>> = [[], [], [], []],
-}
-
-// Three players are in a game that hasn't started.
-fn World.gathered() -> World {
-  var world = World {}, tx = Tx.for_test()
-  for _ in 0..4 { world.clients.push(world.all.connect(edit tx)) }
-  for caller, move in [Move.host, :join, :join] { world.make(caller, move) }
-  world
-}
-
-// Three players and the computer are at their first pick.
-fn World.started() -> World {
-  var world = World.gathered()
-  for move in [Move.bot, :start] { world.make(0, move) }
-  world
-}
-
-// Three players and the computer have drafted for this hour.
-fn World.drafted(hour: Hour) -> World {
-  var world = World.started()
-  for played in 0..hour {
-    moves = if played == 0 { List<Move>() } else { [:plan(5), :ready] }
-    for move in moves + List.filled(10, Move.pick(0)) {
-      for caller in 0..3 { world.make(caller, move) }
-    }
-  }
-
-  world.hands = world.seen.map(cards_on)
-  world
-}
-
-fn World.make(edit self, caller: Caller, move: Move) {
-  @send(caller, line_for(caller, move, @seen[caller], @all.last_room))
-}
-
-fn World.send(edit self, caller: Caller, line: Str) {
-  @all.try_line(@clients[caller], line)
-  @deliver()
-}
-
-fn World.deliver(edit self) {
-  for caller in 0..4 {
-    outbox = @all.take_outbox(@clients[caller])
-    @seen[caller].add(outbox.text)
-    if outbox.is_last { @drop(caller) }
-  }
-}
-
-fn World.drop(edit self, caller: Caller) {
-  var tx = Tx.for_test()
-  @all.disconnect(edit tx, @clients[caller])
-  @clients[caller] = @all.connect(edit tx)
-}
 
 // The fourth station is the computer's, and its hand isn't known here.
 fn World.trial_line(self, caller: Caller, trial: Trial) -> Text {
@@ -317,6 +159,195 @@ fn World.attempt(edit self, caller: Caller, probe: Probe) {
   @deliver()
 }
 
+// Three players are in a game that hasn't started, and the fourth caller is on shore.
+fn World.gathered() -> World {
+  var world = World()
+  for caller, move in [Move.host, :join, :join] { world.make(caller, move) }
+  world
+}
+
+// Three players and the computer are at their first pick.
+fn World.started() -> World {
+  var world = World.gathered()
+  for move in [Move.bot, :start] { world.make(0, move) }
+  world
+}
+
+// Caller 0 and the computer are at their first pick.
+fn World.against_computer() -> World {
+  var world = World.gathered()
+  for caller in [1, 2] { world.make(caller, :leave) }
+  for move in [Move.bot, :start] { world.make(0, move) }
+  world
+}
+
+// Three players and the computer have drafted for this hour.
+fn World.drafted(hour: Hour) -> World {
+  var world = World.started()
+  for played in 0..hour {
+    moves = if played == 0 { List<Move>() } else { [:plan(5), :ready] }
+    for move in moves + List.filled(10, Move.pick(0)) {
+      for caller in 0..3 { world.make(caller, move) }
+    }
+  }
+
+  world.hands = world.seen.map(cards_on)
+  world
+}
+
+// Caller 1 has run out of time once, and caller 0 is now waiting for caller 2.
+fn World.with_player_away() -> World {
+  var world = World.started()
+  for caller in [0, 2] { world.make(caller, :pick(0)) }
+  world.attempt(0, :pass_time)
+  world.make(0, :pick(0))
+  world
+}
+
+test "a full server closes the deserted game with the least play in it" {
+  var world = World(State { max_rooms: 3 })
+  world.send(0, "host Present")
+  for last in ["pick 1", "look", "look", "look"] {
+    for line in ["host Gone", "bot", "start", last] { world.send(1, line) }
+    world.drop(1)
+  }
+
+  expect world.all.rooms.keys().sorted() == [1, 2, 5]
+}
+
+test "a client that doesn't read is disconnected, and its outbox stops growing" {
+  var world = World()
+  for _ in 0..200 { world.type_in(0, "rules") }
+  text = world.read(0)
+  expect text.ends_with("You fell too far behind.\n") and text.size < max_outbox_size + 100
+}
+
+test "a rival who keeps rejoining doesn't get a slow reader disconnected" {
+  var world = World()
+  world.send(0, "host Lulu")
+  world.send(1, "join 1 Interference")
+  line = rejoin_line(world.ask(1, "start"))
+  for _ in 0..2000 {
+    world.drop(1)
+    world.type_in(1, line)
+    expect world.is_in_first_game(1)
+  }
+
+  expect not world.all.is_closing(world.clients[0])
+}
+
+// Caller 1 joins and leaves 15 times, and nobody reads.
+fn World.come_and_go(edit self) {
+  for _ in 0..15 {
+    for line in ["join 1 Rex", "leave"] { @type_in(1, line) }
+  }
+}
+
+test "a player is told of twenty comings and goings, and of more once they press Enter" {
+  var world = World()
+  world.send(0, "host Lulu")
+  for _ in 0..2 {
+    world.come_and_go()
+    expect world.read(0)
+      == "Rex drops anchor.\nRex has sailed away.\n".repeat(10)
+        + "Stations keep coming and going. Press Enter to catch up.\n"
+    expect world.ask(0, "").starts_with("Game 1: Lulu. You are Lulu.")
+  }
+
+  // The game's own news gets through regardless.
+  world.come_and_go()
+  for line in ["join 1 Rex", "start", "pick 15", "leave"] { world.type_in(1, line) }
+  text = world.read(0)
+  expect text.contains("type: rejoin 1 ") and text.contains("Pick 1 of 10")
+  expect text.contains("A rival is waiting.") and text.contains("the computer takes over")
+}
+
+test "scrapping a game sends its players ashore, and leaves other games alone" {
+  var world = World(), tx = Tx.for_test()
+  for caller in 0..2 {
+    for line in ["host Lulu", "bot", "start"] { world.send(caller, line) }
+  }
+
+  world.all.scrap(edit tx, 1)
+  expect world.ask(0, "host Again")
+    .starts_with("Your game was stopped by a fault in the server.\nGame 3: Again.")
+  expect world.ask(1, "look").starts_with("Game 2: Lulu, Neptune.")
+}
+
+// Types each line on the state that `keep_time` watches, and returns all that the client is sent.
+fn type_live(client: ClientId, lines: Str) -> Text {
+  shared_state.change(Shared, (all, tx) => {
+    for line in lines.lines() { all.run(edit tx, client, command.parse(line)) }
+    all.take_outbox(client).text
+  })
+}
+
+test "a check that fails on the timer stops its own game, and the other clocks run on"
+    with Shared = new() {
+  // In each game, the first player has picked, and the second is on the clock.
+  var games = List<(ClientId, ClientId)>()
+  for number in 1..=2 {
+    (quick, slow) =
+      shared_state.change(Shared, (all, tx) => { (all.connect(edit tx), all.connect(edit tx)) })
+
+    _ = type_live(quick, "host Lulu")
+    _ = type_live(slow, "join {number} Rex\nstart")
+    _ = type_live(quick, "pick 1")
+    expect type_live(slow, "") == "A rival is waiting. You have 5 minutes.\n"
+    games.push((quick, slow))
+  }
+
+  damaged = each(0, 1)
+  shared_state.change(Shared, (all, _) => room.damage(edit all.rooms.at_to_edit(damaged + 1)))
+  sim.allow_panics(1)
+  tasks.cancel_when(() => {
+    _ = tasks.sleep(302s)
+    for client in [games[damaged].0, games[damaged].1] {
+      expect type_live(client, "") == "Your game was stopped by a fault in the server.\n"
+      expect type_live(client, "host Again").contains("You are Again.")
+    }
+
+    (quick, slow) = games[1 - damaged]
+    screen = type_live(quick, "")
+    expect screen.starts_with("Rex is out of time") and screen.contains("Pick 2 of 10")
+
+    _ = type_live(slow, "look")
+    expect type_live(quick, "pick {cards_on(screen)[0]}").ends_with("Waiting for Rex.\n")
+    _ = tasks.sleep(62s)
+    later = type_live(quick, "")
+    expect later.starts_with("Rex is out of time") and later.contains("Pick 3 of 10")
+  }, keep_time)
+}
+
+type Step = make(Caller, Move) | drop(Caller) | pass_time | play_on(Caller, Choice)
+
+fn probes_for(step: Step) -> List<(Caller, Probe)> {
+  match step {
+    :make(caller, move) => [(caller, :make(move))]
+    :drop(caller) => [(caller, :drop)]
+    :pass_time => [(0, :pass_time)]
+
+    // A long run of play, so that games reach their later hours and their end.
+    :play_on(caller, choice) => {
+      turn: List<Probe> = [:make(:pick(choice)), :make(:plan(choice)), :make(:ready), :pass_time]
+      List.filled(2 * choice, turn).flat_map(probes => probes.map(probe => (caller, probe)))
+    }
+  }
+}
+
+test "whatever four callers do, nothing panics, and no key reaches a rival" (steps: List<Step>) {
+  var world = World.gathered()
+  for (caller, probe) in ([Step.make(0, :start)] + steps).flat_map(probes_for) {
+    world.attempt(caller, probe)
+    for client in world.clients {
+      if world.all.clients.at(client).room is some(number) { expect world.all.rooms.has(number) }
+    }
+  }
+
+  keys = world.seen.flat_map(text => text.lines().filter(line => line.contains("type: rejoin")))
+  expect Set.of(keys.map(line => "{line}")).size == keys.size
+}
+
 // Returns what the others are sent until the hour airs, if `owner` plans these cards of their hand.
 fn World.leaks(take self, owner: Player, choices: [Int], probes: [(Caller, Probe)]) -> List<Text> {
   numbers = choices.map(at => @hands[owner][at])
@@ -324,13 +355,13 @@ fn World.leaks(take self, owner: Player, choices: [Int], probes: [(Caller, Probe
   @send(owner, secret)
   expect @seen[owner].ends_with("Type `ready`, or `plan` again.\n")
 
-  step = @all.rooms.at(1).steps_at_stake()
+  step = @first_room().steps_at_stake()
   var seen = copy @seen
   with Random = FakeRandom.new() {
     for (caller, probe) in probes {
       is_replanning = caller == owner and probe is :make(:plan(_))
       if is_replanning { @send(owner, secret) } else { @attempt(caller, probe) }
-      if @all.rooms.get(1)?.steps_at_stake() != step { break }
+      if @step() != step { break }
       seen = @seen
     }
   }
@@ -439,15 +470,6 @@ fn World.expect_fair_warning(take self, probes: [(Caller, Probe)]) {
   }
 }
 
-// Caller 1 has run out of time once, and caller 0 is now waiting for caller 2.
-fn World.with_player_away() -> World {
-  var world = World.started()
-  for caller in [0, 2] { world.make(caller, :pick(0)) }
-  world.attempt(0, :pass_time)
-  world.make(0, :pick(0))
-  world
-}
-
 test "however a player comes back, they're warned before they run out of time" {
   questions = [Question.hands, :report, :help, :rules, :games].map(question => Probe.ask(question))
   probe = each(questions + [:make(:look), :make(:plan(5)), :say, :reconnect])
@@ -493,12 +515,6 @@ fn World.after(lapse: Lapse) -> World {
 // Makes a pick or locks in a plan. Whichever isn't due is refused.
 fn World.decide(edit self, caller: Caller) {
   for move in [Move.pick(0), :plan(0), :ready] { @make(caller, move) }
-}
-
-// Returns the world with blank screens, so that they show only what happens next.
-fn World.cleared(take self) -> World {
-  @seen = List.filled(4, "")
-  self
 }
 
 // Returns what everyone has been sent, once the clock has run out and they've all pressed Enter.
@@ -578,20 +594,19 @@ test "however rivals hurry, a player who was refused is waited for until time ru
 ) {
   var world = World.after(each(Lapse.all))
   world.send(1, bad_lines[choice % bad_lines.size])
-  step = world.all.rooms.at(1).steps_at_stake()
+  step = world.first_room().steps_at_stake()
   for (rival, probe) in hurries {
     if probe is not :pass_time { world.attempt(rival, probe) }
   }
 
   for rival in [0, 2] { world.decide(rival) }
-  expect world.all.rooms.get(1)?.steps_at_stake() == step
+  expect world.step() == step
   world.expect_fair_warning([])
 }
 
 // Callers 0 and 1 are in a private game, and have given these commands since. Returns its code too.
 fn World.among_friends(lines: [Str]) -> (World, Text) {
-  var world = World {}, tx = Tx.for_test()
-  for _ in 0..4 { world.clients.push(world.all.connect(edit tx)) }
+  var world = World()
   world.send(0, "private Ship0")
   code = code_on(world.seen[0])
   world.send(1, "join 1 Ship1 {code}")
@@ -626,10 +641,6 @@ fn World.intrude(edit self, caller: Caller, intrusion: Intrusion, code: Str) {
     :join_with(guess) => @send(caller, "join 1 Ship0 {wrong_code(guess, code, @seen[caller])}")
     :rejoin_with(guess) => @send(caller, "rejoin 1 {wrong_code(guess, code, @seen[caller])}")
   }
-}
-
-fn World.is_in_first_game(self, caller: Caller) -> Bool {
-  @all.clients.at(@clients[caller]).room == 1
 }
 
 test "whatever anyone does, strangers don't enter, disturb or hear of a private game" (
@@ -679,21 +690,13 @@ fn filler(first: Int) -> List<Card> { List.filled_by(10, at => record(first + at
 
 // Caroline and Veronica have drafted these hands. Six soul fans start on Caroline, in a calm sea.
 fn World.duel(hers: List<Card>, theirs: List<Card>) -> World {
-  var world = World {}, tx = Tx.for_test()
-  for _ in 0..4 { world.clients.push(world.all.connect(edit tx)) }
+  var world = World()
   world.send(caroline, "host Caroline")
   for line in ["join 1 Veronica", "start"] { world.send(veronica, line) }
   audience = [1, 2, 3, 3, 4, 5].map(patience => fan("Fan{patience}", :soul, patience, 0))
   play = game.rigged(Forecast { stations: 2, audience, swells: [] }, [hers, theirs])
   room.replace_game(edit world.all.rooms.at_to_edit(1), play)
   world
-}
-
-// Sends a line, and returns just what its sender is then sent.
-fn World.ask(edit self, caller: Caller, line: Str) -> Text {
-  before = @seen[caller].size
-  @send(caller, line)
-  @seen[caller][before..]
 }
 
 test "a rehearsal shows who would hear an advertisement, and what it would earn" {
@@ -850,7 +853,7 @@ type Trials = List<(Player, Trial)> where it.size <= 8
 // Plays out the game, with these trials before each `ready`. Returns all else that's sent.
 fn World.played_out(take self, trials: [(Player, Trial)]) -> List<Text> {
   players = [0, 1, 2].filter(caller => @is_in_first_game(caller))
-  while not @all.rooms.at(1).is_over() {
+  while not @first_room().is_over() {
     for _ in 0..10 {
       for caller in players { @make(caller, :pick(0)) }
     }
@@ -870,9 +873,7 @@ fn World.played_out(take self, trials: [(Player, Trial)]) -> List<Text> {
 }
 
 test "the computer plays the same three hours, however much its rival rehearses" {
-  var world = World.gathered()
-  for caller in [1, 2] { world.make(caller, :leave) }
-  for move in [Move.bot, :start] { world.make(0, move) }
+  world = World.against_computer()
   var trials = List<(Player, Trial)>()
   for choice in 0..10 {
     trials.append([(0, :guess(3, choice)), (0, :rehearse), (0, :rehearse_full)])
@@ -947,19 +948,23 @@ test "a trial while the mate stands in shows rivals just what Enter does" {
 }
 
 test "a rival's talk leaves a slow reader just as much room for everything else" {
-  var all = State {}, tx = Tx.for_test()
-  (ann, eve) = (all.connect(edit tx), all.connect(edit tx))
-  _ = all.type_in(ann, "host Lulu")
-  _ = all.type_in(eve, "join 1 Rex")
-  var quiet = copy all
+  var world = World()
+  world.send(0, "host Lulu")
+  world.send(1, "join 1 Rex")
+  var quiet = copy world
   for _ in 0..1200 {
-    _ = all.type_in(eve, "say {"x".repeat(120)}")
+    world.type_in(1, "say {"x".repeat(120)}")
+    expect world.read(1).starts_with("Rex says: ")
     _ = tasks.sleep(3s)
   }
 
-  lines = "rules\n".repeat(each(80, 200)) + "say Sorry"
-  (talk, rest) = all.type_in(ann, lines).cut_text("missed some remarks.\n")
-  expect "Rex drops anchor.\n{rest else ""}" == quiet.type_in(ann, lines)
+  for line in List.filled(each(80, 200), "rules") + ["say Sorry"] {
+    world.type_in(0, line)
+    quiet.type_in(0, line)
+  }
+
+  (talk, rest) = world.read(0).cut_text("missed some remarks.\n")
+  expect rest == quiet.read(0)
   expect max_outbox_size - 100 < talk.size < max_outbox_size + 100
 }
 
@@ -1016,9 +1021,7 @@ test "whatever follows `say`, a rival is sent nothing, or one line under the spe
 
 test "the computer plays the same three hours, however much its rival talks" (seed: u64)
     with Random = FakeRandom { seed } {
-  var quiet = World.gathered()
-  for caller in [1, 2] { quiet.make(caller, :leave) }
-  for move in [Move.bot, :start] { quiet.make(0, move) }
+  var quiet = World.against_computer()
   var chatty = copy quiet
   for _ in 0..3 {
     for move in List.filled(10, Move.pick(0)) + [:plan(5), :ready] {
@@ -1053,7 +1056,7 @@ fn Logbook.allows(self, station: Int, second: Int) -> Bool {
 
 // Catches up with whether a caller's station is still in the game, or they have a new one.
 fn Logbook.follow(edit self, caller: Caller, world: World) {
-  is_seated = world.all.rooms.at(1).listing().contains("Ship{caller}")
+  is_seated = world.first_room().listing().contains("Ship{caller}")
   if is_seated and @stations[caller] is none {
     @stations[caller] = @counted.size
     @counted.push(@gone + [@counted.size])
