@@ -10,24 +10,26 @@ const quiet_warning =
 
 const too_quiet = "You've been quiet for too long. Over and out.\n"
 
-fn with_server(scenario: fn()) {
+pub fn with_server(scenario: fn()) {
   scenarios.run(main, settings: ["--listen", "127.0.0.1:8090"], scenario)
 }
 
 // Sends a line on the named connection, which stays open, and returns what arrives within a second.
-fn send(player: Str, line: Str) -> Text { write_bytes(player, "{line}\n", 1s).bytes().utf8_lossy() }
+pub fn send(player: Str, line: Str) -> Text {
+  write_bytes(player, "{line}\n", 1s).bytes().utf8_lossy()
+}
 
-fn receive(player: Str) -> Text { write_bytes(player, "", 1s).bytes().utf8_lossy() }
+pub fn receive(player: Str) -> Text { write_bytes(player, "", 1s).bytes().utf8_lossy() }
 
 // Waits until this long after the checkpoint.
-fn wait_until(began: Checkpoint, time: Duration) {
+pub fn wait_until(began: Checkpoint, time: Duration) {
   wait(time - Duration.from_ms(checkpoint().at - began.at))
 }
 
 // This many of one line, to send at once.
 fn burst(count: Int, line: Str) -> Text { "{line}\n".repeat(count - 1) + line }
 
-fn pick_from(player: Str, screen: Str) -> Text { send(player, "pick {cards_on(screen)[0]}") }
+pub fn pick_from(player: Str, screen: Str) -> Text { send(player, "pick {cards_on(screen)[0]}") }
 
 // The first opens game 1 and the rest join it, each on a connection that has their station's name.
 fn gather(names: [Str]) {
@@ -37,16 +39,16 @@ fn gather(names: [Str]) {
 }
 
 // Ann is Caroline and Bob is Veronica. Returns what each sees at the start.
-fn start_duel() -> (Text, Text) {
+pub fn start_duel() -> (Text, Text) {
   _ = send("ann", "host Caroline")
   _ = send("bob", "join 1 Veronica")
   (send("ann", "start"), receive("bob"))
 }
 
 // Plays the first draft of a duel, and returns what each sees at its end.
-fn draft_duel() -> (Text, Text) { draft_from(start_duel()) }
+pub fn draft_duel() -> (Text, Text) { draft_from(start_duel()) }
 
-fn draft_from(crates: (Text, Text)) -> (Text, Text) {
+pub fn draft_from(crates: (Text, Text)) -> (Text, Text) {
   var screens = crates
   for _ in 0..10 {
     expect pick_from("ann", screens.0) == "Waiting for Veronica.\n"
@@ -182,54 +184,6 @@ test "the computer takes over from a player who leaves" with scenarios {
   })
 }
 
-test "the mate stands in for a slow player, until they come back" with scenarios {
-  with_server(() => {
-    (first, theirs) = start_duel()
-    _ = pick_from("ann", first)
-    _ = pick_from("bob", theirs)
-    _ = pick_from("ann", receive("ann"))
-    expect receive("bob") == "A rival is waiting. You have 1 minute.\n"
-    wait(55s)
-    expect receive("ann") == ""
-
-    wait(6s)
-    third = receive("ann")
-    expect third.starts_with(
-      "Veronica is out of time, so the ship's mate stands in.\nCaroline took "
-    )
-    fourth = pick_from("ann", third)
-    expect fourth.contains("Pick 4 of 10")
-
-    expect receive("bob").contains("Press Enter")
-    expect send("bob", "").contains("Pick 4 of 10")
-    expect pick_from("ann", fourth) == "Veronica is back at the controls.\nWaiting for Veronica.\n"
-  })
-}
-
-test "a player who runs out of time airs the plan that they had made" with scenarios {
-  with_server(() => {
-    _ = draft_duel()
-    _ = send("bob", "plan -60")
-    _ = send("ann", "plan -60\nready")
-    wait(295s)
-    expect receive("ann") == ""
-    wait(6s)
-    expect receive("ann").count("   0 ...          0 ...\n") >= 52  // Eight minutes have swells.
-  })
-}
-
-test "the clock runs only while a rival is waiting" with scenarios {
-  with_server(() => {
-    (first, _) = start_duel()
-    wait(6m)
-    expect pick_from("ann", first) == "Waiting for Veronica.\n"
-    _ = send("ann", "leave")
-    expect receive("bob").ends_with("the computer takes over.\n")
-    wait(6m)
-    expect receive("bob") == ""
-  })
-}
-
 test "a player who is cut off gets their station back with its key" with scenarios {
   with_server(() => {
     (first, theirs) = start_duel()
@@ -256,16 +210,6 @@ test "connections that rejoin at once leave just one at the controls" with scena
 
     expect replies.count(reply => reply.contains("from another connection")) == 2
     expect receive("bob").contains("from another connection")
-  })
-}
-
-test "a vanished player holds up the game just once" with scenarios {
-  with_server(() => {
-    (first, _) = start_duel()
-    close("bob")
-    _ = pick_from("ann", first)
-    wait(301s)
-    expect pick_from("ann", receive("ann")).contains("Pick 3 of 10")
   })
 }
 
@@ -299,72 +243,6 @@ test "a player who is silent for half an hour is disconnected, and can rejoin" w
     expect receive("ann") == too_quiet
     expect send("ann-again", line).contains("Pick 1 of 10")
   })
-}
-
-// What the rivals can do while Ann waits. Bob never picks.
-type Stalling =
-  | bob_looks
-  | bob_mistypes
-  | bob_drops
-  | bob_rejoins
-  | cy_picks
-  | cy_rejoins
-  | cy_leaves
-  | ann_rejoins
-
-type Stallings = List<Stalling> where it.size <= 8
-
-// Ann makes the second pick of a game of three, and her rivals then do these things, five seconds
-// apart.
-fn expect_round_to_end_on_time(stallings: [Stalling]) {
-  _ = send("ann", "host Lulu")
-  _ = send("bob", "join 1 Rex")
-  _ = send("cy", "join 1 Sal")
-  screens = [send("ann", "start"), receive("bob"), receive("cy")]
-  var players: List<Text> = ["ann", "bob", "cy"]
-  for at in 0..2 { _ = pick_from(players[at], screens[at]) }
-  cys_crate = pick_from("cy", screens[2])
-  anns_crate = receive("ann")
-
-  began = checkpoint()
-  expect pick_from("ann", anns_crate) == "Waiting for Rex, Sal.\n"
-  var seen = ""
-  for turn, stalling in stallings {
-    wait(5s)
-    seen.add(receive(players[0]))
-    match stalling {
-      :bob_looks => _ = send(players[1], "look")
-      :bob_mistypes => _ = send(players[1], "pick 99")
-      :bob_drops => {
-        _ = receive(players[1])  // This connects him again if he has already dropped.
-        close(players[1])
-      }
-      :cy_picks => _ = pick_from(players[2], cys_crate)
-      :cy_leaves => _ = send(players[2], "leave")
-      :ann_rejoins | :bob_rejoins | :cy_rejoins => {
-        at = if stalling is :ann_rejoins { 0 } else if stalling is :bob_rejoins { 1 } else { 2 }
-        players[at] = "caller-{turn}"
-        seen.add(send(players[at], rejoin_line(screens[at])))
-      }
-    }
-  }
-
-  wait_until(began, 58s)
-  seen.add(receive(players[0]))
-  expect not seen.contains("Pick 3 of 10")
-  wait(3s)
-  screen = receive(players[0])
-  expect screen.contains("Rex is out of time") and screen.contains("Pick 3 of 10")
-}
-
-test "the clock runs on when a player rejoins, and when another rival decides" with scenarios {
-  stalling = each(Stalling.bob_rejoins, :ann_rejoins, :cy_picks)
-  with_server(() => expect_round_to_end_on_time([stalling]))
-}
-
-test "whatever slow rivals do, a round ends a minute after its first pick" (stallings: Stallings)
-    with scenarios {
-  with_server(() => expect_round_to_end_on_time(stallings))
 }
 
 test "four players who plan at once each air their own plan, under their own name" with scenarios {
@@ -414,16 +292,6 @@ test "a key has 32 digits, and nothing but the whole of it will do" with scenari
   })
 }
 
-test "the clock runs on while nobody is connected" with scenarios {
-  with_server(() => {
-    (first, _) = start_duel()
-    _ = pick_from("ann", first)
-    for player in ["ann", "bob"] { close(player) }
-    wait(301s)
-    expect send("ann", rejoin_line(first)).contains("Pick 2 of 10")
-  })
-}
-
 test "a stranger who keeps joining and leaving doesn't cost a slow reader their game"
     with scenarios {
   with_server(() => {
@@ -431,116 +299,6 @@ test "a stranger who keeps joining and leaving doesn't cost a slow reader their 
     for _ in 0..10 { _ = send("eve", "join 1 Interference\nleave\n".repeat(400)) }
     expect not receive("ann").contains("You fell too far behind.")
     expect send("bob", "join 1 Rex").contains("Game 1: Lulu, Rex.")
-  })
-}
-
-test "a player who rejoins while a rival is waiting is told how long they have" with scenarios {
-  with_server(() => {
-    (first, theirs) = start_duel()
-    close("bob")
-    _ = pick_from("ann", first)
-    wait(150s)
-    expect send("bob", rejoin_line(theirs)).ends_with("A rival is waiting. You have 2 minutes.\n")
-  })
-}
-
-// Bob runs out of time in a game of three, and is still away 50 seconds into the next round's
-// clock.
-fn miss_most_of_a_round() {
-  _ = send("ann", "host Lulu")
-  _ = send("bob", "join 1 Rex")
-  _ = send("cy", "join 1 Sal\nstart\npick 29")
-  _ = send("ann", "pick 1")
-  wait(301s)
-  _ = pick_from("ann", receive("ann"))
-  wait(50s)
-}
-
-test "a player who takes the controls back in mid-round is told how long they have" with scenarios {
-  with_server(() => {
-    miss_most_of_a_round()
-    expect send("bob", "").ends_with("A rival is waiting. You have 9 seconds.\n")
-  })
-}
-
-// Bob runs out of time on the second pick. Returns Ann's third crate, and the one that Bob missed.
-fn miss_second_pick() -> (Text, Text) {
-  (first, theirs) = start_duel()
-  _ = pick_from("ann", first)
-  missed = pick_from("bob", theirs)
-  _ = pick_from("ann", receive("ann"))
-  wait(61s)
-  expect receive("bob").contains("Veronica is out of time")
-  (receive("ann"), missed)
-}
-
-test "a pick that comes too late takes the controls back, so the next one is waited for"
-    with scenarios {
-  with_server(() => {
-    (third, missed) = miss_second_pick()
-    screen = pick_from("bob", missed)
-    refusal = "! Card {cards_on(missed)[0]} isn't in your crate.\n"
-    expect screen == "{refusal}Veronica is back at the controls.\n{send("bob", "")}"
-    expect screen.contains("Pick 3 of 10") and not screen.contains("A rival is waiting.")
-    expect receive("ann") == "Veronica is back at the controls.\n"
-
-    expect pick_from("ann", third) == "Waiting for Veronica.\n"
-    expect receive("bob") == "A rival is waiting. You have 1 minute.\n"
-    card = cards_on(screen)[5]
-    expect send("bob", "pick {card}").contains("Pick 4 of 10")
-    expect hand_on(send("bob", "hands"), "Veronica").has(card)
-  })
-}
-
-test "a `ready` that comes too late takes the controls back, and the hour stands" with scenarios {
-  with_server(() => {
-    _ = draft_duel()
-    _ = send("ann", "plan -60\nready")
-    wait(301s)
-    crate = receive("ann")
-    report = send("ann", "report")
-    expect without_rows(receive("bob")).contains(without_rows(report))
-      and report.contains("$ Veronica earns")
-
-    screen = send("bob", "ready")
-    expect screen.starts_with("! The draft isn't over yet.\n")
-    expect screen.contains("=== Hour 2 of 3") and screen.contains("Pick 1 of 10")
-    expect pick_from("ann", crate) == "Veronica is back at the controls.\nWaiting for Veronica.\n"
-    expect send("ann", "report") == report
-  })
-}
-
-test "a typo takes the controls back, and a second one changes nothing" with scenarios {
-  with_server(() => {
-    _ = miss_second_pick()
-    refusal = "! I don't know that command. Try `help`.\n"
-    expect send("bob", "pcik 3").starts_with("{refusal}Veronica is back at the controls.\n")
-    expect send("bob", "pcik 3") == refusal
-    expect receive("ann") == "Veronica is back at the controls.\n"
-  })
-}
-
-test "a refusal in mid-round warns of the time that's left, and adds none" with scenarios {
-  with_server(() => {
-    miss_most_of_a_round()
-    expect send("bob", "pick 99").ends_with("A rival is waiting. You have 9 seconds.\n")
-    wait(10s)
-    expect receive("bob").contains("Rex is out of time")
-  })
-}
-
-test "a late pick that races a rival's next one takes the controls back just once" with scenarios {
-  with_server(() => {
-    (third, _) = miss_second_pick()
-    (players, lines) = (["ann", "bob"], ["pick {cards_on(third)[0]}", "pick 99\npick 99"])
-    replies = simulate(only: [], () => tasks.map_index(2, i => {
-      send(players[i], lines[i]) + receive(players[i])
-    }))
-
-    expect replies.all(reply => reply.count("Veronica is back at the controls.") == 1)
-    expect replies[0].contains("Waiting for Veronica.") != replies[0].contains("Pick 4 of 10")
-    expect replies[0].contains("Waiting for Veronica.")
-      == replies[1].contains("A rival is waiting.")
   })
 }
 
@@ -1244,56 +1002,6 @@ test "a station that joins starts with the remarks of one that has left" with sc
     expect send("ann", burst(10, "say Ahoy")).count("Caroline says: Ahoy\n") == 10
     wait_until(began, 31s)
     expect send("cy", "say Ahoy").ends_with("Luxy says: Ahoy\n")
-  })
-}
-
-test "asking for the help, the rules or the games takes the controls back" with scenarios {
-  with_server(() => {
-    line = each("help", "rules", "games")
-    _ = receive("cy")
-    usual = send("cy", line)
-    (third, _) = miss_second_pick()
-    expect send("bob", line) == "Veronica is back at the controls.\n{usual}"
-    expect receive("ann") == "Veronica is back at the controls.\n"
-    expect send("bob", line) == usual and receive("ann") == ""
-    expect pick_from("ann", third) == "Waiting for Veronica.\n"
-    expect receive("bob") == "A rival is waiting. You have 1 minute.\n"
-  })
-}
-
-test "Enter ends with the time that's left to pick, and adds none" with scenarios {
-  with_server(() => {
-    (first, theirs) = start_duel()
-    _ = pick_from("ann", first)
-    _ = pick_from("bob", theirs)
-    second = receive("ann")
-    unhurried = send("bob", "look")
-    expect not unhurried.contains("A rival is waiting.")
-
-    began = checkpoint()
-    _ = pick_from("ann", second)
-    _ = receive("bob")
-    wait_until(began, 20.5s)
-    expect send("bob", "") == "{unhurried}A rival is waiting. You have 39 seconds.\n"
-    expect not send("ann", "look").contains("A rival is waiting.")
-    wait_until(began, 58s)
-    expect receive("ann") == ""
-    wait_until(began, 61s)
-    expect receive("ann").starts_with("Veronica is out of time")
-  })
-}
-
-test "`look` ends with the time that's left to plan, once, and so does a rejoin" with scenarios {
-  with_server(() => {
-    crates = start_duel()
-    _ = draft_from(crates)
-    unhurried = send("bob", "look")
-    _ = send("ann", "plan -60\nready")
-    _ = receive("bob")
-    wait(90s)
-    hurried = "{unhurried}A rival is waiting. You have 3 minutes.\n"
-    expect send("bob", "look") == hurried
-    expect send("bob-again", rejoin_line(crates.1)).ends_with(hurried)
   })
 }
 

@@ -7,23 +7,33 @@ import ./reading { cards_on, code_on, last_after, order_on, rejoin_line }
 import ./samples { advert, fan, record }
 
 // A server's state, and what its four callers have read.
-type World {
+pub type World {
   all: State,
   clients: List<ClientId> = [],
-  seen: List<Text> = ["", "", "", ""],
-  hands: List<List<Text>> = [[], [], [], []],
+  pub seen: List<Text> = ["", "", "", ""],
+  pub hands: List<List<Text>> = [[], [], [], []],
 }
 
-fn World.new(take all: State = State {}) -> World {
+pub fn World.new(take all: State = State {}) -> World {
   var world = World { all }, tx = Tx.for_test()
   for _ in 0..4 { world.clients.push(world.all.connect(edit tx)) }
   world
 }
 
-// Like the server, this drops the changes of a command that's refused. Nobody reads anything.
+// Nobody reads anything, so the answer stays in the caller's outbox.
 fn World.type_in(edit self, caller: Caller, line: Str) {
+  var tx = Tx.for_test()
+  request = command.parse(line) catch refusal {
+    return @all.refuse(edit tx, @clients[caller], refusal)
+  }
+
+  @run(caller, request)
+}
+
+// Like the server, this drops the changes of a command that's refused.
+pub fn World.run(edit self, caller: Caller, request: Command) {
   var draft = @all, tx = Tx.for_test()
-  draft.run(edit tx, @clients[caller], command.parse(line)) catch refusal {
+  draft.run(edit tx, @clients[caller], request) catch refusal {
     return @all.refuse(edit tx, @clients[caller], refusal)
   }
 
@@ -38,18 +48,18 @@ fn World.read(edit self, caller: Caller) -> Text {
   outbox.text
 }
 
-fn World.deliver(edit self) {
+pub fn World.deliver(edit self) {
   for caller in 0..4 { _ = @read(caller) }
 }
 
 // Types a line, and then everyone reads.
-fn World.send(edit self, caller: Caller, line: Str) {
+pub fn World.send(edit self, caller: Caller, line: Str) {
   @type_in(caller, line)
   @deliver()
 }
 
 // Sends a line, and returns just what its sender is then sent.
-fn World.ask(edit self, caller: Caller, line: Str) -> Text {
+pub fn World.ask(edit self, caller: Caller, line: Str) -> Text {
   before = @seen[caller].size
   @send(caller, line)
   @seen[caller][before..]
@@ -63,24 +73,39 @@ fn World.drop(edit self, caller: Caller) {
 }
 
 // Returns the world with blank screens, so that they show only what happens next.
-fn World.cleared(take self) -> World {
+pub fn World.cleared(take self) -> World {
   @seen = List.filled(4, "")
   self
 }
 
-fn World.first_room(self) -> read Room { @all.rooms.at(1) }
+pub fn World.first_room(self) -> read Room { @all.rooms.at(1) }
 
 // How far the first game has got, or none if it has closed.
-fn World.step(self) -> Int? { @all.rooms.get(1)?.steps_at_stake() }
+pub fn World.step(self) -> Int? { @all.rooms.get(1)?.steps_at_stake() }
 
 fn World.is_in_first_game(self, caller: Caller) -> Bool {
   @all.clients.at(@clients[caller]).room == 1
 }
 
-type Caller = Int where 0 <= it <= 3
-type Choice = Int where 0 <= it <= 9
+// Whether the server has the same record of each connection in both worlds.
+pub fn World.has_same_clients(self, other: World) -> Bool {
+  @clients.all(client => @all.clients.at(client) == other.all.clients.at(client))
+}
 
-type Move = host | join | bot | start | pick(Choice) | plan(Choice) | ready | look | leave | rejoin
+pub type Caller = Int where 0 <= it <= 3
+pub type Choice = Int where 0 <= it <= 9
+
+pub type Move =
+  | host
+  | join
+  | bot
+  | start
+  | pick(Choice)
+  | plan(Choice)
+  | ready
+  | look
+  | leave
+  | rejoin
 
 // The line for a move, which is often a valid one.
 fn line_for(caller: Caller, move: Move, seen: Str, latest_room: Int) -> Text {
@@ -99,12 +124,12 @@ fn line_for(caller: Caller, move: Move, seen: Str, latest_room: Int) -> Text {
   }
 }
 
-fn World.make(edit self, caller: Caller, move: Move) {
+pub fn World.make(edit self, caller: Caller, move: Move) {
   @send(caller, line_for(caller, move, @seen[caller], @all.last_room))
 }
 
 // Anything that a caller can try, or that can happen to them.
-type Probe =
+pub type Probe =
   | make(Move)
   | ask(Question)
   | plan_card_of(Caller, Choice)
@@ -116,8 +141,8 @@ type Probe =
   | pass_time
 
 type Trial = rehearse | rehearse_full | guess(Caller, Choice) | swap(Choice, Choice)
-type Question = games | hands | report | help | rules | quit
-type Probes = List<(Caller, Probe)> where it.size <= 12
+pub type Question = games | hands | report | help | rules | quit
+pub type Probes = List<(Caller, Probe)> where it.size <= 12
 type Hour = Int where 1 <= it <= 3
 type Player = Int where 0 <= it <= 2
 
@@ -136,7 +161,7 @@ fn World.trial_line(self, caller: Caller, trial: Trial) -> Text {
   }
 }
 
-fn World.attempt(edit self, caller: Caller, probe: Probe) {
+pub fn World.attempt(edit self, caller: Caller, probe: Probe) {
   var tx = Tx.for_test()
   match probe {
     :make(move) => @make(caller, move)
@@ -167,7 +192,7 @@ fn World.gathered() -> World {
 }
 
 // Three players and the computer are at their first pick.
-fn World.started() -> World {
+pub fn World.started() -> World {
   var world = World.gathered()
   for move in [Move.bot, :start] { world.make(0, move) }
   world
@@ -182,7 +207,7 @@ fn World.against_computer() -> World {
 }
 
 // Three players and the computer have drafted for this hour.
-fn World.drafted(hour: Hour) -> World {
+pub fn World.drafted(hour: Hour) -> World {
   var world = World.started()
   for played in 0..hour {
     moves = if played == 0 { List<Move>() } else { [:plan(5), :ready] }
@@ -196,7 +221,7 @@ fn World.drafted(hour: Hour) -> World {
 }
 
 // Caller 1 has run out of time once, and caller 0 is now waiting for caller 2.
-fn World.with_player_away() -> World {
+pub fn World.with_player_away() -> World {
   var world = World.started()
   for caller in [0, 2] { world.make(caller, :pick(0)) }
   world.attempt(0, :pass_time)
@@ -452,156 +477,6 @@ test "no two things that a rival or a stranger keeps doing will flood a player" 
 
 test "whatever the others keep doing, a player isn't flooded" (phase: Phase, routine: Routine) {
   World.at(phase).expect_no_flood(routine)
-}
-
-// After these probes the clock runs out. Whoever loses their turn to the mate, then or earlier, has
-// to have been warned in that step and on that connection.
-fn World.expect_fair_warning(take self, probes: [(Caller, Probe)]) {
-  for (caller, probe) in probes { @attempt(caller, probe) }
-  @attempt(0, :pass_time)
-  fresh_starts = ["DON'T TOUCH THAT DIAL", "back on shore", " took ", "=== On the air"]
-  for seen in @seen {
-    var is_warned = false
-    for line in seen.lines() {
-      if fresh_starts.any(start => line.contains(start)) { is_warned = false }
-      if line.starts_with("A rival is waiting.") { is_warned = true }
-      if line == "Press Enter to take the controls again." { expect is_warned }
-    }
-  }
-}
-
-test "however a player comes back, they're warned before they run out of time" {
-  questions = [Question.hands, :report, :help, :rules, :games].map(question => Probe.ask(question))
-  probe = each(questions + [:make(:look), :make(:plan(5)), :say, :reconnect])
-  World.with_player_away().expect_fair_warning([(1, probe)])
-  World.drafted(1).expect_fair_warning([(0, :make(:plan(5))), (0, :make(:ready)), (1, probe)])
-}
-
-test "whatever anyone does, nobody runs out of time without a warning" (probes: Probes) {
-  World.with_player_away().expect_fair_warning(probes)
-}
-
-// Between them, the parser, the server, the room and the game refuse these in a started game.
-const bad_lines: List<Text> = [
-  "pcik 3",
-  "pick",
-  "host Bad!",
-  "join 99 Rex",
-  "join 1 Radio London",
-  "start",
-  "pick 99",
-  "plan 99",
-  "say",
-  "say a\rb",
-]
-
-type Lapse = none_yet | missed_pick | missed_pick_and_waited_for | missed_plan | missed_last_plan
-
-// Caller 1 is the one who has run out of time.
-fn World.after(lapse: Lapse) -> World {
-  var world = match lapse {
-    :none_yet => return World.started()
-    :missed_pick_and_waited_for => return World.with_player_away()
-    :missed_pick => World.started()
-    :missed_plan => World.drafted(1)
-    :missed_last_plan => World.drafted(3)
-  }
-
-  for caller in [0, 2] { world.decide(caller) }
-  world.attempt(0, :pass_time)
-  world
-}
-
-// Makes a pick or locks in a plan. Whichever isn't due is refused.
-fn World.decide(edit self, caller: Caller) {
-  for move in [Move.pick(0), :plan(0), :ready] { @make(caller, move) }
-}
-
-// Returns what everyone has been sent, once the clock has run out and they've all pressed Enter.
-fn World.sequel(take self) -> List<Text> {
-  @attempt(0, :pass_time)
-  for caller in 0..4 { @send(caller, "") }
-  @seen
-}
-
-// After its `!` line, a refusal is Enter if that would relieve the mate, and otherwise nothing.
-fn World.expect_refusals_to_be_enter(self, caller: Caller) {
-  var entered = @cleared()
-  entered.send(caller, "")
-  is_relief = entered.seen[caller].contains("is back at the controls.")
-  expected = if is_relief { entered } else { @cleared() }
-  sequel = expected.sequel()
-  for line in bad_lines {
-    if line == "start" and entered.seen[caller].contains("Then `start`.") { continue }
-    var refused = @cleared()
-    refused.send(caller, line)
-    (first, rest) = refused.seen[caller].cut('\n')
-    expect first.starts_with("! ")
-    refused.seen[caller] = "{rest else ""}"
-    expect refused.seen == expected.seen
-    for client in @clients {
-      expect refused.all.clients.at(client) == expected.all.clients.at(client)
-    }
-
-    expect refused.sequel() == sequel
-  }
-}
-
-test "whatever has happened, a refusal relieves the mate as Enter does, or else changes nothing" (
-  probes: Probes,
-) {
-  var world = World.after(each(Lapse.all))
-  for (caller, probe) in probes { world.attempt(caller, probe) }
-  for caller in 0..4 { world.expect_refusals_to_be_enter(caller) }
-}
-
-// `request` is any command that there is, or that's added later.
-test "whatever a player asks, the mate then no longer stands in for them" (request: Command) {
-  var world = World.after(each(Lapse.all)), tx = Tx.for_test()
-  var draft = copy world.all
-  draft.run(edit tx, world.clients[1], request) catch refusal {
-    draft = world.all
-    draft.refuse(edit tx, world.clients[1], refusal)
-  }
-
-  world.all = draft
-  world.deliver()
-  expect not world.ask(1, "").contains("is back at the controls.")
-}
-
-test "whatever has happened, Enter ends with one warning if my time can run out, and else has none" (
-  probes: Probes,
-) {
-  var world = each(World.started(), World.with_player_away(), World.drafted(1))
-  for (caller, probe) in probes { world.attempt(caller, probe) }
-  for caller in 0..4 {
-    var after = copy world
-    answer = after.ask(caller, "")
-    after = after.cleared()
-    after.attempt(0, :pass_time)
-    has_run_out = after.seen[caller].contains("Press Enter to take the controls again.")
-    expect answer.count("A rival is waiting.") == if has_run_out { 1 } else { 0 }
-    expect answer.lines().last()?.starts_with("A rival is waiting. You have ") == has_run_out
-  }
-}
-
-type Rival = Int where it == 0 or it == 2
-type Hurries = List<(Rival, Probe)> where it.size <= 8
-
-test "however rivals hurry, a player who was refused is waited for until time runs out" (
-  choice: Choice,
-  hurries: Hurries,
-) {
-  var world = World.after(each(Lapse.all))
-  world.send(1, bad_lines[choice % bad_lines.size])
-  step = world.first_room().steps_at_stake()
-  for (rival, probe) in hurries {
-    if probe is not :pass_time { world.attempt(rival, probe) }
-  }
-
-  for rival in [0, 2] { world.decide(rival) }
-  expect world.step() == step
-  world.expect_fair_warning([])
 }
 
 // Callers 0 and 1 are in a private game, and have given these commands since. Returns its code too.
