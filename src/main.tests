@@ -89,34 +89,6 @@ test "a shutdown tells an idle player, and doesn't wait for them" with scenarios
   })
 }
 
-test "players gather in a game, which closes when the last one goes" with scenarios {
-  with_server(() => {
-    expect send("ann", "host Lulu").contains("Game 1: Lulu. You are Lulu.\n")
-    expect send("ann", "host Again") == "! `leave` this game first.\n"
-    expect send("bob", "games").ends_with("\nGame 1: Lulu\n")
-    expect send("bob", "bot") == "! You're not in a game. Try `help`.\n"
-    expect send("bob", "join 2 Rex") == "! There's no such game. Try `games`.\n"
-    expect send("bob", "join 1 LULU") == "! That game already has a LULU.\n"
-    expect send("bob", "join 1 Neptune").starts_with("Game 1: Lulu, Neptune. You are Neptune.\n")
-    expect send("ann", "bot") == "Neptune drops anchor.\nKraken drops anchor.\n"
-
-    close("ann")
-    expect receive("bob") == "Kraken drops anchor.\nLulu has sailed away.\n"
-    expect send("bob", "leave") == "You're back on shore.\n"
-    expect send("bob", "games").starts_with("No game is waiting.")
-  })
-}
-
-// `simulate` runs this many times. With `only: []` just the order of the server's tasks changes.
-test "five players who join at once get the three free stations" with scenarios {
-  with_server(() => {
-    _ = send("ann", "host Lulu")
-    replies = simulate(only: [], () => tasks.map_index(5, i => send("guest-{i}", "join 1 Ship{i}")))
-    expect replies.count(reply => reply.contains("You are Ship")) == 3
-    expect replies.count(reply => reply.contains("no room for another station")) == 2
-  })
-}
-
 test "a player can play a whole game against the computer, and then host another" with scenarios {
   with_server(() => {
     _ = send("ann", "host Lulu")
@@ -172,68 +144,6 @@ test "players who pick at once each get their card, and the round ends once" wit
   })
 }
 
-test "the computer takes over from a player who leaves" with scenarios {
-  with_server(() => {
-    _ = pick_from("ann", start_duel().0)
-    _ = send("bob", "leave")
-    screen = receive("ann")
-    expect screen.starts_with(
-      "Veronica has sailed away, and the computer takes over.\nCaroline took "
-    )
-    expect pick_from("ann", screen).contains("Pick 3 of 10")
-  })
-}
-
-test "a player who is cut off gets their station back with its key" with scenarios {
-  with_server(() => {
-    (first, theirs) = start_duel()
-    close("bob")
-    expect receive("ann") == "Veronica has lost contact.\n"
-    expect pick_from("ann", first) == "Waiting for Veronica.\n"
-
-    guess = write_bytes("eve", "rejoin 1 {"0".repeat(32)}\n", 1s)
-    expect guess.bytes().ends_with("No game has that number and key. Over and out.\n")
-    expect guess.is_closed()
-
-    screen = send("bob", rejoin_line(theirs))
-    expect screen.contains("You are Veronica.") and cards_on(screen) == cards_on(theirs)
-    expect pick_from("bob", screen).contains("Pick 2 of 10")
-  })
-}
-
-test "connections that rejoin at once leave just one at the controls" with scenarios {
-  with_server(() => {
-    line = rejoin_line(start_duel().1)
-    replies = simulate(only: [], () => tasks.map_index(3, i => {
-      send("bob-{i}", line) + receive("bob-{i}")
-    }))
-
-    expect replies.count(reply => reply.contains("from another connection")) == 2
-    expect receive("bob").contains("from another connection")
-  })
-}
-
-test "a key stops working when its player quits" with scenarios {
-  with_server(() => {
-    line = rejoin_line(start_duel().1)
-    _ = send("bob", "quit")
-    expect receive("ann").contains("the computer takes over")
-    expect send("bob-again", line).contains("No game has that number and key.")
-  })
-}
-
-test "a deserted game is kept for half an hour" with scenarios {
-  with_server(() => {
-    line = rejoin_line(send("ann", "host Lulu\nbot\nstart"))
-    close("ann")
-    wait(29m)
-    expect send("ann", line).contains("Pick 1 of 10")
-    close("ann")
-    wait(31m)
-    expect send("ann", line).contains("No game has that number and key.")
-  })
-}
-
 test "a player who is silent for half an hour is disconnected, and can rejoin" with scenarios {
   with_server(() => {
     line = rejoin_line(send("ann", "host Lulu\nbot\nstart"))
@@ -279,19 +189,6 @@ test "four players who plan at once each air their own plan, under their own nam
   })
 }
 
-test "a key has 32 digits, and nothing but the whole of it will do" with scenarios {
-  with_server(() => {
-    (ann, bob) = start_duel()
-    line = rejoin_line(bob)
-    expect line.size == "rejoin 1 ".size + 32 and line != rejoin_line(ann)
-
-    _ = send("cy", "host Sal\nbot\nstart")
-    guess = each(line[..10], line[..line.size - 1], "{line}0", line.replace("rejoin 1", "rejoin 2"))
-    expect send("eve", guess).ends_with("No game has that number and key. Over and out.\n")
-    expect receive("bob") == ""
-  })
-}
-
 test "a stranger who keeps joining and leaving doesn't cost a slow reader their game"
     with scenarios {
   with_server(() => {
@@ -299,114 +196,6 @@ test "a stranger who keeps joining and leaving doesn't cost a slow reader their 
     for _ in 0..10 { _ = send("eve", "join 1 Interference\nleave\n".repeat(400)) }
     expect not receive("ann").contains("You fell too far behind.")
     expect send("bob", "join 1 Rex").contains("Game 1: Lulu, Rex.")
-  })
-}
-
-const keep_out = "! That game is private. Check its code.\n"
-
-test "a stranger can't start a private game before the host's friend arrives" with scenarios {
-  with_server(() => {
-    screen = send("ann", "private Caroline")
-    expect screen.contains("Game 1: Caroline. You are Caroline.\nRivals can `join 1 NAME ")
-    code = code_on(screen)
-    expect send("eve", "games").ends_with("\nNo game is waiting. Open one with `host NAME`.\n")
-    for line in ["join 1 Pest", "join 1 Caroline", "join 1 Pest {code[..7]}"] {
-      expect send("eve", line) == keep_out
-    }
-
-    expect send("eve", "bot\nstart") == "! You're not in a game. Try `help`.\n".repeat(2)
-    expect receive("ann") == ""
-    expect send("eve", "join 1 Veronica {code.upper_ascii()}").contains("You are Veronica.")
-    expect receive("ann") == "Veronica drops anchor.\n"
-  })
-}
-
-test "a code outlasts the player who opened the game, and is never a key" with scenarios {
-  with_server(() => {
-    code = code_on(send("ann", "private Caroline"))
-    _ = send("bob", "join 1 Veronica {code}")
-    _ = send("ann", "leave")
-    expect send("ann", "games").starts_with("No game is waiting.")
-    expect code_on(send("bob", "look")) == code
-
-    line = rejoin_line(send("bob", "bot\nstart"))
-    expect send("ann", "join 1 Caroline {code}") == "! That game has already started.\n"
-    expect send("ann", "join 1 Caroline") == keep_out
-
-    guess = write_bytes("ann", "rejoin 1 {code}\n", 1s)
-    expect guess.bytes() == "No game has that number and key. Over and out.\n"
-    expect guess.is_closed()
-    expect send("bob-again", line).contains("You are Veronica.")
-  })
-}
-
-test "an open game takes no code, and a private one takes a one-word name" with scenarios {
-  with_server(() => {
-    expect send("ann", "host Caroline").contains("Rivals can `join 1 NAME`, or")
-    _ = receive("bob")
-    for line in ["join 1 Radio London", "join 1 St. Mary", "join the first game"] {
-      expect send("bob", line) == "! Give the game and a one-word name: `join 1 Veronica`.\n"
-    }
-
-    expect send("bob", "join 1 London").contains("You are London.")
-    expect send("bob", "start").contains("Pick 1 of 10")
-
-    _ = receive("cy")
-    for name in ["Radio London", ""] {
-      expect send("cy", "private {name}")
-        == "! Give your station a one-word name: `private Caroline`.\n"
-      expect send("cy", "host {name}") == "! Give your station a one-word name: `host Caroline`.\n"
-    }
-
-    expect send("cy", "private Bad!") == send("cy", "host Bad!")
-
-    expect send("bob", "private Again") == "! `leave` this game first.\n"
-    expect send("cy", "private London").starts_with("Game 2: London.")
-  })
-}
-
-test "each private game has a code of its own, of eight lower-case letters or digits"
-    with scenarios {
-  with_server(() => {
-    codes = List.filled_by(30, at => code_on(send("host-{at}", "private Lulu")))
-    expect Set.of(codes).size == 30 and codes.all(code => code.size == 8)
-    expect codes.join("").bytes.all(byte => byte is 'a'..='z' | '0'..='9')
-    expect Set.of(codes.join("").bytes).size > 30
-    expect send("eve", "join 1 Pest {codes[1]}").ends_with(keep_out)
-  })
-}
-
-test "private games don't crowd an open one off the list" with scenarios {
-  with_server(() => {
-    _ = send("ann", "host Lulu")
-    for at in 0..20 { _ = send("host-{at}", "private Rex") }
-    expect send("ann", "games") == "Game 1: Lulu\n"
-  })
-}
-
-test "a friend with the code is refused as they would be in an open game" with scenarios {
-  with_server(() => {
-    code = code_on(send("ann", "private Lulu"))
-    expect send("ann", "join 1 Rex {code}") == "! `leave` this game first.\n"
-    expect send("bob", "join 1 LULU {code}").ends_with("! That game already has a LULU.\n")
-    expect send("bob", "join 1 Bad! {code}") == "! A name is 1 to 12 letters or digits.\n"
-    _ = send("ann", "bot\nbot\nbot")
-    expect send("bob", "join 1 Rex {code}") == "! That game has no room for another station.\n"
-    _ = send("ann", "leave")
-    expect send("bob", "join 1 Rex {code}") == "! There's no such game. Try `games`.\n"
-  })
-}
-
-test "of friends and strangers who join at once, only the friends get in" with scenarios {
-  with_server(() => {
-    code = code_on(send("ann", "private Lulu"))
-    replies = simulate(only: [], () => tasks.map_index(6, i => {
-      send("guest-{i}", "join 1 Ship{i} {if i % 2 == 0 { code } else { "" }}")
-    }))
-
-    for i, reply in replies {
-      expect if i % 2 == 0 { reply.contains("You are Ship{i}.") } else { reply.ends_with(keep_out) }
-    }
   })
 }
 

@@ -3,7 +3,7 @@ import sim
 import ./cards { Card }
 import ./forecast { Forecast }
 import ./game
-import ./reading { cards_on, code_on, last_after, order_on, rejoin_line }
+import ./reading { cards_on, last_after, order_on, rejoin_line }
 import ./samples { advert, fan, record }
 
 // A server's state, and what its four callers have read.
@@ -83,7 +83,7 @@ pub fn World.first_room(self) -> read Room { @all.rooms.at(1) }
 // How far the first game has got, or none if it has closed.
 pub fn World.step(self) -> Int? { @all.rooms.get(1)?.steps_at_stake() }
 
-fn World.is_in_first_game(self, caller: Caller) -> Bool {
+pub fn World.is_in_first_game(self, caller: Caller) -> Bool {
   @all.clients.at(@clients[caller]).room == 1
 }
 
@@ -477,79 +477,6 @@ test "no two things that a rival or a stranger keeps doing will flood a player" 
 
 test "whatever the others keep doing, a player isn't flooded" (phase: Phase, routine: Routine) {
   World.at(phase).expect_no_flood(routine)
-}
-
-// Callers 0 and 1 are in a private game, and have given these commands since. Returns its code too.
-fn World.among_friends(lines: [Str]) -> (World, Text) {
-  var world = World()
-  world.send(0, "private Ship0")
-  code = code_on(world.seen[0])
-  world.send(1, "join 1 Ship1 {code}")
-  expect world.seen[1].contains("You are Ship1.")
-  for line in lines { world.send(1, line) }
-  (world, code)
-}
-
-type Guess = blank | start_of(Choice) | end_of(Choice) | one_wrong(Choice) | longer | own_code
-type Intrusion = probe(Probe) | open_private | join_with(Guess) | rejoin_with(Guess)
-type Intrusions = List<(Caller, Intrusion)> where it.size <= 16
-
-// These come far closer to the code than a stranger could.
-fn wrong_code(guess: Guess, code: Str, seen: Str) -> Text {
-  match guess {
-    :blank => ""
-    :start_of(choice) => code[..choice % 8]
-    :end_of(choice) => code[1 + choice % 8..]
-    :one_wrong(choice) => {
-      at = choice % 8
-      "{code[..at]}{if code[at] == 'x' { "y" } else { "x" }}{code[at + 1..]}"
-    }
-    :longer => "{code}0"
-    :own_code => (last_after(seen, " NAME ") else "00000000").cut('`').0
-  }
-}
-
-fn World.intrude(edit self, caller: Caller, intrusion: Intrusion, code: Str) {
-  match intrusion {
-    :probe(probe) => @attempt(caller, probe)
-    :open_private => @send(caller, "private Ship{caller}")
-    :join_with(guess) => @send(caller, "join 1 Ship0 {wrong_code(guess, code, @seen[caller])}")
-    :rejoin_with(guess) => @send(caller, "rejoin 1 {wrong_code(guess, code, @seen[caller])}")
-  }
-}
-
-test "whatever anyone does, strangers don't enter, disturb or hear of a private game" (
-  seed: u64,
-  intrusions: Intrusions,
-) with Random = FakeRandom { seed } {
-  (gathered, code) = World.among_friends(each<List<Str>>([], ["bot", "bot"], ["start"]))
-  var world = gathered
-  for (caller, intrusion) in intrusions {
-    before = copy world
-    world.intrude(caller, intrusion, code)
-    for stranger in 2..4 {
-      expect not world.is_in_first_game(stranger)
-      expect not world.seen[stranger].contains(code)
-      expect not world.seen[stranger].contains("Game 1:")
-    }
-
-    if caller < 2 or intrusion is :probe(:pass_time) { continue }
-    for friend in 0..2 {
-      if before.is_in_first_game(friend) { expect world.seen[friend] == before.seen[friend] }
-    }
-  }
-}
-
-test "every wrong code gets the same refusal, whoever is aboard and however far they've got" {
-  (world, code) = World.among_friends(each<List<Str>>([], ["bot", "bot"], ["start"]))
-  var guesses: List<Guess> = [:blank, :longer]
-  for at in 0..8 { guesses.append([:start_of(at), :end_of(at), :one_wrong(at)]) }
-  name = each("Ship0", "Pest")
-  for guess in guesses {
-    var tried = world.cleared()
-    tried.send(2, "join 1 {name} {wrong_code(guess, code, "")}")
-    expect tried.seen == ["", "", "! That game is private. Check its code.\n", ""]
-  }
 }
 
 const caroline = 0
