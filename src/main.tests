@@ -31,6 +31,12 @@ fn burst(count: Int, line: Str) -> Text { "{line}\n".repeat(count - 1) + line }
 
 pub fn pick_from(player: Str, screen: Str) -> Text { send(player, "pick {cards_on(screen)[0]}") }
 
+// Six of a hand's cards, which always fit in the hour.
+pub fn order_from(screen: Str) -> Text {
+  hand = cards_on(screen)
+  [9, 0, 8, 1, 7, 2].map(at => hand[at]).join(" ")
+}
+
 // The first opens game 1 and the rest join it, each on a connection that has their station's name.
 fn gather(names: [Str]) {
   for at, name in names {
@@ -196,147 +202,6 @@ test "a stranger who keeps joining and leaving doesn't cost a slow reader their 
     for _ in 0..10 { _ = send("eve", "join 1 Interference\nleave\n".repeat(400)) }
     expect not receive("ann").contains("You fell too far behind.")
     expect send("bob", "join 1 Rex").contains("Game 1: Lulu, Rex.")
-  })
-}
-
-// Each of the commands for trying a plan gets the refusal that `plan` does.
-fn expect_trials_refused(player: Str, refusal: Str) {
-  for line in ["plan 1", "rehearse", "rehearse full", "guess Rex", "guess Nobody 1", "swap 1 2"] {
-    expect send(player, line) == "! {refusal}\n"
-  }
-}
-
-test "rehearsing, guessing and swapping are allowed just when a plan is" with scenarios {
-  with_server(() => {
-    _ = receive("cy")
-    expect_trials_refused("cy", "You're not in a game. Try `help`.")
-    crates = start_duel()
-    expect_trials_refused("ann", "The draft isn't over yet.")
-
-    _ = draft_from(crates)
-    for line in ["rehearse", "swap 1 2"] { expect send("ann", line) == "! Make a `plan` first.\n" }
-    expect send("ann", "guess Veronica -5") == "Guess for Veronica: -5\n"
-    _ = send("ann", "plan -60")
-    expect send("ann", "rehearse").starts_with("=== Rehearsal ===\nGuess for Veronica: -5\n")
-    expect receive("bob") == ""
-
-    _ = send("ann", "ready")
-    expect_trials_refused("ann", "You've already decided, and that's final.")
-    _ = send("bob", "plan -60\nready")
-    expect_trials_refused("bob", "The draft isn't over yet.")
-
-    _ = send("cy", "host Sal\nbot")
-    expect_trials_refused("cy", "The game hasn't started. Try `start`.")
-    var screen = send("cy", "start")
-    for _ in 0..3 {
-      for _ in 0..10 { screen = pick_from("cy", screen) }
-      screen = send("cy", "plan -60\nready")
-    }
-
-    expect_trials_refused("cy", "The game is over.")
-  })
-}
-
-// The lines from "Lulu starts with" to the last of a player's own rows.
-fn account_and_rows(screen: Str) -> List<Text> {
-  lines = screen.lines().map(line => "{line}")
-  first = lines.find_where(line => line.contains(" starts with ")) else panic("there's no account")
-  last = lines.find_last_where(line => line.starts_with("  :")) else panic("there are no rows")
-  lines[first..last + 1]
-}
-
-// Six of a hand's cards, which always fit in the hour.
-fn order_from(screen: Str) -> Text {
-  hand = cards_on(screen)
-  [9, 0, 8, 1, 7, 2].map(at => hand[at]).join(" ")
-}
-
-test "an hour airs as it was rehearsed, if the guess was right" with scenarios {
-  with_server(() => {
-    first = draft_duel()
-    _ = send("ann", "plan {order_from(first.0)}\nready")
-    bobs = send("bob", "plan {order_from(first.1)}\nready")
-    (mine, theirs) = draft_from((receive("ann"), bobs))
-    old_report = send("ann", "report")
-
-    _ = send("ann", "plan {order_from(mine)}\nguess Veronica {order_from(theirs)}")
-    rehearsed = send("ann", "rehearse full")
-    expect send("ann", "report") == old_report
-
-    _ = send("bob", "plan {order_from(theirs)}\nready")
-    expect receive("ann") == "A rival is waiting. You have 5 minutes.\n"
-    real = send("ann", "ready")
-    expect account_and_rows(real) == account_and_rows(rehearsed)
-    expect real.starts_with(send("ann", "report"))
-
-    scores = real.lines().filter(line => line.contains(" + $")).map(line => line.words().list())
-    expect rehearsed.ends_with("Would take: Caroline {scores[0][3]}, Veronica {scores[1][3]}.\n")
-    expect order_on(receive("bob")) == "{order_from(theirs)} silence"
-  })
-}
-
-test "a guess outlasts a rejoin but not the hour, and swapping gains no time" with scenarios {
-  with_server(() => {
-    crates = start_duel()
-    (mine, _) = draft_from(crates)
-    _ = send("ann", "plan {order_from(mine)}\nguess Veronica -7")
-    before = send("ann", "rehearse")
-    close("ann")
-    _ = send("ann", rejoin_line(crates.0))
-    expect send("ann", "rehearse") == before
-
-    began = checkpoint()
-    _ = send("bob", "plan -60\nready")
-    hand = cards_on(mine)
-    var latest = ""
-    for at in [0, 8, 1, 7, 2] {
-      wait(50s)
-      latest = send("ann", "swap {hand[9]} {hand[at]}")
-      expect latest.ends_with(send("ann", "rehearse"))
-    }
-
-    wait_until(began, 298s)
-    expect receive("bob") == ""
-    wait(3s)
-    bobs = receive("bob")
-    expect bobs.starts_with("Caroline is out of time")
-    aired = rows_on(receive("ann"))
-    expect aired.map(row => row[..46]) == rows_on(latest).map(row => row[..46])
-    expect aired.map(row => row[..46]) != rows_on(before).map(row => row[..46])
-
-    anns = send("ann", "")
-    _ = receive("bob")
-    (_, theirs) = draft_from((anns, bobs))
-    guess = send("ann", "plan -60\nrehearse").lines().first_where(line => line.starts_with("Guess"))
-      else panic("there's no guess")
-    expect "{guess}\n" == send("ann", "guess Veronica")
-    expect guess.words().list()[3..].all(number => cards_on(theirs).has("{number}"))
-  })
-}
-
-test "the help, the rules and the reply to a plan tell of rehearsing" with scenarios {
-  with_server(() => {
-    _ = draft_duel()
-    for line in ["help", "rules", "plan -60"] {
-      screen = send("ann", line)
-      expect ["rehearse", "guess", "swap"].all(word => screen.contains(word))
-    }
-  })
-}
-
-test "rivals who guess, swap and rehearse at once each get what they would alone" with scenarios {
-  with_server(() => {
-    (anns, bobs) = draft_duel()
-    players = ["ann", "bob"]
-    scripts = [(anns, "Veronica", bobs), (bobs, "Caroline", anns)].map(((own, rival, theirs)) => {
-      hand = cards_on(own)
-      "plan {order_from(own)}\nguess {rival} {order_from(theirs)}\nswap {hand[0]} {hand[9]}"
-    })
-
-    replies = simulate(only: [], () => tasks.map_index(2, i => send(players[i], scripts[i])))
-    for i, player in players {
-      expect replies[i].contains("Would take: ") and replies[i] == send(player, scripts[i])
-    }
   })
 }
 
