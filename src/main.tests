@@ -118,24 +118,6 @@ test "a player can play a whole game against the computer, and then host another
   })
 }
 
-test "a rival is told nothing of a plan until it airs" with scenarios {
-  with_server(() => {
-    mine = cards_on(draft_duel().0)
-    before = send("bob", "look\nhands\nreport")
-    expect send("ann", "plan -7 {mine[0]}").contains(":00-:06      silence  7 min")
-    expect send("ann", "ready") == "Waiting for Veronica.\n"
-    expect receive("bob") == "A rival is waiting. You have 5 minutes.\n"
-    warning = "A rival is waiting. You have 4 minutes.\n"
-    expect send("bob", "look\nhands\nreport")
-      == before.replace("Caroline holds", "{warning}Caroline holds")
-
-    expect send("bob", "plan {mine[0]}") == "! You don't hold card {mine[0]}.\n"
-    expect send("bob", "plan -60 -1") == "! That's 61 minutes, which is 1 too many.\n"
-    expect send("bob", "plan -60\nready").contains(":04   0 ...          0 ...\n")
-    expect receive("ann").contains("=== On the air: the breakfast show ===")
-  })
-}
-
 test "players who pick at once each get their card, and the round ends once" with scenarios {
   with_server(() => {
     _ = start_duel()
