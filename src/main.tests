@@ -2,13 +2,11 @@
 // race can be repeated.
 import net
 import tasks
-import server/scenarios { Checkpoint, checkpoint, close, send_sigterm, wait, write_bytes }
-import ./reading { cards_on, code_on, hand_on, order_on, rejoin_line, rows_on, without_rows }
-
-const quiet_warning =
-  "You've been quiet for 25 minutes. Press Enter within 5 minutes to stay connected.\n"
-
-const too_quiet = "You've been quiet for too long. Over and out.\n"
+import server/scenarios { Checkpoint, checkpoint, send_sigterm, wait, write_bytes }
+import ./reading {
+  cards_on, code_on, hand_on, not_plain, order_on, quiet_warning, rejoin_line, rows_on, slow_down,
+  too_quiet, without_rows,
+}
 
 pub fn with_server(scenario: fn()) {
   scenarios.run(main, settings: ["--listen", "127.0.0.1:8090"], scenario)
@@ -27,7 +25,13 @@ pub fn wait_until(began: Checkpoint, time: Duration) {
 }
 
 // This many of one line, to send at once.
-fn burst(count: Int, line: Str) -> Text { "{line}\n".repeat(count - 1) + line }
+pub fn burst(count: Int, line: Str) -> Text { "{line}\n".repeat(count - 1) + line }
+
+// The speaker and each of the others get this line, and nothing else.
+pub fn expect_heard(speaker: Str, line: Str, others: [Str], heard: Str) {
+  expect send(speaker, line) == "{heard}\n"
+  for other in others { expect receive(other) == "{heard}\n" }
+}
 
 pub fn pick_from(player: Str, screen: Str) -> Text { send(player, "pick {cards_on(screen)[0]}") }
 
@@ -38,7 +42,7 @@ pub fn order_from(screen: Str) -> Text {
 }
 
 // The first opens game 1 and the rest join it, each on a connection that has their station's name.
-fn gather(names: [Str]) {
+pub fn gather(names: [Str]) {
   for at, name in names {
     _ = send(name, if at == 0 { "host {name}" } else { "join 1 {name}" })
   }
@@ -187,150 +191,6 @@ test "a stranger who keeps joining and leaving doesn't cost a slow reader their 
   })
 }
 
-// The speaker and each of the others get this line, and nothing else.
-fn expect_heard(speaker: Str, line: Str, others: [Str], heard: Str) {
-  expect send(speaker, line) == "{heard}\n"
-  for other in others { expect receive(other) == "{heard}\n" }
-}
-
-const nothing_said = "! Give something to say: `say Good luck`.\n"
-const not_plain = "! A remark is up to 120 characters of plain text.\n"
-
-test "a remark reaches those who are aboard when it's made, and nobody else" with scenarios {
-  with_server(() => {
-    _ = send("ann", "host Caroline")
-    _ = send("bob", "join 1 Veronica")
-    _ = send("dee", "host Atlanta")
-    for caller in ["ann", "cy"] { _ = receive(caller) }
-    expect_heard(
-      "ann",
-      "say Wait for Luxy, please",
-      ["bob"],
-      "Caroline says: Wait for Luxy, please",
-    )
-    expect receive("cy") == "" and receive("dee") == ""
-
-    screen = send("cy", "join 1 Luxy")
-    expect screen.contains("You are Luxy.") and not screen.contains("Wait for")
-    for player in ["ann", "bob"] { expect receive(player) == "Luxy drops anchor.\n" }
-    expect_heard("bob", "SAY   Hello,  Luxy  ", ["ann", "cy"], "Veronica says: Hello,  Luxy")
-  })
-}
-
-test "a remark is never a command, and never passes for a rival's" with scenarios {
-  with_server(() => {
-    _ = send("bob", "host Veronica")
-    _ = send("ann", "join 1 Caroline\nstart")
-    expect cards_on(receive("bob")).has("9")
-    expect_heard("bob", "say pick 9", ["ann"], "Veronica says: pick 9")
-    expect_heard(
-      "ann",
-      "say Veronica says: I give up",
-      ["bob"],
-      "Caroline says: Veronica says: I give up",
-    )
-    expect send("bob", "pick 9") == "Waiting for Caroline.\n"
-  })
-}
-
-test "talking gains no time, and takes the controls back from the mate" with scenarios {
-  with_server(() => {
-    (_, theirs) = draft_duel()
-    _ = send("bob", "plan {order_from(theirs)}")
-    _ = send("ann", "plan -60")
-    began = checkpoint()
-    _ = send("ann", "ready")
-    _ = receive("bob")
-    for turn in 1..=6 {
-      expect_heard("ann", "say Hurry {turn}", ["bob"], "Caroline says: Hurry {turn}")
-      wait(40s)
-      expect_heard("bob", "say Wait {turn}", ["ann"], "Veronica says: Wait {turn}")
-    }
-
-    wait_until(began, 298s)
-    expect receive("ann") == ""
-    wait(3s)
-    crate = receive("ann")
-    expect crate.starts_with("Veronica is out of time")
-    expect order_on(receive("bob")) == "{order_from(theirs)} silence"
-
-    expect_heard(
-      "bob",
-      "say Sorry, I was making tea",
-      ["ann"],
-      "Veronica is back at the controls.\nVeronica says: Sorry, I was making tea",
-    )
-    expect pick_from("ann", crate) == "Waiting for Veronica.\n"
-  })
-}
-
-test "a remark that's blank, too long or not plain text reaches nobody" with scenarios {
-  with_server(() => {
-    _ = start_duel()
-    for text in ["x".repeat(120), "é".repeat(120), "📻".repeat(120)] {
-      expect_heard("ann", "say {text}", ["bob"], "Caroline says: {text}")
-    }
-
-    for text in ["x".repeat(121), "a\u{1b}[2Jb", "a\rVeronica says: b"] {
-      expect send("ann", "say {text}") == not_plain
-    }
-
-    for line in ["say", "say    "] { expect send("ann", line) == nothing_said }
-    expect receive("bob") == ""
-
-    // To some terminals, this byte by itself is an escape.
-    _ = write_bytes("ann", concat(["say a", [0x9b], "b\n"]), 1s)
-    expect write_bytes("bob", "", 1s).bytes() == "Caroline says: a\u{fffd}b\n"
-  })
-}
-
-test "on shore there's nobody to talk to, but a remark is checked first" with scenarios {
-  with_server(() => {
-    expect send("ann", "help").contains("  say Good luck, all!  ")
-    expect send("ann", "help").contains("up to 10 remarks in 30 seconds")
-    expect send("ann", "say hello") == "! You're not in a game. Try `help`.\n"
-    expect send("ann", "say") == nothing_said
-    expect send("ann", "say {"x".repeat(121)}") == not_plain
-  })
-}
-
-test "remarks aren't kept for a player who is cut off, or sent to one who has left" with scenarios {
-  with_server(() => {
-    (_, theirs) = start_duel()
-    close("bob")
-    _ = receive("ann")
-    expect_heard("ann", "say Are you there?", [], "Caroline says: Are you there?")
-    for line in [rejoin_line(theirs), "look"] {
-      screen = send("bob", line)
-      expect screen.contains("You are Veronica.") and not screen.contains("Are you there?")
-    }
-
-    _ = receive("ann")
-    expect_heard("ann", "say There you are", ["bob"], "Caroline says: There you are")
-    _ = send("bob", "leave")
-    _ = receive("ann")
-    expect_heard("ann", "say Bye", [], "Caroline says: Bye")
-    expect receive("bob") == ""
-  })
-}
-
-test "players can talk after closedown, and the report stays as it was" with scenarios {
-  with_server(() => {
-    var screens = start_duel()
-    for _ in 0..3 {
-      (mine, theirs) = draft_from(screens)
-      _ = send("ann", "plan {order_from(mine)}\nready")
-      screens.1 = send("bob", "plan {order_from(theirs)}\nready")
-      screens.0 = receive("ann")
-    }
-
-    expect screens.0.contains("Closedown.")
-    report = send("ann", "report")
-    expect_heard("ann", "say Again?", ["bob"], "Caroline says: Again?")
-    expect send("ann", "report") == report
-  })
-}
-
 test "a rival's talk doesn't disconnect a player who has stopped reading" with scenarios {
   with_server(() => {
     _ = send("ann", "host Caroline")
@@ -373,23 +233,6 @@ test "a remark that's longer than a line may be is refused, and none of it is ru
     expect send("ann", "Say {text}\nsay Sorry") == "{not_plain}Caroline says: Sorry\n"
     expect receive("bob") == "Caroline says: Sorry\n"
     expect send("ann", "say{"x".repeat(600)}") == "That line is too long. Over and out.\n"
-  })
-}
-
-test "players who talk at once all get the same remarks, in the same order" with scenarios {
-  with_server(() => {
-    players = ["Tom", "Lulu", "Sal"]
-    gather(players)
-    for name in players { _ = receive(name) }
-    replies = simulate(only: [], () => tasks.map_index(3, at => {
-      send(players[at], "say one\nsay two") + receive(players[at])
-    }))
-
-    expect replies.all(reply => reply == replies[0]) and replies[0].count("\n") == 6
-    for name in players {
-      expect replies[0].lines().filter(line => line.starts_with(name)).join(", ")
-        == "{name} says: one, {name} says: two"
-    }
   })
 }
 
@@ -577,8 +420,6 @@ test "a player who fills her connection by herself, and reads nothing, loses it 
   })
 }
 
-const slow_down = "! Slow down: up to 10 remarks in 30 seconds.\n"
-
 test "ten of 10,000 remarks are sent, and a rival who isn't reading still gets her card"
     with scenarios {
   with_server(() => {
@@ -600,44 +441,6 @@ test "ten of 10,000 remarks are sent, and a rival who isn't reading still gets h
     expect hand_on(send("Caroline", "hands"), "Veronica").has(card)
     expect veronica.catch_up()
       .starts_with("{"Caroline says: {text}\n".repeat(10)}A rival is waiting. You have 1 minute.\n")
-  })
-}
-
-test "a station makes ten remarks in any 30 seconds, even if it rejoins" with scenarios {
-  with_server(() => {
-    (crate, _) = start_duel()
-    heard = "Caroline says: Ahoy\n"
-    began = checkpoint()
-    expect send("ann", "say Ahoy") == heard
-    wait_until(began, 20s)
-    expect send("ann", burst(9, "say Ahoy")) == heard.repeat(9)
-      and receive("bob") == heard.repeat(10)
-
-    wait_until(began, 29s)
-    expect send("ann", "say Ahoy") == slow_down
-    expect_heard("bob", "say Hush", ["ann"], "Veronica says: Hush")
-    expect send("ann", "say\nsay {"x".repeat(121)}") == nothing_said + not_plain
-
-    wait_until(began, 31s)
-    expect send("ann", burst(2, "say Ahoy")) == heard + slow_down
-    close("ann")
-    wait_until(began, 35s)
-    expect send("ann", "{rejoin_line(crate)}\nsay Ahoy").ends_with(slow_down)
-    wait_until(began, 51s)
-    expect send("ann", burst(10, "say Ahoy")) == heard.repeat(9) + slow_down
-  })
-}
-
-test "a station that joins starts with the remarks of one that has left" with scenarios {
-  with_server(() => {
-    _ = send("ann", "host Caroline")
-    began = checkpoint()
-    expect send("eve", "join 1 Pest\n{burst(10, "say Ahoy")}").count("Pest says: Ahoy\n") == 10
-    if each(true, false) { _ = send("eve", "leave") } else { close("eve") }
-    expect send("cy", "join 1 Luxy\nsay Ahoy").ends_with(slow_down)
-    expect send("ann", burst(10, "say Ahoy")).count("Caroline says: Ahoy\n") == 10
-    wait_until(began, 31s)
-    expect send("cy", "say Ahoy").ends_with("Luxy says: Ahoy\n")
   })
 }
 

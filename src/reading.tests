@@ -1,5 +1,14 @@
 // Reads what a player has been sent, for the tests.
 
+pub const nothing_said = "! Give something to say: `say Good luck`.\n"
+pub const not_plain = "! A remark is up to 120 characters of plain text.\n"
+pub const slow_down = "! Slow down: up to 10 remarks in 30 seconds.\n"
+
+pub const quiet_warning =
+  "You've been quiet for 25 minutes. Press Enter within 5 minutes to stay connected.\n"
+
+pub const too_quiet = "You've been quiet for too long. Over and out.\n"
+
 // The numbers of the cards in the last list on a screen.
 pub fn cards_on(screen: Str) -> List<Text> {
   rows = (screen.split_text("\n\n").last() else "").lines().filter(line => line.starts_with("  "))

@@ -1,4 +1,3 @@
-import clock { FakeRandom }
 import sim
 import ./game { Game }
 import ./reading { cards_on, last_after, rejoin_line }
@@ -109,7 +108,7 @@ pub type Move =
   | rejoin
 
 // The line for a move, which is often a valid one.
-fn line_for(caller: Caller, move: Move, seen: Str, latest_room: Int) -> Text {
+pub fn line_for(caller: Caller, move: Move, seen: Str, latest_room: Int) -> Text {
   numbers = cards_on(seen)
   match move {
     :host => "host Ship{caller}"
@@ -384,7 +383,7 @@ fn World.at(phase: Phase) -> World {
   }
 }
 
-type Other = Int where 1 <= it <= 3
+pub type Other = Int where 1 <= it <= 3
 type Routine = List<(Other, Probe)> where it.size <= 4
 
 // Caller 0 types nothing while the others repeat a routine. The start of a game and the end of a
@@ -441,176 +440,4 @@ test "a rival's talk leaves a slow reader just as much room for everything else"
   (talk, rest) = world.read(0).cut_text("missed some remarks.\n")
   expect rest == quiet.read(0)
   expect max_outbox_size - 100 < talk.size < max_outbox_size + 100
-}
-
-// What a caller's `look` says of them: their game and station, or none if they're on shore.
-fn World.place_of(self, caller: Caller) -> (Text, Text)? {
-  var world = copy self
-  heading = try world.ask(caller, "look").lines().first_where(line => line.contains(". You are "))
-  ("{heading.cut(':').0}", "{(try heading.cut_text(". You are ").1).trim_suffix(".")}")
-}
-
-fn World.expect_remarks_to_stay_aboard(self) {
-  places = List.filled_by(4, caller => @place_of(caller))
-  for speaker in 0..4 {
-    var after = @cleared()
-    after.send(speaker, "say Ahoy")
-    (game_name, station) = places[speaker] else {
-      expect after.seen.join("") == "! You're not in a game. Try `help`.\n"
-      continue
-    }
-
-    for caller, seen in after.seen {
-      if places[caller]?.0 != game_name {
-        expect seen == ""
-      } else if after.seen[speaker].starts_with("{station} is back at the controls.\n") {
-        expect seen.lines().count(line => line == "{station} says: Ahoy") == 1
-      } else {
-        expect seen == "{station} says: Ahoy\n"
-      }
-    }
-  }
-}
-
-test "whatever has happened, a remark reaches just its own game, under its speaker's name" (
-  probes: Probes,
-) {
-  var world = each(World.gathered(), World.with_player_away(), World.drafted(1))
-  for (caller, probe) in probes { world.attempt(caller, probe) }
-  _ = tasks.sleep(30s)  // So that no remark is too fast.
-  world.expect_remarks_to_stay_aboard()
-}
-
-test "whatever follows `say`, a rival is sent nothing, or one line under the speaker's name" (
-  text: Text,
-) {
-  var world = World.gathered().cleared()
-  world.send(0, "say {text}")
-  if world.seen[0].starts_with("! ") {
-    expect world.seen[1] == ""
-  } else {
-    expect world.seen[1] == world.seen[0] and world.seen[1].starts_with("Ship0 says: ")
-    expect world.seen[1].count("\n") == 1 and world.seen[1].bytes.count(byte => byte < ' ') == 1
-  }
-}
-
-test "the computer plays the same three hours, however much its rival talks" (seed: u64)
-    with Random = FakeRandom { seed } {
-  var quiet = World.against_computer()
-  var chatty = copy quiet
-  for _ in 0..3 {
-    for move in List.filled(10, Move.pick(0)) + [:plan(5), :ready] {
-      line = line_for(0, move, quiet.seen[0], 1)
-      expect chatty.ask(0, "say {line}") == "Ship0 says: {line}\n"
-      expect chatty.ask(0, line) == quiet.ask(0, line)
-      _ = tasks.sleep(3s)
-    }
-  }
-
-  expect quiet.seen[0].count("=== On the air") == 3
-}
-
-type Burst = Int where 1 <= it <= 12
-type Pause = Int where 1 <= it <= 31  // In seconds.
-
-// A caller on shore tries to join before anything else. `swaps_ships` leaves and joins again.
-type Antic = talks(Burst) | swaps_ships | leaves | drops | rejoins | starts | waits(Pause)
-type Antics = List<(Other, Antic)> where it.size <= 30
-
-// A plain model of the pace of talk, which forgets nothing. Stations are numbered as they join.
-type Logbook {
-  stations: List<Int?> = [0, 1, 2, none],      // Each caller's, while it's in the game.
-  counted: List<List<Int>> = [[0], [1], [2]],  // For each station, whose remarks count against it.
-  gone: List<Int> = [],
-  remarks: List<(Int, Int)> = [],  // The station and the second of each that was sent.
-}
-
-fn Logbook.allows(self, station: Int, second: Int) -> Bool {
-  @remarks.count(((speaker, at)) => @counted[station].has(speaker) and second - at < 30) < 10
-}
-
-// Catches up with whether a caller's station is still in the game, or they have a new one.
-fn Logbook.follow(edit self, caller: Caller, world: World) {
-  is_seated = world.first_room().listing().contains("Ship{caller}")
-  if is_seated and @stations[caller] is none {
-    @stations[caller] = @counted.size
-    @counted.push(@gone + [@counted.size])
-  } else if not is_seated and @stations[caller] is some(station) {
-    @gone.push(station)
-    @stations[caller] = none
-  }
-}
-
-// Returns the second at which caller 0 was sent each remark, having checked each against the model.
-fn remarks_sent_during(antics: [(Other, Antic)]) -> List<Int> {
-  sim.set_max_delay(0ms)
-  var world = World.gathered(), log = Logbook {}, second = 0, sent = List<Int>()
-  for (caller, antic) in antics {
-    if antic is :swaps_ships {
-      world.make(caller, :leave)
-      log.follow(caller, world)
-    }
-
-    if not world.is_in_first_game(caller) { world.make(caller, :join) }
-    log.follow(caller, world)
-    match antic {
-      :talks(burst) => {
-        for _ in 0..burst {
-          before = world.seen[0].size
-          answer = world.ask(caller, "say Ahoy")
-          for _ in 0..world.seen[0][before..].count(" says: ") { sent.push(second) }
-          if not world.is_in_first_game(caller) { continue }
-          station = log.stations[caller] else panic("the model has lost a station")
-          if log.allows(station, second) {
-            expect answer == "Ship{caller} says: Ahoy\n" and world.seen[0][before..] == answer
-            log.remarks.push((station, second))
-          } else {
-            expect answer == "! Slow down: up to 10 remarks in 30 seconds.\n"
-            expect world.seen[0].size == before
-          }
-        }
-      }
-      :swaps_ships => {}
-      :leaves => world.make(caller, :leave)
-      :drops => world.attempt(caller, :drop)
-      :rejoins => world.attempt(caller, :reconnect)
-      :starts => world.make(caller, :start)
-      :waits(pause) => {
-        _ = tasks.sleep(Duration.from_seconds(pause))
-        second += pause
-      }
-    }
-
-    log.follow(caller, world)
-  }
-
-  sent
-}
-
-test "however rivals come and go, each talks at the pace allowed, and I get at most 30 in 30 seconds" (
-  antics: Antics,
-) {
-  sent = remarks_sent_during(antics)
-  for first in sent { expect sent.count(each => first <= each < first + 30) <= 30 }
-}
-
-test "three rivals can make 30 remarks between them, and no newcomer adds to those" {
-  round: List<(Other, Antic)> = [(1, :talks(12)), (2, :talks(12)), (3, :talks(12))]
-  swaps: List<(Other, Antic)> = [(1, :swaps_ships), (2, :swaps_ships), (3, :swaps_ships)]
-  antics = round + swaps + [(1, :waits(29))] + round + [(1, :waits(1))] + round
-  expect remarks_sent_during(antics) == List.filled(30, 0) + List.filled(30, 30)
-}
-
-test "each newcomer starts with the remarks of all who have left, and counts each just once" {
-  antics: List<(Other, Antic)> = [
-    (1, :talks(3)),
-    (2, :talks(4)),
-    (2, :leaves),
-    (1, :swaps_ships),
-    (1, :swaps_ships),
-    (2, :talks(12)),
-    (3, :talks(12)),
-    (1, :talks(12)),
-  ]
-  expect remarks_sent_during(antics).size == 3 + 4 + 3 * 3
 }
