@@ -4,8 +4,7 @@ import net
 import tasks
 import server/scenarios { Checkpoint, checkpoint, send_sigterm, wait, write_bytes }
 import ./reading {
-  cards_on, code_on, hand_on, not_plain, order_on, quiet_warning, rejoin_line, rows_on, slow_down,
-  too_quiet, without_rows,
+  cards_on, code_on, not_plain, quiet_warning, rejoin_line, rows_on, too_quiet, without_rows,
 }
 
 pub fn with_server(scenario: fn()) {
@@ -31,6 +30,22 @@ pub fn burst(count: Int, line: Str) -> Text { "{line}\n".repeat(count - 1) + lin
 pub fn expect_heard(speaker: Str, line: Str, others: [Str], heard: Str) {
   expect send(speaker, line) == "{heard}\n"
   for other in others { expect receive(other) == "{heard}\n" }
+}
+
+// A connection on which, unlike with `send`, a player can type without reading.
+pub type Terminal { pub socket: net.Conn }
+
+pub fn Terminal.open() -> Terminal {
+  Terminal { socket: net.connect("127.0.0.1", 8090) catch _ { panic("the server isn't up") } }
+}
+
+pub fn Terminal.type_in(self, line: Str) { expect Net.write(@socket, "{line}\n") is :sent }
+
+// Returns all that arrives, until there's a pause.
+pub fn Terminal.catch_up(self) -> Text {
+  var bytes = List<u8>()
+  while tasks.limit_waits(100ms, () => Net.read(@socket, edit bytes, 1 << 20)) is :ok(_) {}
+  bytes.utf8_lossy()
 }
 
 pub fn pick_from(player: Str, screen: Str) -> Text { send(player, "pick {cards_on(screen)[0]}") }
@@ -181,51 +196,6 @@ test "four players who plan at once each air their own plan, under their own nam
   })
 }
 
-test "a stranger who keeps joining and leaving doesn't cost a slow reader their game"
-    with scenarios {
-  with_server(() => {
-    _ = send("ann", "host Lulu")
-    for _ in 0..10 { _ = send("eve", "join 1 Interference\nleave\n".repeat(400)) }
-    expect not receive("ann").contains("You fell too far behind.")
-    expect send("bob", "join 1 Rex").contains("Game 1: Lulu, Rex.")
-  })
-}
-
-test "a rival's talk doesn't disconnect a player who has stopped reading" with scenarios {
-  with_server(() => {
-    _ = send("ann", "host Caroline")
-    _ = send("bob", "join 1 Veronica")
-    _ = receive("ann")
-    began = checkpoint()
-    text = "📻".repeat(120)
-    for _ in 0..45 {
-      expect send("bob", burst(10, "say {text}")) == "Veronica says: {text}\n".repeat(10)
-      wait(30s)
-    }
-
-    _ = send("bob", "start")
-    wait_until(began, 29m)
-    screen = receive("ann")
-    expect screen.count("You're too far behind, and have missed some remarks.\n") == 1
-    expect screen.contains("type: rejoin 1 ")
-      and screen.ends_with("Type `pick NUMBER`.\n{quiet_warning}")
-    expect_heard("bob", "say Still there?", ["ann"], "Veronica says: Still there?")
-    expect pick_from("ann", screen) == "Waiting for Veronica.\n"
-  })
-}
-
-test "a player who keeps reading gets every remark, without typing anything" with scenarios {
-  with_server(() => {
-    _ = start_duel()
-    text = "📻".repeat(120)
-    for _ in 0..45 {
-      echo = send("bob", burst(10, "say {text}"))
-      expect echo == "Veronica says: {text}\n".repeat(10) and receive("ann") == echo
-      wait(30s)
-    }
-  })
-}
-
 test "a remark that's longer than a line may be is refused, and none of it is run" with scenarios {
   with_server(() => {
     _ = start_duel()
@@ -233,214 +203,6 @@ test "a remark that's longer than a line may be is refused, and none of it is ru
     expect send("ann", "Say {text}\nsay Sorry") == "{not_plain}Caroline says: Sorry\n"
     expect receive("bob") == "Caroline says: Sorry\n"
     expect send("ann", "say{"x".repeat(600)}") == "That line is too long. Over and out.\n"
-  })
-}
-
-// Veronica's connection. Unlike with `send`, she can type without reading.
-type Terminal { socket: net.Conn }
-
-fn Terminal.open() -> Terminal {
-  Terminal { socket: net.connect("127.0.0.1", 8090) catch _ { panic("the server isn't up") } }
-}
-
-fn Terminal.type_in(self, line: Str) { expect Net.write(@socket, "{line}\n") is :sent }
-
-// Returns all that arrives, until there's a pause.
-fn Terminal.catch_up(self) -> Text {
-  var bytes = List<u8>()
-  while tasks.limit_waits(100ms, () => Net.read(@socket, edit bytes, 1 << 20)) is :ok(_) {}
-  bytes.utf8_lossy()
-}
-
-const rivals: List<Text> = ["Caroline", "Luxy", "Atlanta"]
-
-// Veronica and her rivals make this many picks. Returns what she then sees, and what they do.
-fn draft_with_rivals(veronica: Terminal, picks: Int) -> (Text, List<Text>) {
-  veronica.type_in("host Veronica")
-  _ = veronica.catch_up()
-  for rival in rivals { _ = send(rival, "join 1 {rival}") }
-  veronica.type_in("start")
-  var hers = veronica.catch_up(), theirs = rivals.map(rival => receive(rival))
-  for _ in 0..picks {
-    for at, rival in rivals { _ = pick_from(rival, theirs[at]) }
-    veronica.type_in("pick {cards_on(hers)[0]}")
-    hers = veronica.catch_up()
-    theirs = rivals.map(rival => receive(rival))
-  }
-
-  (hers, theirs)
-}
-
-// Every 31 seconds or so, each rival makes ten of the longest remarks. Returns all that they're
-// sent.
-fn chatter(rounds: Int) -> Text {
-  var sent = ""
-  for _ in 0..rounds {
-    for rival in rivals { sent.add(send(rival, burst(10, "say {"📻".repeat(120)}"))) }
-    for rival in rivals { sent.add(send(rival, "hands")) }
-    wait(31s)
-  }
-
-  sent
-}
-
-// Veronica reads nothing, but speaks up each minute.
-fn chatter_for_an_hour(veronica: Terminal) {
-  for _ in 0..60 {
-    expect not chatter(2).contains("Veronica has lost contact.")
-    veronica.type_in("say still here")
-    for rival in rivals { expect receive(rival) == "Veronica says: still here\n" }
-  }
-}
-
-test "after an hour of talk that she hasn't read, a player's pick counts at once" with scenarios {
-  with_server(() => {
-    veronica = Terminal.open()
-    (hers, theirs) = draft_with_rivals(veronica, 1)
-    chatter_for_an_hour(veronica)
-    for at, rival in rivals { _ = pick_from(rival, theirs[at]) }
-    wait(2s)
-    card = cards_on(hers)[3]
-    veronica.type_in("pick {card}")
-    expect receive("Atlanta").starts_with("Veronica took ")
-    expect hand_on(send("Atlanta", "hands"), "Veronica").has(card)
-
-    screen = veronica.catch_up()
-    expect screen.count("Veronica says: still here\n") == 60
-    expect screen.count("You're too far behind, and have missed some remarks.\n") == 1
-    expect screen.contains("A rival is waiting. You have 1 minute.\nVeronica took ")
-    expect screen.contains("Pick 3 of 10") and screen.ends_with("Type `pick NUMBER`.\n")
-  })
-}
-
-test "after an hour of talk that she hasn't read, a player's own plan airs" with scenarios {
-  with_server(() => {
-    veronica = Terminal.open()
-    (hers, _) = draft_with_rivals(veronica, 10)
-    chatter_for_an_hour(veronica)
-    for rival in rivals { _ = send(rival, "plan -60\nready") }
-    wait(2s)
-    veronica.type_in("plan {order_from(hers)}\nready")
-    report = receive("Atlanta")
-    expect report.starts_with("\n=== On the air: the breakfast show ===")
-
-    aired = veronica.catch_up().cut_text("Type `ready`, or `plan` again.\n").1 else ""
-    expect order_on(aired) == "{order_from(hers)} silence"
-    expect aired.lines().count(line => line.starts_with(":")) == 60
-    expect aired.contains("=== Hour 2 of 3") and aired.ends_with("Type `pick NUMBER`.\n")
-  })
-}
-
-type Rounds = Int where 0 <= it <= 16
-type Kilobytes = Int where 1 <= it <= 100
-type Typed = enter | hands | rules | typo | long_remark
-
-// What can go on while Veronica falls behind.
-type Lag = rivals_talk(Rounds) | types(Typed) | reads(Kilobytes) | takes_a_break
-type Lags = List<Lag> where it.size <= 6
-
-// A line, and a part of its answer that's in no other.
-fn line_and_answer(typed: Typed) -> (Text, Text) {
-  match typed {
-    :enter => ("", "You are Veronica.")
-    :hands => ("hands", "Atlanta holds ")
-    :rules => ("rules", "THE DIAL.")
-    :typo => ("pcik 3", "! I don't know that command.")
-    :long_remark => ("say {"海".repeat(400)}", not_plain)
-  }
-}
-
-test "however far talk has put a player behind, her lines are run at once, and all are answered" (
-  first: Rounds,
-  lags: Lags,
-) with scenarios {
-  with_server(() => {
-    veronica = Terminal.open()
-    _ = draft_with_rivals(veronica, 0)
-    var bytes = List<u8>()
-    for turn, lag in [Lag.rivals_talk(first)] + lags {
-      match lag {
-        :rivals_talk(rounds) => _ = chatter(rounds)
-        :types(typed) => veronica.type_in(line_and_answer(typed).0)
-        :reads(size) =>
-          _ = tasks.limit_waits(100ms, () => Net.read(veronica.socket, edit bytes, size << 10))
-        :takes_a_break => wait(2m)
-      }
-
-      // Lines are run in order, so this vouches for any that she typed before it.
-      veronica.type_in("say {turn}")
-      for rival in rivals { expect receive(rival) == "Veronica says: {turn}\n" }
-    }
-
-    screen = bytes.utf8_lossy() + veronica.catch_up()
-    expect screen.count("Veronica says: ") == 1 + lags.size
-    for typed in Typed.all {
-      expect screen.count(line_and_answer(typed).1) == lags.count(lag => lag == :types(typed))
-    }
-  })
-}
-
-test "a player who sends many commands at once gets every answer, however slowly she reads"
-    with scenarios {
-  with_server(() => {
-    veronica = Terminal.open()
-    _ = draft_with_rivals(veronica, 0)
-    _ = chatter(each(0, 16))
-    veronica.type_in("{"rules\n".repeat(1000)}quit")
-    var bytes = List<u8>()
-    while Net.read(veronica.socket, edit bytes, 5000) is :ok(_) { wait(1s) }
-    screen = bytes.utf8_lossy()
-    expect screen.count("THE DIAL.") == 1000 and screen.ends_with("Over and out.\n")
-  })
-}
-
-test "behind a full load of talk, a player can leave nearly 128 KB of her own answers unread"
-    with scenarios {
-  with_server(() => {
-    veronica = Terminal.open()
-    _ = draft_with_rivals(veronica, 0)
-    _ = chatter(16)
-    count = (127 << 10) / send("Luxy", "rules").size
-    veronica.type_in("{"rules\n".repeat(count)}say Done")
-    expect receive("Luxy") == "Veronica says: Done\n"
-    expect veronica.catch_up().count("THE DIAL.") == count
-  })
-}
-
-test "a player who fills her connection by herself, and reads nothing, loses it after a minute"
-    with scenarios {
-  with_server(() => {
-    veronica = Terminal.open()
-    _ = draft_with_rivals(veronica, 0)
-    veronica.type_in("{"rules\n".repeat(1000)}say Done")
-    wait(55s)
-    expect receive("Luxy") == ""
-    wait(10s)
-    expect receive("Luxy") == "Veronica has lost contact.\n"
-  })
-}
-
-test "ten of 10,000 remarks are sent, and a rival who isn't reading still gets her card"
-    with scenarios {
-  with_server(() => {
-    veronica = Terminal.open()
-    (hers, theirs) = draft_with_rivals(veronica, 1)
-    text = "x".repeat(120)
-    for batch in 0..10 {
-      answers = send("Caroline", burst(1000, "say {text}"))
-      sent = if batch == 0 { 10 } else { 0 }
-      expect answers == "Caroline says: {text}\n".repeat(sent) + slow_down.repeat(1000 - sent)
-    }
-
-    for at, rival in rivals { _ = pick_from(rival, theirs[at]) }
-    wait(2s)
-    card = cards_on(hers)[3]
-    veronica.type_in("pick {card}")
-    news = receive("Caroline")
-    expect news.starts_with("Veronica took ") and not news.contains("out of time")
-    expect hand_on(send("Caroline", "hands"), "Veronica").has(card)
-    expect veronica.catch_up()
-      .starts_with("{"Caroline says: {text}\n".repeat(10)}A rival is waiting. You have 1 minute.\n")
   })
 }
 

@@ -1,6 +1,6 @@
 import sim
 import ./game { Game }
-import ./reading { cards_on, last_after, rejoin_line }
+import ./reading { cards_on, last_after }
 
 // A server's state, and what its four callers have read.
 pub type World {
@@ -17,7 +17,7 @@ pub fn World.new(take all: State = State {}) -> World {
 }
 
 // Nobody reads anything, so the answer stays in the caller's outbox.
-fn World.type_in(edit self, caller: Caller, line: Str) {
+pub fn World.type_in(edit self, caller: Caller, line: Str) {
   var tx = Tx.for_test()
   request = command.parse(line) catch refusal {
     return @all.refuse(edit tx, @clients[caller], refusal)
@@ -37,7 +37,7 @@ pub fn World.run(edit self, caller: Caller, request: Command) {
 }
 
 // Returns what a caller hasn't read yet. One who has been hung up on then connects again.
-fn World.read(edit self, caller: Caller) -> Text {
+pub fn World.read(edit self, caller: Caller) -> Text {
   outbox = @all.take_outbox(@clients[caller])
   @seen[caller].add(outbox.text)
   if outbox.is_last { @drop(caller) }
@@ -82,6 +82,8 @@ pub fn World.step(self) -> Int? { @all.rooms.get(1)?.steps_at_stake() }
 pub fn World.is_in_first_game(self, caller: Caller) -> Bool {
   @all.clients.at(@clients[caller]).room == 1
 }
+
+pub fn World.is_closing(self, caller: Caller) -> Bool { @all.is_closing(@clients[caller]) }
 
 pub fn World.replace_game(edit self, take play: Game) {
   room.replace_game(edit @all.rooms.at_to_edit(1), play)
@@ -240,53 +242,6 @@ test "a full server closes the deserted game with the least play in it" {
   expect world.all.rooms.keys().sorted() == [1, 2, 5]
 }
 
-test "a client that doesn't read is disconnected, and its outbox stops growing" {
-  var world = World()
-  for _ in 0..200 { world.type_in(0, "rules") }
-  text = world.read(0)
-  expect text.ends_with("You fell too far behind.\n") and text.size < max_outbox_size + 100
-}
-
-test "a rival who keeps rejoining doesn't get a slow reader disconnected" {
-  var world = World()
-  world.send(0, "host Lulu")
-  world.send(1, "join 1 Interference")
-  line = rejoin_line(world.ask(1, "start"))
-  for _ in 0..2000 {
-    world.drop(1)
-    world.type_in(1, line)
-    expect world.is_in_first_game(1)
-  }
-
-  expect not world.all.is_closing(world.clients[0])
-}
-
-// Caller 1 joins and leaves 15 times, and nobody reads.
-fn World.come_and_go(edit self) {
-  for _ in 0..15 {
-    for line in ["join 1 Rex", "leave"] { @type_in(1, line) }
-  }
-}
-
-test "a player is told of twenty comings and goings, and of more once they press Enter" {
-  var world = World()
-  world.send(0, "host Lulu")
-  for _ in 0..2 {
-    world.come_and_go()
-    expect world.read(0)
-      == "Rex drops anchor.\nRex has sailed away.\n".repeat(10)
-        + "Stations keep coming and going. Press Enter to catch up.\n"
-    expect world.ask(0, "").starts_with("Game 1: Lulu. You are Lulu.")
-  }
-
-  // The game's own news gets through regardless.
-  world.come_and_go()
-  for line in ["join 1 Rex", "start", "pick 15", "leave"] { world.type_in(1, line) }
-  text = world.read(0)
-  expect text.contains("type: rejoin 1 ") and text.contains("Pick 1 of 10")
-  expect text.contains("A rival is waiting.") and text.contains("the computer takes over")
-}
-
 test "scrapping a game sends its players ashore, and leaves other games alone" {
   var world = World(), tx = Tx.for_test()
   for caller in 0..2 {
@@ -373,71 +328,6 @@ test "whatever four callers do, nothing panics, and no key reaches a rival" (ste
   expect Set.of(keys.map(line => "{line}")).size == keys.size
 }
 
-type Phase = gathering | drafting | planning
-
-fn World.at(phase: Phase) -> World {
-  match phase {
-    :gathering => World.gathered()
-    :drafting => World.started()
-    :planning => World.drafted(1)
-  }
-}
-
 pub type Other = Int where 1 <= it <= 3
-type Routine = List<(Other, Probe)> where it.size <= 4
-
-// Caller 0 types nothing while the others repeat a routine. The start of a game and the end of a
-// step have a lot to tell, but there are only so many of those. In between, a screenful is plenty,
-// and 30 remarks, since all this takes less than 30 seconds.
-fn World.expect_no_flood(take self, routine: [(Other, Probe)]) {
-  var lines = 0, remarks = 0
-  for _ in 0..40 {
-    for (caller, probe) in routine {
-      @seen[0] = ""
-      @attempt(caller, probe)
-      has_moved_on = ["Type `pick", "Type `plan", "Closedown"].any(it => @seen[0].contains(it))
-      added = @seen[0].count("\n") - @seen[0].count(" says: Ahoy\n")
-      lines = if has_moved_on { 0 } else { lines + added }
-      remarks += @seen[0].count(" says: Ahoy\n")
-      expect lines <= 30 and remarks <= 30
-    }
-  }
-}
-
-test "no two things that a rival or a stranger keeps doing will flood a player" {
-  world = World.at(each(Phase.all))
-  probes = [Move.join, :bot, :pick(0), :plan(5), :ready, :look, :leave, :rejoin].map(
-    move => Probe.make(move)
-  ) + [:ask(:quit), :say, :mistype, :reconnect, :drop, :pass_time]
-  caller = each(1, 3)
-  for at, first in probes {
-    for second in probes[at..] { world.expect_no_flood([(caller, first), (caller, second)]) }
-  }
-}
-
-test "whatever the others keep doing, a player isn't flooded" (phase: Phase, routine: Routine) {
-  World.at(phase).expect_no_flood(routine)
-}
 
 pub type Trials = List<(Player, Trial)> where it.size <= 8
-
-test "a rival's talk leaves a slow reader just as much room for everything else" {
-  var world = World()
-  world.send(0, "host Lulu")
-  world.send(1, "join 1 Rex")
-  var quiet = copy world
-  for _ in 0..1200 {
-    world.type_in(1, "say {"x".repeat(120)}")
-    expect world.read(1).starts_with("Rex says: ")
-    _ = tasks.sleep(3s)
-  }
-
-  for line in List.filled(each(80, 200), "rules") + ["say Sorry"] {
-    world.type_in(0, line)
-    quiet.type_in(0, line)
-  }
-
-  (talk, rest) = world.read(0).cut_text("missed some remarks.\n")
-  expect rest == quiet.read(0)
-  expect max_outbox_size - 100 < talk.size < max_outbox_size + 100
-}
