@@ -1,9 +1,11 @@
-// These tests run the real main on a simulated network and clock, so a wait takes no time and a
-// race can be repeated.
+// Scenes run the real main on a simulated network and clock, so a wait takes no time and a race can
+// be repeated. Each subject's tests use these helpers from a file of their own.
 import net
 import tasks
 import server/scenarios { Checkpoint, checkpoint, wait, write_bytes }
 import ./reading { cards_on, rows_on, without_rows }
+
+// ---- Typing and reading ----
 
 pub fn with_server(scenario: fn()) {
   scenarios.run(main, settings: ["--listen", "127.0.0.1:8090"], scenario)
@@ -46,6 +48,8 @@ pub fn Terminal.catch_up(self) -> Text {
   bytes.utf8_lossy()
 }
 
+// ---- Playing ----
+
 pub fn pick_from(player: Str, screen: Str) -> Text { send(player, "pick {cards_on(screen)[0]}") }
 
 // Six of a hand's cards, which always fit in the hour.
@@ -81,6 +85,8 @@ pub fn draft_from(crates: (Text, Text)) -> (Text, Text) {
 
   screens
 }
+
+// ---- Whole rounds and games ----
 
 test "a player can play a whole game against the computer, and then host another" with scenarios {
   with_server(() => {

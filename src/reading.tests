@@ -1,4 +1,4 @@
-// Reads what a player has been sent, for the tests.
+// For the tests: lines that several of them expect, and ways to read what a player has been sent.
 
 pub const nothing_said = "! Give something to say: `say Good luck`.\n"
 pub const not_plain = "! A remark is up to 120 characters of plain text.\n"

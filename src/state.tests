@@ -1,6 +1,10 @@
+// World, which plays against the state with no network, and can be copied to compare two futures.
+// Each subject's tests use it from a file of their own. Those here are of the server as a whole.
 import sim
 import ./game { Game }
 import ./reading { cards_on, last_after }
+
+// ---- Typing and reading ----
 
 // A server's state, and what its four callers have read.
 pub type World {
@@ -94,6 +98,8 @@ pub fn World.has_same_clients(self, other: World) -> Bool {
   @clients.all(client => @all.clients.at(client) == other.all.clients.at(client))
 }
 
+// ---- Moves for generated tests ----
+
 pub type Caller = Int where 0 <= it <= 3
 pub type Choice = Int where 0 <= it <= 9
 
@@ -145,8 +151,10 @@ pub type Probe =
 pub type Trial = rehearse | rehearse_full | guess(Caller, Choice) | swap(Choice, Choice)
 pub type Question = games | hands | report | help | rules | quit
 pub type Probes = List<(Caller, Probe)> where it.size <= 12
+pub type Trials = List<(Player, Trial)> where it.size <= 8
 pub type Hour = Int where 1 <= it <= 3
-pub type Player = Int where 0 <= it <= 2
+pub type Player = Int where 0 <= it <= 2  // A caller who has a station.
+pub type Other = Int where 1 <= it <= 3   // Any caller but the first.
 
 // The fourth station is the computer's, and its hand isn't known here.
 fn World.trial_line(self, caller: Caller, trial: Trial) -> Text {
@@ -185,6 +193,8 @@ pub fn World.attempt(edit self, caller: Caller, probe: Probe) {
 
   @deliver()
 }
+
+// ---- Worlds to start from ----
 
 // Three players are in a game that hasn't started, and the fourth caller is on shore.
 pub fn World.gathered() -> World {
@@ -230,6 +240,8 @@ pub fn World.with_player_away() -> World {
   world.make(0, :pick(0))
   world
 }
+
+// ---- The server as a whole ----
 
 test "a full server closes the deserted game with the least play in it" {
   var world = World(State { max_rooms: 3 })
@@ -327,7 +339,3 @@ test "whatever four callers do, nothing panics, and no key reaches a rival" (ste
   keys = world.seen.flat_map(text => text.lines().filter(line => line.contains("type: rejoin")))
   expect Set.of(keys.map(line => "{line}")).size == keys.size
 }
-
-pub type Other = Int where 1 <= it <= 3
-
-pub type Trials = List<(Player, Trial)> where it.size <= 8
