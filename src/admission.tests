@@ -2,7 +2,7 @@
 import clock { FakeRandom }
 import tasks
 import server/scenarios { close, wait, write_bytes }
-import ./main { pick_from, receive, send, start_duel, with_server }
+import ./main { draft_duel, pick_from, play_duel, receive, send, start_duel, with_server }
 import ./reading { cards_on, code_on, last_after, rejoin_line }
 import ./state { Caller, Choice, Probe, World }
 
@@ -33,6 +33,17 @@ test "five players who join at once get the three free stations" with scenarios 
     replies = simulate(only: [], () => tasks.map_index(5, i => send("guest-{i}", "join 1 Ship{i}")))
     expect replies.count(reply => reply.contains("You are Ship")) == 3
     expect replies.count(reply => reply.contains("no room for another station")) == 2
+  })
+}
+
+test "`games` lists the newest 20 that are waiting and have a free station" with scenarios {
+  with_server(() => {
+    for number in 1..=22 { _ = send("host-{number}", "host Lulu") }
+    _ = receive("ann")
+    expect send("ann", "games") == List.filled_by(20, at => "Game {at + 3}: Lulu\n").join("")
+    _ = send("host-22", "bot\nbot\nbot")
+    _ = send("host-21", "bot\nstart")
+    expect send("ann", "games") == List.filled_by(20, at => "Game {at + 1}: Lulu\n").join("")
   })
 }
 
@@ -98,6 +109,33 @@ test "an open game takes no code, and a private one takes a one-word name" with 
 
     expect send("bob", "private Again") == "! `leave` this game first.\n"
     expect send("cy", "private London").starts_with("Game 2: London.")
+  })
+}
+
+test "a join with several faults is told of the first" with scenarios {
+  with_server(() => {
+    _ = send("ann", "host Caroline")
+    _ = send("bob", "private Veronica")
+    _ = receive("cy")
+    usage = "Give the game and a one-word name: `join 1 Veronica`."
+    bad_name = "A name is 1 to 12 letters or digits."
+    for (caller, line, refusal) in [
+      ("cy", "join x Luxy", "That needs a number. Try `help`."),
+      ("cy", "join x Bad!", "That needs a number. Try `help`."),
+      ("cy", "join x Luxy abc", usage),
+      ("cy", "join 1 Bad! abc", usage),
+      ("cy", "join 9 Bad!", bad_name),
+      ("cy", "join 9 Bad! abc", bad_name),
+      ("cy", "join 2 Bad! abc", bad_name),
+      ("cy", "join 9 Luxy abc", "There's no such game. Try `games`."),
+      ("bob", "join 1 Luxy abc", usage),
+      ("bob", "join 1 Bad!", bad_name),
+      ("bob", "join 1 Luxy", "`leave` this game first."),
+      ("bob", "join 9 Luxy", "`leave` this game first."),
+      ("ann", "join 2 Luxy abc", "`leave` this game first."),
+    ] {
+      expect send(caller, line) == "! {refusal}\n"
+    }
   })
 }
 
@@ -233,6 +271,20 @@ test "the computer takes over from a player who leaves" with scenarios {
   })
 }
 
+test "a player who leaves without `ready` airs the plan that they had made" with scenarios {
+  with_server(() => {
+    (_, hers) = draft_duel()
+    expect send("bob", "pick {cards_on(hers)[0]}") == "! The draft is over. It's time to `plan`.\n"
+    _ = send("bob", "plan -60\nleave")
+    expect receive("ann") == "Veronica has sailed away, and the computer takes over.\n"
+
+    report = send("ann", "plan -60\nready")
+    minutes = report.lines().filter(line => line.starts_with(":"))
+    expect minutes.size == 60 and minutes.all(row => row.words().last() is some("..." | "~~~~~~"))
+    expect report.contains("\n  Veronica      $0\n")
+  })
+}
+
 test "a player who is cut off gets their station back with its key" with scenarios {
   with_server(() => {
     (first, theirs) = start_duel()
@@ -247,6 +299,30 @@ test "a player who is cut off gets their station back with its key" with scenari
     screen = send("bob", rejoin_line(theirs))
     expect screen.contains("You are Veronica.") and cards_on(screen) == cards_on(theirs)
     expect pick_from("bob", screen).contains("Pick 2 of 10")
+  })
+}
+
+test "a player who is aboard can't rejoin, and keeps their connection" with scenarios {
+  with_server(() => {
+    (_, hers) = start_duel()
+    expect send("bob", rejoin_line(hers)) == "! You're already in that game.\n"
+    expect send("bob", "rejoin 9 abc") == "! `leave` this game first.\n"
+    expect send("bob", "report") == "Nothing has aired.\n"
+    expect receive("ann") == ""
+  })
+}
+
+test "after closedown a player can rejoin and leave, and rivals aren't told" with scenarios {
+  with_server(() => {
+    crates = start_duel()
+    endings = play_duel(crates, _ => "-60")
+    verdict = "\nClosedown. Caroline and Veronica share the waves, with $0.\n"
+    expect endings.0.ends_with(verdict) and endings.1.ends_with(verdict)
+
+    close("bob")
+    expect send("bob", rejoin_line(crates.1)).ends_with(verdict)
+    expect send("bob", "leave") == "You're back on shore.\n"
+    expect receive("ann") == ""
   })
 }
 

@@ -1,6 +1,7 @@
 // One connection, from its greeting to its end.
+import tasks
 import server/scenarios { Checkpoint, checkpoint, send_sigterm, wait, write_bytes }
-import ./main { Terminal, expect_heard, receive, send, start_duel, wait_until, with_server }
+import ./main { Terminal, burst, expect_heard, receive, send, start_duel, wait_until, with_server }
 import ./reading { code_on, not_plain, quiet_warning, rejoin_line, too_quiet }
 
 // ---- Lines ----
@@ -21,6 +22,42 @@ test "an endless line closes the connection" with scenarios {
   with_server(() => {
     _ = receive("ann")
     expect send("ann", "x".repeat(600)) == "That line is too long. Over and out.\n"
+  })
+}
+
+test "a line may have 512 bytes before its LF or CR LF, and no more" with scenarios {
+  with_server(() => {
+    ending = each("\n", "\r\n")
+    _ = receive("ann")
+    help = send("ann", "help")
+    expect write_bytes("ann", "help".pad_end(512) + ending, 1s).bytes() == help
+
+    reply = write_bytes("ann", "help".pad_end(513) + ending, 1s)
+    expect reply.bytes() == "That line is too long. Over and out.\n" and reply.is_closed()
+  })
+}
+
+test "a line may arrive in parts" with scenarios {
+  with_server(() => {
+    _ = receive("ann")
+    help = send("ann", "help")
+    (first, rest) = each(("he", "lp"), ("help".pad_end(512) + "\r", ""))
+    expect write_bytes("ann", first, 1s).bytes() == ""
+    expect send("ann", rest) == help
+  })
+}
+
+test "a caller who closes their sending side gets every answer, and nothing more" with scenarios {
+  with_server(() => {
+    _ = receive("ann")
+    help = send("ann", "help")
+    caller = Terminal.open()
+    _ = caller.catch_up()
+    caller.type_in(burst(200, "help"))
+    Net.shutdown(caller.socket)
+    expect caller.catch_up() == help.repeat(200)
+    var more = List<u8>()
+    expect tasks.limit_waits(1s, () => Net.read(caller.socket, edit more, 1)) is :closed
   })
 }
 

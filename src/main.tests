@@ -86,6 +86,19 @@ pub fn draft_from(crates: (Text, Text)) -> (Text, Text) {
   screens
 }
 
+// Plays all three hours, and returns what each sees at the end. `plan_from` is shown a hand.
+pub fn play_duel(crates: (Text, Text), plan_from: fn(Str) -> Text) -> (Text, Text) {
+  var screens = crates
+  for _ in 0..3 {
+    (mine, theirs) = draft_from(screens)
+    _ = send("ann", "plan {plan_from(mine)}\nready")
+    screens.1 = send("bob", "plan {plan_from(theirs)}\nready")
+    screens.0 = receive("ann")
+  }
+
+  screens
+}
+
 // ---- Whole rounds and games ----
 
 test "a player can play a whole game against the computer, and then host another" with scenarios {

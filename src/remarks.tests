@@ -4,7 +4,7 @@ import sim
 import tasks
 import server/scenarios { checkpoint, close, wait, write_bytes }
 import ./main {
-  burst, draft_duel, draft_from, expect_heard, gather, order_from, pick_from, receive, send,
+  burst, draft_duel, expect_heard, gather, order_from, pick_from, play_duel, receive, send,
   start_duel, wait_until, with_server,
 }
 import ./reading { cards_on, not_plain, nothing_said, order_on, rejoin_line, slow_down }
@@ -55,15 +55,7 @@ test "remarks aren't kept for a player who is cut off, or sent to one who has le
 
 test "players can talk after closedown, and the report stays as it was" with scenarios {
   with_server(() => {
-    var screens = start_duel()
-    for _ in 0..3 {
-      (mine, theirs) = draft_from(screens)
-      _ = send("ann", "plan {order_from(mine)}\nready")
-      screens.1 = send("bob", "plan {order_from(theirs)}\nready")
-      screens.0 = receive("ann")
-    }
-
-    expect screens.0.contains("Closedown.")
+    expect play_duel(start_duel(), order_from).0.contains("Closedown.")
     report = send("ann", "report")
     expect_heard("ann", "say Again?", ["bob"], "Caroline says: Again?")
     expect send("ann", "report") == report
