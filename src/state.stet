@@ -1,33 +1,23 @@
 // The state that all connections share. A change runs on a draft, so if it's refused or panics, the
 // state stays as it was and the other connections carry on.
+part delivery
+
 import shared_state { SharedState, Table, Tx, Visitor }
 import tasks
 import ./command { Command, Refusal, StationName }
+import ./outbox { Outbox }
 import ./room { ClientId, Letter, Room }
 
 pub const max_clients = 2000
-const max_outbox_size = 128 << 10  // A client that falls further behind than this is disconnected.
-const max_traffic = 20  // A client that types nothing is told of this many comings and goings.
 const max_listed = 20
-const output_added = tasks.Notify.new()
-const input_released = tasks.Notify.new()
 
 const welcome = """
   DON'T TOUCH THAT DIAL
   Run a radio station from a ship, and steal your rivals' listeners. Type `help` to begin.
   """
 
-// What a client has yet to be sent. If `is_last` is set, its connection ends after that.
-pub data Outbox {
-  text: Text = "",
-  is_last: Bool = false,
-  talk_size: Size = 0,      // How much of the text is there because rivals talked.
-  answered_size: Size = 0,  // How much of the rest was there once the latest line was answered.
-  has_missed_talk: Bool = false,
-}
-
 type Client {
-  outbox: Outbox = Outbox {},
+  outbox: Outbox = Outbox(),
   room: Int? = none,
   traffic: Int = 0,  // How many comings and goings there have been since its last command.
 }
@@ -48,12 +38,6 @@ fn State.visit_tables(edit self, edit visitor: Visitor) {
 }
 
 pub fn new() -> SharedState<State> { shared_state.new(State {}, State.visit_tables) }
-
-// Wakes the task that writes to a client when there's something in its outbox.
-pub fn output_signal(client: ClientId) -> tasks.Notify { output_added.derive(client) }
-
-// Wakes the task that reads from a client when there's room for an answer, or it's time to stop.
-pub fn input_signal(client: ClientId) -> tasks.Notify { input_released.derive(client) }
 
 pub fn State.connect(edit self, edit tx: Tx) -> ClientId {
   @last_client += 1
@@ -225,91 +209,4 @@ fn State.change_room<R: Owned, E>(
   if here.is_abandoned() { @rooms.remove(number) }
   for letter in letters { @deliver(edit tx, letter) }
   outcome
-}
-
-fn State.deliver(edit self, edit tx: Tx, letter: Letter) {
-  match letter.kind {
-    :news => @tell(edit tx, letter.client, letter.text)
-    :traffic => @tell_of_traffic(edit tx, letter.client, letter.text)
-    :talk => {
-      @clients.at_to_edit(letter.client).outbox.add_talk(letter.text)
-      tx.wake_all(output_signal(letter.client))
-    }
-  }
-}
-
-// Traffic is rationed, or anyone could fill a player's screen and outbox by coming and going.
-fn State.tell_of_traffic(edit self, edit tx: Tx, client: ClientId, text: Str) {
-  @clients.at_to_edit(client).traffic += 1
-  traffic = @clients.at(client).traffic
-  if traffic <= max_traffic {
-    @tell(edit tx, client, text)
-  } else if traffic == max_traffic + 1 {
-    @tell(edit tx, client, "Stations keep coming and going. Press Enter to catch up.")
-  }
-}
-
-// Queues one or more lines for a client. `text` has no final newline.
-pub fn State.tell(edit self, edit tx: Tx, client: ClientId, text: Str) {
-  @clients.at_to_edit(client).outbox.add(text)
-  tx.wake_all(output_signal(client))
-  if @is_closing(client) { tx.wake_all(input_signal(client)) }
-}
-
-// Talk doesn't count here, or a rival could fill the outbox and let the game's news overflow it.
-// Nor do earlier answers, which `has_room_for_answer` limits.
-fn Outbox.add(edit self, text: Str) {
-  claim @is_last == (old @is_last or (old self).news_size() + text.size > max_outbox_size)
-
-  if @is_last { return }
-  @is_last = @text.size - @talk_size - @answered_size + text.size > max_outbox_size
-  @text.add(if @is_last { "You fell too far behind." } else { text })
-  @text.push('\n')
-}
-
-// A remark that doesn't fit is left out, since nobody may get a rival disconnected by talking.
-fn Outbox.add_talk(edit self, text: Str) {
-  claim @is_last == old @is_last and @news_size() == (old self).news_size()
-  claim @has_room_for_answer() == (old self).has_room_for_answer()
-  claim if not @is_last and old @text.size - @answered_size + text.size <= max_outbox_size {
-    @text.bytes == old @text.bytes + text.bytes + ['\n']
-  }
-
-  fits = @text.size - @answered_size + text.size <= max_outbox_size
-  if @is_last or (@has_missed_talk and not fits) { return }
-  if not fits { @has_missed_talk = true }
-  line = if fits { text } else { "You're too far behind, and have missed some remarks." }
-  @text.add(line)
-  @text.push('\n')
-  @talk_size += line.size + 1
-}
-
-spec fn Outbox.news_size(self) -> Int { @text.size - @talk_size - @answered_size }
-
-fn Outbox.has_room_for_answer(self) -> Bool { @text.size - @talk_size <= max_outbox_size }
-
-fn State.hang_up(edit self, edit tx: Tx, client: ClientId, last_words: Str) {
-  @tell(edit tx, client, last_words)
-  @clients.at_to_edit(client).outbox.is_last = true
-  tx.wake_all(input_signal(client))
-}
-
-pub fn State.is_closing(self, client: ClientId) -> Bool { @clients.at(client).outbox.is_last }
-
-// A client's next line has to wait until this is true.
-pub fn State.has_room_for_answer(self, client: ClientId) -> Bool {
-  @clients.at(client).outbox.has_room_for_answer()
-}
-
-// Call this after each line, so that its answer takes none of the room for news or talk.
-pub fn State.finish_answer(edit self, client: ClientId) {
-  edit outbox = @clients.at_to_edit(client).outbox
-  outbox.answered_size = outbox.text.size - outbox.talk_size
-}
-
-pub fn State.has_output(self, client: ClientId) -> Bool { @clients.at(client).outbox.text != "" }
-
-pub fn State.take_outbox(edit self, client: ClientId) -> Outbox {
-  edit outbox = @clients.at_to_edit(client).outbox
-  replace(edit outbox, Outbox { is_last: outbox.is_last })
 }

@@ -42,7 +42,8 @@ pub fn World.run(edit self, caller: Caller, request: Command) {
 
 // Returns what a caller hasn't read yet. One who has been hung up on then connects again.
 pub fn World.read(edit self, caller: Caller) -> Text {
-  outbox = @all.take_outbox(@clients[caller])
+  var tx = Tx.for_test()
+  outbox = @all.take_outbox(edit tx, @clients[caller])
   @seen[caller].add(outbox.text)
   if outbox.is_last { @drop(caller) }
   outbox.text
@@ -270,7 +271,7 @@ test "scrapping a game sends its players ashore, and leaves other games alone" {
 fn type_live(client: ClientId, lines: Str) -> Text {
   shared_state.change(Shared, (all, tx) => {
     for line in lines.lines() { all.run(edit tx, client, command.parse(line)) }
-    all.take_outbox(client).text
+    all.take_outbox(edit tx, client).text
   })
 }
 

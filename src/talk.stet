@@ -169,13 +169,9 @@ fn send_output(socket: net.ConnId, client: ClientId) -> Sender? {
 }
 
 fn Sender.load(edit self, client: ClientId) {
-  outbox = shared_state.change(Shared, (all, tx) => {
-    if not all.has_room_for_answer(client) { tx.wake_all(state.input_signal(client)) }
-    all.take_outbox(client)
-  })
-
+  outbox = shared_state.change(Shared, (all, tx) => all.take_outbox(edit tx, client))
   @unsent.extend(outbox.text)
-  if outbox.talk_size > 0 { @has_carried_talk = true }
+  if outbox.has_talk() { @has_carried_talk = true }
 }
 
 // Gives up on a client that reads nothing for a minute. But once a rival's talk may be what fills
