@@ -53,11 +53,6 @@ pub fn State.has_room_for_answer(self, client: ClientId) -> Bool {
   @clients.at(client).outbox.has_room_for_answer()
 }
 
-// Call this after each line.
-pub fn State.finish_answer(edit self, client: ClientId) {
-  @clients.at_to_edit(client).outbox.finish_answer()
-}
-
 pub fn State.has_output(self, client: ClientId) -> Bool { @clients.at(client).outbox.text != "" }
 
 pub fn State.take_outbox(edit self, edit tx: Tx, client: ClientId) -> Outbox {

@@ -1,6 +1,7 @@
 // What happens to a player who falls behind in reading.
 import tasks
 import server/scenarios { checkpoint, wait }
+import ./command
 import ./main {
   Terminal, burst, expect_heard, order_from, pick_from, receive, send, start_duel, wait_until,
   with_server,
@@ -53,11 +54,41 @@ fn chatter_for_an_hour(veronica: Terminal) {
 
 // ---- Her own answers and news ----
 
-test "a client that doesn't read is disconnected, and its outbox stops growing" {
+test "a client that doesn't read its news is disconnected, and its outbox stops growing" {
   var world = World()
-  for _ in 0..200 { world.type_in(0, "rules") }
+  for _ in 0..200 { world.tell(0, command.rules) }
+  expect world.is_closing(0)
   text = world.read(0)
   expect text.ends_with("You fell too far behind.\n") and text.size < limit + 100
+}
+
+test "news has all of its 128 KB, whatever was unread when the last line was answered" {
+  var world = World()
+  world.tell(0, "x".repeat(limit / 2))
+  world.type_in(0, each("games", "gmaes"))
+  extra = each(0, 1)
+  world.tell(0, "x".repeat(limit + extra))
+  expect world.is_closing(0) == (extra == 1)
+}
+
+// Caller 0 asks for the rules until a line would have to wait. Returns how many times that was.
+fn World.fill_with_answers(edit self) -> Int {
+  var count = 0
+  while @has_room_for_answer(0) and not @is_closing(0) {
+    @type_in(0, "rules")
+    count += 1
+  }
+
+  count
+}
+
+test "a client that doesn't read its answers has to wait, and loses none" {
+  var world = World()
+  _ = world.read(0)
+  page = world.ask(0, "rules")
+  count = world.fill_with_answers()
+  expect count == limit / page.size + 1 and not world.is_closing(0)
+  expect world.read(0) == page.repeat(count) and world.has_room_for_answer(0)
 }
 
 test "a player who sends many commands at once gets every answer, however slowly she reads"
@@ -148,10 +179,15 @@ test "a rival's talk leaves a slow reader just as much room for everything else"
     _ = tasks.sleep(3s)
   }
 
-  for line in List.filled(each(80, 200), "rules") + ["say Sorry"] {
-    world.type_in(0, line)
-    quiet.type_in(0, line)
+  // With 200 pages of news she's disconnected, and with 80 she isn't.
+  for _ in 0..each(0, 80, 200) {
+    world.tell(0, command.rules)
+    quiet.tell(0, command.rules)
   }
+
+  world.type_in(0, "say Sorry")
+  quiet.type_in(0, "say Sorry")
+  expect world.fill_with_answers() == quiet.fill_with_answers()
 
   (talk, rest) = world.read(0).cut_text("missed some remarks.\n")
   expect rest == quiet.read(0)

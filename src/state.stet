@@ -2,6 +2,7 @@
 // state stays as it was and the other connections carry on.
 part delivery
 
+import clock
 import shared_state { SharedState, Table, Tx, Visitor }
 import tasks
 import ./command { Command, Refusal, StationName }
@@ -54,7 +55,34 @@ pub fn State.disconnect(edit self, edit tx: Tx, client: ClientId) {
   @clients.remove(client)
 }
 
-pub fn State.run(edit self, edit tx: Tx, client: ClientId, request: Command) {
+// Runs one of a client's lines, and queues its answer.
+pub fn run_line(client: ClientId, line: Str) {
+  request = command.parse(line) catch refusal { return refuse(client, refusal) }
+  run_command(client, request)
+}
+
+fn run_command(client: ClientId, request: Command) {
+  answer(client, (all, tx) => all.run(edit tx, client, request)) catch refusal {
+    refuse(client, refusal)
+  }
+}
+
+pub fn refuse(client: ClientId, refusal: Refusal) {
+  answer(client, (all, tx) => all.refuse(edit tx, client, refusal))
+}
+
+// Every line is answered through here. If `change` fails, all that it did is dropped.
+fn answer<E>(
+  client: ClientId,
+  change: pure fn(edit State, edit Tx) fails E allowing clock.Rerunnable,
+) {
+  shared_state.change(Shared, (all, tx) => {
+    change(edit all, edit tx)
+    all.clients.at_to_edit(client).outbox.finish_answer()
+  })
+}
+
+fn State.run(edit self, edit tx: Tx, client: ClientId, request: Command) {
   if @is_closing(client) { return }
   @clients.at_to_edit(client).traffic = 0
   match request {
@@ -87,7 +115,7 @@ fn State.show(edit self, edit tx: Tx, client: ClientId, page: Str) {
 
 // Answers a line that was refused, once that line's own changes have been dropped. The line still
 // shows that its player is back, so if the mate is standing in for them, it counts as Enter.
-pub fn State.refuse(edit self, edit tx: Tx, client: ClientId, refusal: Refusal) {
+fn State.refuse(edit self, edit tx: Tx, client: ClientId, refusal: Refusal) {
   @tell(edit tx, client, "! {refusal.message}")
   number = @clients.at(client).room else return
   if not @rooms.at(number).is_mate_standing_in(client) { return }

@@ -20,24 +20,27 @@ pub fn World.new(take all: State = State {}) -> World {
   world
 }
 
-// Nobody reads anything, so the answer stays in the caller's outbox.
+// Runs a line as the server does. Nobody reads, so the answer stays in the caller's outbox.
 pub fn World.type_in(edit self, caller: Caller, line: Str) {
-  var tx = Tx.for_test()
-  request = command.parse(line) catch refusal {
-    return @all.refuse(edit tx, @clients[caller], refusal)
+  expect @has_room_for_answer(caller)  // Or else the server would have this line wait.
+  with Shared = shared_state.new(@all, State.visit_tables) {
+    run_line(@clients[caller], line)
+    @all = shared_state.read(Shared, all => all)
   }
-
-  @run(caller, request)
 }
 
-// Like the server, this drops the changes of a command that's refused.
+// The same, for a line that has been parsed.
 pub fn World.run(edit self, caller: Caller, request: Command) {
-  var draft = @all, tx = Tx.for_test()
-  draft.run(edit tx, @clients[caller], request) catch refusal {
-    return @all.refuse(edit tx, @clients[caller], refusal)
+  with Shared = shared_state.new(@all, State.visit_tables) {
+    run_command(@clients[caller], request)
+    @all = shared_state.read(Shared, all => all)
   }
+}
 
-  @all = draft
+// Queues news that isn't the answer to a line of the caller's.
+pub fn World.tell(edit self, caller: Caller, news: Str) {
+  var tx = Tx.for_test()
+  @all.tell(edit tx, @clients[caller], news)
 }
 
 // Returns what a caller hasn't read yet. One who has been hung up on then connects again.
@@ -89,6 +92,10 @@ pub fn World.is_in_first_game(self, caller: Caller) -> Bool {
 }
 
 pub fn World.is_closing(self, caller: Caller) -> Bool { @all.is_closing(@clients[caller]) }
+
+pub fn World.has_room_for_answer(self, caller: Caller) -> Bool {
+  @all.has_room_for_answer(@clients[caller])
+}
 
 pub fn World.replace_game(edit self, take play: Game) {
   room.replace_game(edit @all.rooms.at_to_edit(1), play)
@@ -269,10 +276,10 @@ test "scrapping a game sends its players ashore, and leaves other games alone" {
 
 // Types each line on the state that `keep_time` watches, and returns all that the client is sent.
 fn type_live(client: ClientId, lines: Str) -> Text {
-  shared_state.change(Shared, (all, tx) => {
-    for line in lines.lines() { all.run(edit tx, client, command.parse(line)) }
-    all.take_outbox(edit tx, client).text
-  })
+  for line in lines.lines() { run_line(client, line) }
+  sent = shared_state.change(Shared, (all, tx) => all.take_outbox(edit tx, client).text)
+  expect not sent.lines().any(line => line.starts_with("! "))
+  sent
 }
 
 test "a check that fails on the timer stops its own game, and the other clocks run on"

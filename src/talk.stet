@@ -55,9 +55,9 @@ fn run_lines(edit connection: listener.Connection, client: ClientId) -> listener
     line = (next_line(edit connection, client) catch reason { return reason }) else break
     wait_for_room(client) catch reason { return reason }
     if is_too_long(line) {
-      refuse(client, Refusal { message: command.remark_limits })
+      state.refuse(client, Refusal { message: command.remark_limits })
     } else {
-      run_line(client, line.utf8_lossy())
+      state.run_line(client, line.utf8_lossy())
     }
 
     if Clock.monotonic() - turn_began >= max_turn {
@@ -123,22 +123,6 @@ fn read_rest(
 }
 
 fn is_too_long(line: [u8]) -> Bool { (line.strip_suffix("\r") else line).size > max_line_size }
-
-fn run_line(client: ClientId, line: Str) {
-  shared_state.change(Shared, (all, tx) => {
-    all.run(edit tx, client, command.parse(line))
-    all.finish_answer(client)
-  }) catch e {
-    refuse(client, e)
-  }
-}
-
-fn refuse(client: ClientId, refusal: Refusal) {
-  shared_state.change(Shared, (all, tx) => {
-    all.refuse(edit tx, client, refusal)
-    all.finish_answer(client)
-  })
-}
 
 // A client that sends commands faster than it reads their answers is slowed down, and loses none.
 fn wait_for_room(client: ClientId) {
