@@ -1,5 +1,24 @@
-// The terms of Room's claims about `say`.
+// `say`. How fast a station may talk is in pace.stet.
 part of room
+
+fn Room.say(edit self, station: Int, remark: Remark, now: MonotonicTime) {
+  if not @seats[station].pace.allows_remark(now) {
+    fail Refusal { message: "Slow down: up to 10 remarks in 30 seconds." }
+  }
+
+  @seats[station].pace = @seats[station].pace.after_remark(now)
+  speaker = @seats[station]
+  text = remark_line(speaker.name, remark)
+  @letters.append(@seats.filter_map(seat => Letter {
+    client: try seat.client,
+    text,
+    kind: if seat.client == speaker.client { :news } else { :talk },
+  }))
+}
+
+fn remark_line(name: Str, remark: Remark) -> Text { "{name} says: {remark}" }
+
+// ---- The terms of the claims, which stay apart from the code that they check ----
 
 // The game, the guesses and the clock are as they were, and so are the seats, but that the speaker
 // has the controls, and has made one more remark.
