@@ -53,8 +53,6 @@ pub fn planning_tells_nothing(
   proof_only(are_twins(a, b, owner))
 }
 
-spec fn is_trial(order: Order) -> Bool { order is :rehearse(_) | :guess(_, _) | :swap(_, _) }
-
 // After a player has guessed, swapped or rehearsed, the room is the twin of what it was before.
 pub fn nobody_learns_of_a_trial(
   edit here: Room,
