@@ -61,7 +61,7 @@ fn Room.add_seat(edit self, take seat: Seat) {
     fail Refusal { message: "That game already has a {seat.name}." }
   }
 
-  @announce_traffic("{seat.name} drops anchor.")
+  @tell_each(@everyone(), "{seat.name} drops anchor.", :traffic)
   @seats.push(seat)
 }
 
@@ -83,13 +83,13 @@ pub fn Room.leave(edit self, client: ClientId, now: MonotonicTime) {
   if @game is none {
     seat = @seats.remove(station)
     @remarks_left_behind = pace.recent(@remarks_left_behind + seat.pace.own, now)
-    return @announce_traffic("{seat.name} has sailed away.")
+    return @tell_each(@everyone(), "{seat.name} has sailed away.", :traffic)
   }
 
   @seats[station] = Seat { name: @seats[station].name }
   @last_parting = now
   if @is_over() { return }
-  @announce("{@seats[station].name} has sailed away, and the computer takes over.")
+  @tell_each(@everyone(), "{@seats[station].name} has sailed away, and the computer takes over.")
   @move_on(now)
 }
 
@@ -100,7 +100,7 @@ pub fn Room.disconnect(edit self, client: ClientId, now: MonotonicTime) {
   @seats[station].client = none
   @last_parting = now
   if not @is_over() {
-    @announce_traffic("{@seats[station].name} has lost contact.")
+    @tell_each(@everyone(), "{@seats[station].name} has lost contact.", :traffic)
   }
 }
 
@@ -136,8 +136,4 @@ spec fn lets_in_only(before: Room, after: Room, newcomer: ClientId?) -> Bool {
   every seat in after.seats {
     if seat.client is some(client) { before.is_aboard(client) or newcomer == client }
   }
-}
-
-spec fn Room.writes_only_aboard(self) -> Bool {
-  every letter in @letters { @is_aboard(letter.client) }
 }

@@ -21,7 +21,7 @@ pub fn Room.obey(edit self, client: ClientId, order: Order, now: MonotonicTime) 
   // Enter gains no time, and if the clock is running on a player, it ends by saying what's left.
   claim if order is :look { @deadline == old @deadline }
   claim if order is :look and @deadline is some(due) and @is_awaited(@station_of(client)) {
-    @letters.last() == Letter { client, text: screens.clock_warning(due - now) }
+    @letters.last() == Letter { client, text: screens.clock_warning(due - now), kind: :news }
   }
 
   // Guessing and rehearsing change nothing in the game, and no trial gains time or ends the step.
@@ -106,7 +106,7 @@ fn Room.start(edit self) {
     @tell(station, "If you're cut off, connect again and type: rejoin {@number} {key}")
   }
 
-  @announce(screens.briefing(@started(), @names()))
+  @tell_each(@everyone(), screens.briefing(@started(), @names()))
   @prompt_everyone()
 }
 

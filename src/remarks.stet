@@ -7,13 +7,9 @@ fn Room.say(edit self, station: Int, remark: Remark, now: MonotonicTime) {
   }
 
   @seats[station].pace = @seats[station].pace.after_remark(now)
-  speaker = @seats[station]
-  text = remark_line(speaker.name, remark)
-  @letters.append(@seats.filter_map(seat => Letter {
-    client: try seat.client,
-    text,
-    kind: if seat.client == speaker.client { :news } else { :talk },
-  }))
+  text = remark_line(@seats[station].name, remark)
+  @tell(station, text)
+  @tell_each(@everyone().filter(each => each != station), text, :talk)
 }
 
 fn remark_line(name: Str, remark: Remark) -> Text { "{name} says: {remark}" }

@@ -1,6 +1,6 @@
 // A game and the people at it. This file has the data, and the claims that cover every change to
 // it. Each subject has a part, with its code and the terms of its claims.
-part admission, orders, prompts, remarks, secrecy, timekeeping
+part admission, letters, orders, prompts, remarks, secrecy, timekeeping
 
 import clock { random_id }
 import codec
@@ -17,12 +17,6 @@ import ./screens
 const kept_deserted = 30m
 
 pub type ClientId = Int
-
-// Traffic is news of someone coming or going, and talk is a rival's remark. Others can keep
-// causing either.
-pub type LetterKind = news | traffic | talk
-
-pub data Letter { client: ClientId, text: Text, kind: LetterKind = :news }
 
 data Seat {
   name: Text,
@@ -94,9 +88,6 @@ pub fn Room.new(number: Int, code: Text?) -> Room {
   Room { number, code }
 }
 
-// Returns what the room has had to say since this was last called.
-pub fn Room.take_letters(edit self) -> List<Letter> { replace(edit @letters, []) }
-
 pub fn Room.is_over(self) -> Bool { @game?.stage() == :over }
 
 // Whether every player has left for good.
@@ -127,6 +118,8 @@ fn Room.started(self) -> edit Game fails Refusal {
   @game else fail Refusal { message: "The game hasn't started. Try `start`." }
 }
 
+fn Room.everyone(self) -> List<Int> { List.filled_by(@seats.size, station => station) }
+
 // The stations that people run.
 fn Room.players(self) -> List<Int> {
   claim every station in result { @is_player(station) }
@@ -134,34 +127,11 @@ fn Room.players(self) -> List<Int> {
     if @is_player(station) { result.has(station) }
   }
 
-  everyone = List.filled_by(@seats.size, station => station)
-  everyone.filter(station => @seats[station].key is not none)
+  @everyone().filter(station => @seats[station].key is not none)
 }
 
 fn Room.names(self) -> List<Text> { @seats.map(seat => seat.name) }
 
 fn Room.station_of(self, client: ClientId) -> Int {
   @seats.find_where(seat => seat.client == client) else panic("a client's room has a seat for it")
-}
-
-fn Room.tell(edit self, station: Int, text: Str) {
-  if @seats[station].client is some(client) { @letters.push(Letter { client, text }) }
-}
-
-fn Room.announce(edit self, text: Str) {
-  claim if (old self).writes_only_aboard() { @writes_only_aboard() }
-
-  @letters.append(letters_to(@seats, List.filled_by(@seats.size, station => station), text))
-}
-
-fn Room.announce_traffic(edit self, text: Str) {
-  @letters.append(@seats.filter_map(seat => Letter {
-    client: try seat.client,
-    text,
-    kind: :traffic,
-  }))
-}
-
-fn letters_to(seats: [Seat], stations: [Int], text: Str) -> List<Letter> {
-  stations.filter_map(station => Letter { client: try seats[station].client, text })
 }

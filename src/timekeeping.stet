@@ -80,17 +80,13 @@ fn Room.has_decided(self, station: Int) -> Bool {
 }
 
 fn Room.start_clock(edit self, now: MonotonicTime) {
-  @letters.append(@clock_notices())
+  @tell_each(@awaited(), screens.clock_warning(@time_allowed()))
   @deadline = now + @time_allowed()
 }
 
 fn Room.time_allowed(self) -> Duration {
   play = @game else panic("only a game that has started has a clock")
   if 0 < play.draft.rounds_done < draft.rounds { pick_time } else { thinking_time }
-}
-
-fn Room.clock_notices(self) -> List<Letter> {
-  letters_to(@seats, @awaited(), screens.clock_warning(@time_allowed()))
 }
 
 // For a player who has missed the clock's notice, or whose `look` has pushed it off the screen.
@@ -118,7 +114,7 @@ pub fn Room.check_clock(edit self, now: MonotonicTime) {
   if not @is_due(now) { return }
   for station in @awaited() {
     @seats[station].is_away = true
-    @announce("{@seats[station].name} is out of time, so the ship's mate stands in.")
+    @tell_each(@everyone(), "{@seats[station].name} is out of time, so the ship's mate stands in.")
     @tell(station, "Press Enter to take the controls again.")
   }
 
@@ -132,7 +128,7 @@ pub fn Room.is_mate_standing_in(self, client: ClientId) -> Bool {
 fn Room.welcome_back(edit self, station: Int) {
   @seats[station].is_away = false
   if not @is_over() {
-    @announce_traffic("{@seats[station].name} is back at the controls.")
+    @tell_each(@everyone(), "{@seats[station].name} is back at the controls.", :traffic)
   }
 }
 
@@ -165,6 +161,11 @@ spec fn keeps_waiting_for(before: Room, after: Room, station: Int) -> Bool {
 spec fn allows_fair_time(before: Room, after: Room, now: MonotonicTime) -> Bool {
   due = after.deadline else return true
   before.deadline is not none or now + 1m <= due <= now + 5m
+}
+
+// Everyone who is waited for is warned as the clock starts.
+spec fn Room.clock_notices(self) -> List<Letter> {
+  letters_to(@seats, @awaited(), screens.clock_warning(@time_allowed()), :news)
 }
 
 spec fn Room.has_run_out(self, now: MonotonicTime) -> Bool { @deadline is some(due) and now >= due }
