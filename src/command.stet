@@ -159,8 +159,6 @@ fn remark(rest: Str) -> Remark {
   Remark.of(text) else fail Refusal { message: remark_limits }
 }
 
-pub fn is_remark(line: Str) -> Bool { line.words().first()?.equals_no_case_ascii("say") == true }
-
 fn is_plain(text: Str) -> Bool { not text.char_list().any(is_control) }
 
 // `Char.is_unsafe_to_print` would also refuse the direction marks of ordinary Arabic and Hebrew.

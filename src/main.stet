@@ -4,10 +4,10 @@ import cli
 import net
 import tasks
 import server/listener
+import ./connection
 import ./game { Game }
 import ./room { Room }
 import ./state { Shared }
-import ./talk
 
 // A plan is only looked up by the changes to a room that secrecy.stet has a proof for.
 claim never uses Game.plan_of except [
@@ -32,10 +32,10 @@ fn main() {
     has_listened = listener.serve(
       address.host,
       address.port,
-      talk.options,
+      connection.options,
       port => Console.line("listening on {address.line_with_port(port)}"),
-      connection => talk.handle_connection(edit connection),
-      talk.send_goodbye,
+      accepted => connection.handle(edit accepted),
+      connection.send_goodbye,
       background: state.keep_time,
     )
     if not has_listened { tasks.quit(1) }

@@ -6,6 +6,7 @@ import clock
 import shared_state { SharedState, Table, Tx, Visitor }
 import tasks
 import ./command { Command, Refusal, StationName }
+import ./lines { Line }
 import ./outbox { Outbox }
 import ./room { ClientId, Letter, Room }
 
@@ -56,8 +57,8 @@ pub fn State.disconnect(edit self, edit tx: Tx, client: ClientId) {
 }
 
 // Runs one of a client's lines, and queues its answer.
-pub fn run_line(client: ClientId, line: Str) {
-  request = command.parse(line) catch refusal { return refuse(client, refusal) }
+pub fn run_line(client: ClientId, line: Line) {
+  request = line.parse() catch refusal { return refuse(client, refusal) }
   run_command(client, request)
 }
 
@@ -67,7 +68,7 @@ fn run_command(client: ClientId, request: Command) {
   }
 }
 
-pub fn refuse(client: ClientId, refusal: Refusal) {
+fn refuse(client: ClientId, refusal: Refusal) {
   answer(client, (all, tx) => all.refuse(edit tx, client, refusal))
 }
 

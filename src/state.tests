@@ -20,18 +20,25 @@ pub fn World.new(take all: State = State {}) -> World {
   world
 }
 
+fn line_of(text: Str) -> Line {
+  var line = Line()
+  _ = line.add("{text}\n")
+  expect not line.ends_connection()
+  line
+}
+
 // Runs a line as the server does. Nobody reads, so the answer stays in the caller's outbox.
 pub fn World.type_in(edit self, caller: Caller, line: Str) {
   expect @has_room_for_answer(caller)  // Or else the server would have this line wait.
-  with Shared = shared_state.new(@all, State.visit_tables) {
-    run_line(@clients[caller], line)
+  with Shared = shared_state.new(replace(edit @all, State {}), State.visit_tables) {
+    run_line(@clients[caller], line_of(line))
     @all = shared_state.read(Shared, all => all)
   }
 }
 
 // The same, for a line that has been parsed.
 pub fn World.run(edit self, caller: Caller, request: Command) {
-  with Shared = shared_state.new(@all, State.visit_tables) {
+  with Shared = shared_state.new(replace(edit @all, State {}), State.visit_tables) {
     run_command(@clients[caller], request)
     @all = shared_state.read(Shared, all => all)
   }
@@ -275,8 +282,8 @@ test "scrapping a game sends its players ashore, and leaves other games alone" {
 }
 
 // Types each line on the state that `keep_time` watches, and returns all that the client is sent.
-fn type_live(client: ClientId, lines: Str) -> Text {
-  for line in lines.lines() { run_line(client, line) }
+fn type_live(client: ClientId, typed: Str) -> Text {
+  for line in typed.lines() { run_line(client, line_of(line)) }
   sent = shared_state.change(Shared, (all, tx) => all.take_outbox(edit tx, client).text)
   expect not sent.lines().any(line => line.starts_with("! "))
   sent

@@ -4,17 +4,16 @@ import net
 import shared_state
 import tasks
 import server/listener
-import ./command { Refusal }
+import ./lines { Line }
 import ./room { ClientId }
 import ./state { Shared }
 
-const max_line_size = 512
 const max_stall = 30m  // How long a line, or the end of a connection, waits for the client to read.
 const max_turn = 25us  // A burst of lines is run for this long before others get a turn.
 const quiet_time = 25m
 const notice_time = 5m
 
-const quiet_warning =
+const quiet_notice =
   "You've been quiet for 25 minutes. Press Enter within 5 minutes to stay connected."
 
 pub const options: listener.Options = listener.Options {
@@ -34,7 +33,7 @@ fn disconnect(client: ClientId) {
   shared_state.change(Shared, (all, tx) => all.disconnect(edit tx, client))
 }
 
-pub fn handle_connection(edit connection: listener.Connection) {
+pub fn handle(edit connection: listener.Connection) {
   client = shared_state.change(Shared, (all, tx) => all.connect(edit tx))
   session = Session { client }
   socket = connection.socket
@@ -54,11 +53,7 @@ fn run_lines(edit connection: listener.Connection, client: ClientId) -> listener
   while not is_closing(client) {
     line = (next_line(edit connection, client) catch reason { return reason }) else break
     wait_for_room(client) catch reason { return reason }
-    if is_too_long(line) {
-      state.refuse(client, Refusal { message: command.remark_limits })
-    } else {
-      state.run_line(client, line.utf8_lossy())
-    }
+    state.run_line(client, line)
 
     if Clock.monotonic() - turn_began >= max_turn {
       _ = tasks.sleep(0s)
@@ -71,13 +66,14 @@ fn run_lines(edit connection: listener.Connection, client: ClientId) -> listener
 
 fn is_closing(client: ClientId) -> Bool { shared_state.read(Shared, all => all.is_closing(client)) }
 
-// Returns none if the client is hung up on first.
-fn next_line(edit connection: listener.Connection, client: ClientId) -> List<u8>? {
+// Keeps the quiet time, which only a whole line starts afresh. Returns none if the client is hung
+// up on first.
+fn next_line(edit connection: listener.Connection, client: ClientId) -> Line? {
   connection.mark_idle()
-  var line = List<u8>()
+  var line = Line()
   var outcome = read_rest(edit connection, edit line, client, quiet_time)
   if outcome is :timed_out {
-    shared_state.change(Shared, (all, tx) => all.tell(edit tx, client, quiet_warning))
+    shared_state.change(Shared, (all, tx) => all.tell(edit tx, client, quiet_notice))
     outcome = read_rest(edit connection, edit line, client, notice_time)
   }
 
@@ -88,41 +84,40 @@ fn next_line(edit connection: listener.Connection, client: ClientId) -> List<u8>
   }
 }
 
-// Adds to `line` until it's whole, the client is hung up on, or the time is up. The listener's own
-// timeouts won't do, since they count from the last byte and can't be resumed.
+// Adds to `line` until it's whole, the client is hung up on, or the time is up.
 fn read_rest(
   edit connection: listener.Connection,
-  edit line: List<u8>,
+  edit line: Line,
   client: ClientId,
   time: Duration,
 ) -> listener.InputWaitResult {
   deadline = Clock.monotonic() + time
   loop {
-    end = connection.buffered().find_or_end('\n')
-    is_whole = end < connection.buffered_size()
-    line.extend(connection.buffered()[..end])
-    line.truncate(max_line_size + 2)  // That's too long, even if it ends with a CR.
-    connection.skip(if is_whole { end + 1 } else { end })
-
-    // A long remark is refused like any other. Anything else that's so long ends the connection.
-    if is_too_long(line) and not command.is_remark(line[..max_line_size].utf8_lossy()) {
-      fail listener.EndReason.too_long
-    }
-
-    if is_whole { return :input }
-    left = deadline - Clock.monotonic()
-    if left <= 0s { return :timed_out }
-    outcome =
-      connection.wait_for_more_input_or(state.input_signal(client), left, () => is_closing(client))
-    if outcome is :timed_out and Net.peek(connection.socket) is :has_input {
-      connection.fill_buffer()  // It arrived while the server was held up.
-    } else if outcome is not :input {
-      return outcome
-    }
+    connection.skip(line.add(connection.buffered()))
+    if line.ends_connection() { fail listener.EndReason.too_long }
+    if line.is_whole { return :input }
+    outcome = wait_for_input(edit connection, client, deadline)
+    if outcome is not :input { return outcome }
   }
 }
 
-fn is_too_long(line: [u8]) -> Bool { (line.strip_suffix("\r") else line).size > max_line_size }
+// The listener's own timeouts won't do, since they count from the last byte and can't be resumed.
+fn wait_for_input(
+  edit connection: listener.Connection,
+  client: ClientId,
+  deadline: MonotonicTime,
+) -> listener.InputWaitResult {
+  left = deadline - Clock.monotonic()
+  if left <= 0s { return :timed_out }
+  outcome =
+    connection.wait_for_more_input_or(state.input_signal(client), left, () => is_closing(client))
+  if outcome is :timed_out and Net.peek(connection.socket) is :has_input {
+    connection.fill_buffer()  // It arrived while the server was held up.
+    return :input
+  }
+
+  outcome
+}
 
 // A client that sends commands faster than it reads their answers is slowed down, and loses none.
 fn wait_for_room(client: ClientId) {
@@ -167,7 +162,7 @@ fn Sender.flush(edit self, after_talk: Duration) -> Net.write {
   outcome
 }
 
-// The listener calls this whenever a connection ends, unless handle_connection returned normally.
+// The listener calls this whenever a connection ends, unless `handle` returned normally.
 pub fn send_goodbye(socket: net.Conn, reason: listener.EndReason) {
   match reason {
     :full => _ = Net.write(socket, "The server is full. Try again later.\n")
