@@ -17,8 +17,7 @@ pub type Command =
   | games
   | host(StationName)
   | private(StationName)
-  | join(room: Int, name: StationName)
-  | join_private(room: Int, name: Text, code: Text)  // For an open game, it's a word too many.
+  | join(room: Int, name: Text, code: Text?)  // `State.join` checks the name, and says why.
   | rejoin(room: Int, key: Text)
   | leave
   | aboard(Order)
@@ -115,8 +114,8 @@ pub fn parse(line: Str) -> Command fails Refusal {
     ("host" | "private", _) => fail Refusal {
       message: "Give your station a one-word name: `{verb} Caroline`.",
     }
-    ("join", [room, name]) => :join(number(room), station_name(name))
-    ("join", [room, name, code]) if room.to_int() is some(game) => :join_private(game, name, code)
+    ("join", [room, name]) => :join(number(room), name, none)
+    ("join", [room, name, code]) if room.to_int() is some(game) => :join(game, name, code)
     ("join", _) => fail Refusal { message: join_usage }
     ("rejoin", [room, key]) => :rejoin(number(room), key)
     ("leave", []) => :leave
@@ -205,8 +204,8 @@ expect parse("swap {each("", "7", "7 4 2", "7 x", "-2 4")}") fails Refusal {
   message: "Give two cards' numbers: `swap 7 4`.",
 }
 
-expect parse("join 3 Radio390") == :join(3, "Radio390")
-expect parse("join 3 Rex AbCd1234") == :join_private(3, "Rex", "AbCd1234")
+expect parse("join 3 Radio390") == :join(3, "Radio390", none)
+expect parse("join 3 Rex AbCd1234") == :join(3, "Rex", "AbCd1234")
 expect parse("join 3 Radio London abcd1234") fails Refusal { .. }
 expect parse("join 99999999999999999999 Rex") fails Refusal { .. }
 expect parse("host {each("ThirteenChars", "a->b", "\u{1b}c", "Café")}") fails Refusal { .. }

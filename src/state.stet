@@ -96,11 +96,7 @@ fn State.run(edit self, edit tx: Tx, client: ClientId, request: Command) {
     :games => @show(edit tx, client, @open_games())
     :host(name) => @host(edit tx, client, name)
     :private(name) => @host(edit tx, client, name, room.draw_code())
-    :join(number, name) => @join(edit tx, client, number, name)
-    :join_private(number, name, code) => {
-      if @rooms.get(number)?.is_private() == false { fail Refusal { message: command.join_usage } }
-      @join(edit tx, client, number, command.station_name(name), code)
-    }
+    :join(number, name, code) => @join(edit tx, client, number, name, code)
     :rejoin(number, key) => @rejoin(edit tx, client, number, key)
     :leave => @leave(edit tx, client)
     :aboard(order) =>
@@ -167,7 +163,7 @@ fn State.host(edit self, edit tx: Tx, client: ClientId, name: StationName, code:
   if @rooms.size() >= @max_rooms { @close_least_missed() }
   @last_room += 1
   @rooms.put(@last_room, Room(@last_room, code))
-  @join(edit tx, client, @last_room, name, code)
+  @seat(edit tx, client, @last_room, name, code)
 }
 
 // Someone who opens games and drops them fills the server with unplayed ones, so those go first.
@@ -176,6 +172,34 @@ fn State.close_least_missed(edit self) {
   number = deserted.min_by(each => (@rooms.at(each).steps_at_stake(), each))
     else fail Refusal { message: "The server has no room for another game. Try again later." }
   @rooms.remove(number)
+}
+
+// An open game takes no code, so `join 1 St. Mary` is told to give a one-word name, and not that
+// "St." is a bad one. The parser can't tell that the game is open, so the name is checked here.
+fn State.join(edit self, edit tx: Tx, client: ClientId, number: Int, word: Str, code: Text?) {
+  if code is not none and @rooms.get(number)?.is_private() == false {
+    fail Refusal { message: command.join_usage }
+  }
+
+  name = command.station_name(word)
+  @leave_finished_game(edit tx, client)
+  if not @rooms.has(number) {
+    fail Refusal { message: "There's no such game. Try `games`." }
+  }
+
+  @seat(edit tx, client, number, name, code)
+}
+
+fn State.seat(
+  edit self,
+  edit tx: Tx,
+  client: ClientId,
+  number: Int,
+  name: StationName,
+  code: Text?,
+) {
+  @change_room(edit tx, number, here => here.join(client, name, code))
+  @clients.at_to_edit(client).room = number
 }
 
 fn State.rejoin(edit self, edit tx: Tx, client: ClientId, number: Int, key: Str) {
@@ -190,23 +214,6 @@ fn State.rejoin(edit self, edit tx: Tx, client: ClientId, number: Int, key: Str)
     @clients.at_to_edit(other).room = none
     @hang_up(edit tx, other, "Your station has been rejoined from another connection.")
   }
-}
-
-fn State.join(
-  edit self,
-  edit tx: Tx,
-  client: ClientId,
-  number: Int,
-  name: StationName,
-  code: Text? = none,
-) {
-  @leave_finished_game(edit tx, client)
-  if not @rooms.has(number) {
-    fail Refusal { message: "There's no such game. Try `games`." }
-  }
-
-  @change_room(edit tx, number, here => here.join(client, name, code))
-  @clients.at_to_edit(client).room = number
 }
 
 fn State.leave(edit self, edit tx: Tx, client: ClientId) {
