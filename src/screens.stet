@@ -10,6 +10,21 @@ import ./schedule { Entry, Fault, Item, Schedule }
 
 const hour_titles: [Text; hours] = ["the breakfast show", "the teatime show", "the midnight show"]
 
+// The columns of a line about a card or a silence. Each width includes the gap after its text, and
+// is stated just once, so no column has to know where another ends. These lines are from a plan and
+// from a report's rows, which have to fit in 80 columns:
+//
+//   :05-:07   2  advert   3 min  Gleamo Toothpaste          ~ swell
+//   :05-:07   2  advert  Gleamo Toothpaste        2 -> 0   0 x $6 = $0   ~ swell
+table Column | width: Int {
+  number     | 4
+  kind       | 8
+  length     | 8
+  title      | 24  // The longest has 23 letters.
+  audience   | 10
+  earnings   | 14  // This fits $0, which is all that's earned on a row that a mark follows.
+}
+
 // The audience and the weather for the hour that's being prepared.
 pub fn briefing(play: Game, names: [Text]) -> Text {
   hour = play.takings.size
@@ -98,14 +113,37 @@ fn picks(play: Game, names: [Text]) -> Text {
 fn card_list(forecast: Forecast, list: [Card]) -> Text {
   list
     .sorted_by(card => (kind(card), card.number))
-    .map(card => { "  {card_line(card).pad_end(49)}{appeal(forecast, card)}" })
+    .map(card => {
+      var line = "  "
+      add_item(edit line, :card(card), with_length: true)
+      "{line}     {appeal(forecast, card)}"
+    })
     .join("\n")
 }
 
-fn card_line(card: Card) -> Text {
-  number = "{card.number}".pad_start(2)
-  minutes = "{card.minutes}".pad_start(2)
-  "{number}  {kind(card).pad_end(8)}{minutes} min  {card.title}"
+fn add_item(edit line: Text, item: Item, with_length: Bool) {
+  (number, what, title) = match item {
+    :card(card) => (two_wide(card.number), kind(card), card.title[..])
+    :silence(_) => ("", "silence", "")
+  }
+
+  add_column(edit line, :number, number)
+  add_column(edit line, :kind, what)
+  if with_length {
+    add_column(edit line, :length, "{two_wide(item.minutes())} min")
+  }
+
+  add_column(edit line, :title, title)
+}
+
+// All that goes in a column is ASCII, so its size is its width.
+fn add_column(edit line: Text, column: Column, text: Str) {
+  line.add(text)
+  for _ in text.size..column.width { line.push(' ') }
+}
+
+fn two_wide(number: Int) -> Text {
+  if number < 10 { " {number}" } else { "{number}" }
 }
 
 fn kind(card: Card) -> Text {
@@ -133,50 +171,56 @@ pub fn own_plan(play: Game, station: Int) -> Text? {
   ].join("\n")
 }
 
-// A schedule, with a warning on whatever a swell will hit.
 fn running_order(forecast: Forecast, station: Int, plan: Schedule) -> Text {
-  List
-    .filled_by(plan.items.size, index => {
-      start = plan.start_of(index)
-      end = start + plan.items[index].minutes()
-      line = "  {span(start, end)}  {item_line(plan.items[index])}"
-      if is_hit(forecast, station, start, end) { "{line.pad_end(58)}~ swell" } else { line }
-    })
-    .join("\n")
+  lines = draw_plan(forecast, station, plan, (line, slot) => {
+    add_item(edit line, plan.items[slot.index], with_length: true)
+    line.add("   ")
+  })
+
+  lines.join("\n")
+}
+
+// A row for each item of a station's hour: who heard its first minute and its last, and what it
+// earned.
+fn rows(aired: Broadcast, station: Int) -> List<Text> {
+  plan = aired.schedules[station]
+  draw_plan(aired.forecast, station, plan, (line, slot) => {
+    first = aired.audience_of(station, slot.start).size
+    last = aired.audience_of(station, slot.end - 1).size
+    earnings = match sales.sale(aired, station, slot.index) {
+      some(sold) => "{sold.hearers.size} x ${sold.fee} = ${sold.dollars}"
+      none => ""
+    }
+
+    add_item(edit line, plan.items[slot.index], with_length: false)
+    add_column(edit line, :audience, "{two_wide(first)} -> {last}")
+    add_column(edit line, :earnings, earnings)
+  })
+}
+
+// The item at `index` of a plan airs from `start` until just before `end`.
+type Slot { index: Int, start: Int, end: Int }
+
+// A line for each item, with its span, the caller's columns, and a mark if a swell hits it.
+fn draw_plan(
+  forecast: Forecast,
+  station: Int,
+  plan: Schedule,
+  add_columns: fn(edit Text, Slot),
+) -> List<Text> {
+  List.filled_by(plan.items.size, index => {
+    start = plan.start_of(index)
+    end = start + plan.items[index].minutes()
+    var line = "  {span(start, end)}  "
+    add_columns(edit line, Slot { index, start, end })
+    if is_hit(forecast, station, start, end) { line.add("~ swell") }
+    line.truncate(line.trim_end().size)
+    line
+  })
 }
 
 fn is_hit(forecast: Forecast, station: Int, start: Int, end: Int) -> Bool {
   List.filled_by(end - start, at => forecast.is_faded(station, start + at)).has(true)
-}
-
-fn item_line(item: Item) -> Text {
-  match item {
-    :card(card) => card_line(card)
-    :silence(minutes) => "    silence {"{minutes}".pad_start(2)} min"
-  }
-}
-
-// A row for each item of a station's hour: who heard its first minute and its last, and what it
-// earned. An advertisement that a swell hits earns $0, which leaves room for the warning.
-fn rows(aired: Broadcast, station: Int) -> List<Text> {
-  plan = aired.schedules[station]
-  List.filled_by(plan.items.size, index => {
-    start = plan.start_of(index)
-    end = start + plan.items[index].minutes()
-    first = "{aired.audience_of(station, start).size}".pad_start(2)
-    last = aired.audience_of(station, end - 1).size
-    var line = "  {span(start, end)}  {item_name(plan.items[index]).pad_end(36)}{first} -> {last}"
-    if sales.sale(aired, station, index) is some(sold) {
-      line = "{line.pad_end(57)}{sold.hearers.size} x ${sold.fee} = ${sold.dollars}"
-    }
-
-    if is_hit(aired.forecast, station, start, end) { "{line.pad_end(71)}~ swell" } else { line }
-  })
-}
-
-fn item_name(item: Item) -> Text {
-  :card(card) = item else return "    silence"
-  "{"{card.number}".pad_start(2)}  {kind(card).pad_end(8)}{card.title}"
 }
 
 // This is secret, so it's only for the viewer. `guesses` has an order for every station.
