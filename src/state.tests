@@ -1,5 +1,6 @@
 // World, which plays against the state with no network, and can be copied to compare two futures.
 // Each subject's tests use it from a file of their own. Those here are of the server as a whole.
+import clock { FakeRandom }
 import sim
 import ./game { Game }
 import ./reading { cards_on, last_after }
@@ -257,6 +258,26 @@ pub fn World.with_player_away() -> World {
 }
 
 // ---- The server as a whole ----
+
+const readme: [u8] = embed "../README.md"
+
+test "the README's first hour runs as shown, in any deal" (seed: u64)
+    with Random = FakeRandom { seed } {
+  text = readme.utf8_lossy()
+  example = text.cut_text("Second terminal\n").1 else panic("there's no example")
+  var world = World()
+  for row in example.cut_text("\n\n").0.lines() {
+    for terminal, line in row.split_text("   ").filter(cell => not cell.is_blank()) {
+      expect not world.ask(terminal, line).starts_with("! ")
+    }
+  }
+
+  for screen in world.seen[..2] {
+    expect screen.contains("=== On the air: the breakfast show")
+      and screen.contains("=== Hour 2 of 3")
+    expect screen.ends_with("Type `pick NUMBER`.\n")
+  }
+}
 
 test "a full server closes the deserted game with the least play in it" {
   var world = World(State { max_rooms: 3 })
